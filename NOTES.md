@@ -1,0 +1,14 @@
+# Notes
+
+## Open questions
+- **Should a dash through a narrow zone be reported?** Today a zone is entered only when fixes show the animal inside it for a minute. One that runs across a railway corridor between fixes enters and leaves nothing. Draw such a zone a few hundred meters wide, and wake by the forecast.
+- **Should a collar remember its zones across a restart?** Today it doesn't. It finds the animal anew, and reports where it was found, not a crossing.
+
+## Rules that must always hold
+1. Nobody is sent out for an animal that is dozing beside a boundary.
+2. Nobody is sent out for one wild fix.
+3. A real crossing is reported promptly.
+4. A crossing is reported only once.
+5. An animal in a zone is also in every zone that surrounds that one.
+6. A zone works the same anywhere on the globe, even across the date line or around a pole.
+7. A track that is too sparse gets no prediction, and the library says so.
