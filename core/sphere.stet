@@ -1,0 +1,43 @@
+// Points and great-circle arcs on the globe. A point is a unit vector from the Earth's center, so
+// nothing here has a special case for the date line or the poles.
+
+import vectors { Vec3, vec3 }
+
+// The Earth's mean radius, in meters.
+pub const earth_radius = 6_371_008.8
+
+pub type Point = Vec3<F64>
+
+// Takes degrees north and east.
+pub fn point_at(latitude: F64, longitude: F64) -> Point {
+  north = latitude.to_radians()
+  east = longitude.to_radians()
+  vec3(north.cos() * east.cos(), north.cos() * east.sin(), north.sin())
+}
+
+// Returns the meters between two points, along the ground.
+pub fn distance(a: Point, b: Point) -> F64 { earth_radius * a.cross(b).length().atan2(a.dot(b)) }
+
+// The shortest way between two points. `left` is the unit normal of its great circle.
+pub type Arc { pub readonly from: Point, pub readonly to: Point, left: Vec3<F64> }
+
+// About a millimeter on the ground, in radians. That's far above rounding, and below any survey.
+pub const hair = 1.6e-10
+
+// Returns none if the points are the same or opposite, since no one way is then the shortest.
+pub fn Arc.between(from: Point, to: Point) -> Arc? {
+  // Subtracting first keeps the normal accurate when the points are close together.
+  normal = from.cross(to - from)
+  if normal.length() < hair { return none }
+  Arc { from, to, left: normal.scale(1.0 / normal.length()) }
+}
+
+// Returns the point of the arc that is closest to `point`.
+pub fn Arc.closest_to(self, point: Point) -> Point {
+  is_alongside = @from.cross(point).dot(@left) > 0.0 and point.cross(@to).dot(@left) > 0.0
+  if is_alongside and (point - @left.scale(point.dot(@left))).normalize() is some(foot) {
+    return foot
+  }
+
+  if (point - @from).length_squared() <= (point - @to).length_squared() { @from } else { @to }
+}
