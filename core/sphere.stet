@@ -8,6 +8,11 @@ pub const earth_radius = 6_371_008.8
 
 pub type Point = Vec3<F64>
 
+// Longitudes may be written from -180 to 180, or from 0 to 360. NaN is refused.
+pub fn is_on_globe(latitude: F64, longitude: F64) -> Bool {
+  -90.0 <= latitude <= 90.0 and -180.0 <= longitude <= 360.0
+}
+
 // Takes degrees north and east.
 pub fn point_at(latitude: F64, longitude: F64) -> Point {
   north = latitude.to_radians()
@@ -22,7 +27,7 @@ pub fn distance(a: Point, b: Point) -> F64 { earth_radius * a.cross(b).length().
 pub type Arc { pub readonly from: Point, pub readonly to: Point, left: Vec3<F64> }
 
 // About a millimeter on the ground, in radians. That's far above rounding, and below any survey.
-pub const hair = 1.6e-10
+const hair = 1.6e-10
 
 // Returns none if the points are the same or opposite, since no one way is then the shortest.
 pub fn Arc.between(from: Point, to: Point) -> Arc? {
@@ -40,4 +45,24 @@ pub fn Arc.closest_to(self, point: Point) -> Point {
   }
 
   if (point - @from).length_squared() <= (point - @to).length_squared() { @from } else { @to }
+}
+
+// Tells whether each arc passes right through the other. Arcs that only touch don't.
+pub fn Arc.crosses(self, other: Arc) -> Bool {
+  // Two great circles meet at two opposite points. The arcs are at the same one only if each sees
+  // the other pass in the opposite direction.
+  (@sees_pass_leftward(other.from, other.to) and other.sees_pass_leftward(@to, @from))
+    or (@sees_pass_leftward(other.to, other.from) and other.sees_pass_leftward(@from, @to))
+}
+
+fn Arc.sees_pass_leftward(self, start: Point, end: Point) -> Bool {
+  start.dot(@left) < -hair and end.dot(@left) > hair
+}
+
+// Returns the signed area, in steradians, of the triangle that the arc makes with the point
+// opposite `point`. It's Van Oosterom and Strackee's formula, written in differences so that it
+// stays accurate when `point` is close to the arc.
+pub fn Arc.area_opposite(self, point: Point) -> F64 {
+  start = @from - point
+  2.0 * point.dot(start.cross(@to - @from)).atan2(start.dot(@to - point))
 }

@@ -1,0 +1,86 @@
+// The boundary of one zone: a ring of arcs, whose inside is the smaller part of the globe.
+
+import math { tau }
+import ./sphere { Arc, Point, earth_radius }
+
+// A corner of a zone, in degrees north and east.
+pub data Corner { latitude: F64, longitude: F64 }
+
+// What is wrong with a zone's corners.
+pub type Flaw =
+  | off_globe         // A latitude or a longitude is out of range, or isn't a number.
+  | too_few_corners   // There aren't three different corners.
+  | opposite_corners  // An edge joins opposite points of the globe, so it could run any way.
+  | crosses_itself    // Two edges cross, which usually means that corners are out of order.
+  | no_inside         // The edges enclose nothing, or cut the globe exactly in half.
+
+pub type Boundary { edges: List<Arc> }
+
+// Joins the corners in order, and the last to the first. They may run either way round.
+pub fn Boundary.new(corners: [Corner]) -> Boundary fails Flaw {
+  if not corners.all(corner => sphere.is_on_globe(corner.latitude, corner.longitude)) {
+    fail :off_globe
+  }
+
+  edges = join(corners.map(corner => sphere.point_at(corner.latitude, corner.longitude)))
+  if edges.size < 3 { fail :too_few_corners }
+
+  for index, edge in edges {
+    if edges[..index].any(earlier => edge.crosses(earlier)) { fail :crosses_itself }
+  }
+
+  if not has_inside(edges) { fail :no_inside }
+  Boundary { edges }
+}
+
+// Maps often repeat a corner, most of all the first one at the end, so repeats are passed over.
+fn join(points: [Point]) -> List<Arc> fails Flaw {
+  var edges = List<Arc>()
+  var from = points.last() else return edges
+  edges.reserve(points.size)
+  for to in points {
+    if Arc.between(from, to) is some(edge) {
+      edges.push(edge)
+      from = to
+    } else if from.dot(to) < 0.0 {
+      fail :opposite_corners
+    }
+  }
+
+  edges
+}
+
+// The triangles from any one point to all the edges add up to the area on one side of the ring:
+// the side that doesn't hold the point opposite. This returns the area of the side without `point`.
+fn area_away_from(edges: [Arc], point: Point) -> F64 {
+  var area = 0.0
+  for edge in edges { area += edge.area_opposite(point) }
+  area.abs()
+}
+
+const square_meter = 1.0 / (earth_radius * earth_radius)
+const hemisphere = tau
+
+fn has_inside(edges: [Arc]) -> Bool {
+  first = edges.first() else return false
+
+  // The sum is unreliable at a corner. Nobody puts one opposite this odd spot on the first edge.
+  spot = first.from.mix(first.to, 0.381966).normalize_or_zero()
+  area = area_away_from(edges, -spot)
+  smaller = min(area, 2.0 * hemisphere - area)
+  square_meter < smaller < hemisphere - 1e6 * square_meter
+}
+
+// Returns the meters from the point to the boundary, positive inside and negative outside.
+pub fn Boundary.depth(self, point: Point) -> F64 {
+  var closest = -point
+  for edge in @edges {
+    candidate = edge.closest_to(point)
+    if (candidate - point).length_squared() < (closest - point).length_squared() {
+      closest = candidate
+    }
+  }
+
+  meters = sphere.distance(point, closest)
+  if area_away_from(@edges, point) > hemisphere { meters } else { -meters }
+}

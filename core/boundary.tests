@@ -1,0 +1,110 @@
+import ./places { Place }
+
+const meters_per_degree = 111_195.08
+
+fn drawn(degrees: [(F64, F64)]) -> Boundary {
+  Boundary.new(degrees.map(((latitude, longitude)) => Corner { latitude, longitude }))
+}
+
+fn Boundary.holds(self, latitude: F64, longitude: F64) -> Bool {
+  @depth(sphere.point_at(latitude, longitude)) > 0.0
+}
+
+test "a zone across the date line holds the date line, and not the rest of the world" {
+  east = each(-179.0, 181.0)
+  zone = drawn([(70.0, 179.0), (70.0, east), (72.0, east), (72.0, 179.0)])
+  expect zone.holds(71.0, 180.0) and zone.holds(71.0, -180.0) and zone.holds(71.0, -179.5)
+  expect not zone.holds(71.0, 0.0) and not zone.holds(71.0, -178.0) and not zone.holds(-71.0, 0.0)
+}
+
+test "a zone around the pole holds it" {
+  zone = drawn([(80.0, 0.0), (80.0, 120.0), (80.0, -120.0)])
+  expect zone.holds(90.0, 0.0) and zone.holds(86.0, 180.0) and zone.holds(81.0, 0.0)
+  expect not zone.holds(-90.0, 0.0)
+
+  // An edge is a great circle, so between corners it bows toward the pole.
+  expect not zone.holds(84.0, 180.0)
+}
+
+test "a corner may be the pole itself" {
+  zone = drawn([(90.0, 0.0), (90.0, 90.0), (0.0, 90.0), (0.0, 0.0)])
+  expect zone.depth(sphere.point_at(1.0, 45.0)).is_near(meters_per_degree, 0.01)
+  expect zone.depth(sphere.point_at(89.0, -135.0)).is_near(-meters_per_degree, 0.01)
+}
+
+test "the points opposite a zone's corners and middle are outside it" {
+  zone = drawn([(10.0, 10.0), (10.0, 20.0), (20.0, 15.0)])
+  expect not zone.holds(-10.0, -170.0) and not zone.holds(-20.0, -165.0)
+  expect not zone.holds(-13.0, -165.0)
+}
+
+test "a zone may reach more than halfway round the globe" {
+  south = [(-1.0, -140.0), (-1.0, -50.0), (-1.0, 50.0), (-1.0, 140.0)]
+  zone = drawn(south + south.reversed().map(((_, longitude)) => (1.0, longitude)))
+  expect zone.holds(0.0, -90.0) and zone.holds(0.0, 90.0) and zone.holds(0.0, 0.0)
+  expect not zone.holds(0.0, 180.0) and not zone.holds(90.0, 0.0)
+}
+
+test "repeated corners and straight runs of corners are accepted" {
+  place = each(Place.all)
+  zone = Boundary.new(place.ring([
+    (0.0, 0.0),
+    (0.0, 0.0),
+    (100.0, 0.0),
+    (200.0, 0.0),
+    (300.0, 0.0),
+    (400.0, 0.0),
+    (400.0, 400.0),
+    (0.0, 0.0),
+  ]))
+  expect zone.depth(place.point(200.0, 30.0)).is_near(30.0, 0.001)
+}
+
+test "corners that make no zone are refused" {
+  for bad in [(90.1, 0.0), (0.0, -180.1), (0.0, 360.1), (F64.nan(), 0.0), (0.0, F64.infinity())] {
+    expect drawn([(1.0, 1.0), (2.0, 1.0), bad]) fails :off_globe
+  }
+
+  expect drawn([]) fails :too_few_corners
+  expect drawn([(1.0, 1.0), (2.0, 1.0), (1.0, 1.0)]) fails :too_few_corners
+  expect drawn([(0.0, 0.0), (0.0, 180.0), (45.0, 90.0)]) fails :opposite_corners
+  expect drawn([(0.0, 0.0), (1.0, 1.0), (0.0, 1.0), (1.0, 0.0)]) fails :crosses_itself
+  expect drawn([(69.0, 23.0), (69.1, 23.0), (69.2, 23.0)]) fails :no_inside
+  expect drawn([(0.0, 0.0), (0.0, 90.0), (0.0, 180.0), (0.0, -90.0)]) fails :no_inside
+}
+
+// The model: the textbook ray count and segment distance, on a flat map.
+fn flat_depth(outline: [(F64, F64)], x: F64, y: F64) -> F64 {
+  var is_inside = false, meters = F64.infinity()
+  for index, (ax, ay) in outline {
+    (bx, by) = outline[(index + 1) % outline.size]
+    (dx, dy) = (bx - ax, by - ay)
+    if (ay > y) != (by > y) and x < ax + dx * (y - ay) / dy { is_inside = not is_inside }
+    share = (((x - ax) * dx + (y - ay) * dy) / (dx * dx + dy * dy)).clamp(0.0, 1.0)
+    meters = min(meters, (x - ax - share * dx).hypot(y - ay - share * dy))
+  }
+
+  if is_inside { meters } else { -meters }
+}
+
+// A jagged ring around the middle of the map, with a corner for each spoke.
+fn star(spokes: [u8; 12]) -> List<(F64, F64)> {
+  List.filled_by(12, index => {
+    angle = F64(index) * tau / 12.0
+    meters = 50.0 + 8.0 * F64(spokes[index])
+    (meters * angle.cos(), meters * angle.sin())
+  })
+}
+
+test "depth agrees with a flat map, anywhere and either way round" (
+  place: Place,
+  spokes: [u8; 12],
+  is_clockwise: Bool,
+  spots: List<(i8, i8)>,
+) {
+  outline = if is_clockwise { star(spokes).reversed() } else { star(spokes) }
+  zone = Boundary.new(place.ring(outline))
+  for (x, y) in outline + spots.map(((x, y)) => (20.0 * F64(x), 20.0 * F64(y))) {
+    expect zone.depth(place.point(x, y)).is_near(flat_depth(outline, x, y), 0.005)
+  }
+}
