@@ -1,0 +1,77 @@
+// Decides, for one zone, when the fixes have shown that the animal is really on the other side.
+//
+// A crossing takes three clear fixes beyond the boundary, spread over a minute or more, with no fix
+// back on the old side between them.
+
+export const fixes_to_confirm = 3
+
+// Fixes that are seconds apart tend to share one error, such as an echo from a cliff.
+export const seconds_to_confirm = 60
+
+// Even with a perfect fix, an animal that shifts this many meters hasn't gone anywhere.
+const least_margin = 15.0
+
+// Returns how many meters from a fix the animal might be, given the fix's estimated error.
+pub fn margin(error: F64) -> F64 { 2.0 * error + least_margin }
+
+// Where the animal is known to be. It's unknown until fixes first confirm one side.
+pub type Presence = unknown | inside | outside
+
+// What one fix confirmed.
+pub type Change =
+  | nothing
+  | entered
+  | left
+  | found_inside  // Its presence was unknown, so it may have been there all along.
+  | found_outside
+
+pub type Side = inside | outside
+
+pub table Side.presence(self) -> Presence {
+  :inside  => :inside
+  :outside => :outside
+}
+
+// What one fix says about one zone. It's clear if the boundary is beyond the fix's margin.
+pub data Sighting { side: Side, is_clear: Bool, time: Moment }
+
+// `depth` is the meters from the fix to the boundary, positive inside.
+pub fn Sighting.new(depth: F64, error: F64, time: Moment) -> Sighting {
+  claim (result.side == :inside) == (depth > 0.0) and result.time == time
+  claim result.is_clear == (depth.abs() > 2.0 * error + 15.0)
+
+  side: Side = if depth > 0.0 { :inside } else { :outside }
+  Sighting { side, is_clear: depth.abs() > margin(error), time }
+}
+
+// The clear fixes on one side, since the last fix of any kind on the other. Counting stops when
+// there are enough.
+pub data Run { side: Side, fixes: Int, since: Moment } where 1 <= fixes <= fixes_to_confirm
+
+pub data Tally { presence: Presence = :unknown, run: Run? = none }
+
+// Returns the tally with one more fix taken into account.
+pub fn Tally.after(self, sighting: Sighting) -> Tally {
+  claim result.presence == @presence
+    or (sighting.is_clear and result.presence == sighting.side.presence())
+
+  Sighting { side, is_clear, time } = sighting
+  unbroken = if @run is some(run) and run.side == side { @run } else { none }
+  if not is_clear { return Tally { presence: @presence, run: unbroken } }
+
+  run = match unbroken {
+    some(earlier) => Run { ..earlier, fixes: min(earlier.fixes + 1, fixes_to_confirm) }
+    none => Run { side, fixes: 1, since: time }
+  }
+
+  is_confirmed = run.fixes == fixes_to_confirm and time - run.since >= seconds_to_confirm * 1s
+  Tally { presence: if is_confirmed { side.presence() } else { @presence }, run }
+}
+
+pub table change(before: Presence, after: Presence) -> Change {
+  :outside | :inside  => :entered
+  :inside  | :outside => :left
+  :unknown | :inside  => :found_inside
+  :unknown | :outside => :found_outside
+  _        | _        => :nothing
+}
