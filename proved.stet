@@ -1,0 +1,128 @@
+// The rules in NOTES.md that span several fixes, proved for one zone's tally. The claims on
+// `Watch.observe` say that each zone's tally moves in just this way.
+
+import ./core/evidence { Side, Sighting, Tally }
+
+// The tally after all of these fixes, oldest first.
+spec fn replay(start: Tally, sightings: [Sighting]) -> Tally {
+  last = sightings.last() else return start
+  replay(start, sightings[..sightings.size - 1]).after(last)
+}
+
+spec fn clear_fixes(sightings: [Sighting], side: Side) -> Int {
+  sightings.count(sighting => sighting.is_clear and sighting.side == side)
+}
+
+spec fn counted(tally: Tally, side: Side) -> Int {
+  if tally.run is some(run) and run.side == side { run.fixes } else { 0 }
+}
+
+// Rule 1. However long the animal dozes where no fix is clear, nothing changes.
+pub proof fn dozing_changes_nothing(start: Tally, sightings: [Sighting]) {
+  require every sighting in sightings { not sighting.is_clear }
+
+  claim replay(start, sightings).presence == start.presence
+
+  if sightings.size > 0 {
+    dozing_changes_nothing(start, sightings[..sightings.size - 1])
+  }
+}
+
+// Rule 2. One wild fix, or even two, can't put the animal on a side, whatever else comes with them.
+pub proof fn wild_fixes_move_nobody(start: Tally, sightings: [Sighting], side: Side) {
+  require start.presence != side.presence() and counted(start, side) == 0
+  require clear_fixes(sightings, side) <= 2
+
+  claim replay(start, sightings).presence != side.presence()
+  claim counted(replay(start, sightings), side) <= clear_fixes(sightings, side)
+
+  if sightings.size > 0 {
+    wild_fixes_move_nobody(start, sightings[..sightings.size - 1], side)
+  }
+}
+
+// Rule 2 holds afresh after any fix on the other side, such as the one that confirmed a crossing.
+pub proof fn one_fix_clears_the_count(start: Tally, sighting: Sighting, side: Side) {
+  require sighting.side != side
+
+  claim counted(start.after(sighting), side) == 0
+}
+
+// Rule 3. Whatever came before, the animal is on the new side by the third clear fix there, if that
+// is a minute after the first. Unclear fixes on that side may come between them.
+pub proof fn crossing_is_prompt(
+  start: Tally,
+  first: Sighting,
+  between: [Sighting],
+  last: Sighting,
+) {
+  require if start.run is some(run) { run.since <= first.time }
+  require first.is_clear and last.is_clear and clear_fixes(between, first.side) >= 1
+  require last.side == first.side and every sighting in between { sighting.side == first.side }
+  require last.time - first.time >= 1m
+
+  claim replay(start.after(first), between).after(last).presence == first.side.presence()
+
+  run_goes_on(start.after(first), between, first.side, first.time)
+}
+
+proof fn run_goes_on(start: Tally, sightings: [Sighting], side: Side, since: Moment) {
+  require start.run is some(run) and run.side == side and run.since <= since
+  require every sighting in sightings { sighting.side == side }
+
+  claim replay(start, sightings).run is some(run) and run.side == side and run.since <= since
+  claim counted(replay(start, sightings), side) >= min(3, 1 + clear_fixes(sightings, side))
+
+  if sightings.size > 0 {
+    run_goes_on(start, sightings[..sightings.size - 1], side, since)
+  }
+}
+
+// Rule 4. Once the animal is on a side, no more fixes on that side can make another report.
+pub proof fn crossing_is_told_once(start: Tally, sightings: [Sighting], side: Side) {
+  require start.presence == side.presence()
+  require every sighting in sightings { sighting.side == side }
+
+  claim evidence.change(start.presence, replay(start, sightings).presence) == :nothing
+  claim replay(start, sightings).presence == start.presence
+
+  if sightings.size > 0 {
+    crossing_is_told_once(start, sightings[..sightings.size - 1], side)
+  }
+}
+
+// `leader` is at least as far along toward `side` as `follower` is.
+spec fn leads(leader: Tally, follower: Tally, side: Side, now: Moment) -> Bool {
+  (follower.presence != side.presence() or leader.presence == side.presence())
+    and counted(leader, side) >= counted(follower, side)
+    and start_of(leader, side, now) <= start_of(follower, side, now) <= now
+}
+
+spec fn start_of(tally: Tally, side: Side, now: Moment) -> Moment {
+  if tally.run is some(run) and run.side == side { run.since } else { now }
+}
+
+spec fn are_nested(inner: Tally, outer: Tally, now: Moment) -> Bool {
+  leads(outer, inner, :inside, now) and leads(inner, outer, :outside, now)
+}
+
+// Rule 5. A fix is always at least as deep in a zone as in one that it surrounds. So tallies that
+// start out nested stay nested, and the animal is never in the inner zone alone.
+pub proof fn zones_stay_nested(
+  inner: Tally,
+  outer: Tally,
+  inner_depth: F64,
+  outer_depth: F64,
+  error: F64,
+  then: Moment,
+  now: Moment,
+) {
+  require are_nested(inner, outer, then) and then <= now and inner_depth <= outer_depth
+
+  spec next_inner = inner.after(Sighting(inner_depth, error, now))
+  spec next_outer = outer.after(Sighting(outer_depth, error, now))
+  claim are_nested(next_inner, next_outer, now)
+  claim if next_inner.presence == :inside { next_outer.presence == :inside }
+}
+
+pub proof fn zones_start_nested(now: Moment) { claim are_nested(Tally {}, Tally {}, now) }
