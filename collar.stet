@@ -1,2 +1,105 @@
 // Tells a tracking collar which grazing zones a reindeer is in, when it has really crossed a
 // boundary, and how soon it might reach the next.
+
+// A panic would take the collar's firmware down with it.
+must not panic
+
+import ./core/boundary { Boundary, Corner, Flaw }
+import ./core/evidence { Change, Presence, Sighting, Tally }
+import ./core/sphere
+
+// A zone's corners, in order, either way round. Its edges are great circles, and its inside is the
+// smaller part of the globe. Zones may nest and overlap.
+pub data Outline { corners: [Corner] }
+
+// `zone` is the position of the first outline that was refused.
+pub data BadZone { zone: Size, flaw: Flaw }
+
+// One reading from the receiver.
+pub data Fix {
+  time_ms: Int,    // Milliseconds from any starting point, as long as it's always the same one.
+  latitude: F64,   // Degrees north.
+  longitude: F64,  // Degrees east.
+  error: F64,      // The radius in meters that holds the true position about two times in three.
+}
+
+// Why a fix was refused. A refused fix changes nothing.
+pub type BadFix =
+  | bad_position  // The latitude or the longitude is out of range, or isn't a number.
+  | bad_error     // The error is negative, is larger than the globe, or isn't a number.
+  | bad_time      // The time is more than 18,000 years from its starting point.
+  | stale         // The time has been covered already, so the fix would count twice.
+
+// Where the animal stands with one zone, and what the last fix that wasn't refused changed.
+pub data Status { presence: Presence, change: Change }
+
+pub data Report {
+  // How many zones this fix changed. The status of each zone says how.
+  changes: Int,
+  // The fix is clearly on a side that isn't confirmed yet, so it's worth taking another soon.
+  is_checking: Bool,
+}
+
+type Zone { boundary: Boundary, tally: Tally = Tally {}, change: Change = :nothing }
+
+fn Zone.record(edit self, sighting: Sighting) {
+  before = @tally.presence
+  @tally = @tally.after(sighting)
+  @change = evidence.change(before, @tally.presence)
+}
+
+// Follows one animal.
+pub type Watch { zones: List<Zone>, latest: Moment? = none }
+
+// Begins a watch, with its own copy of the boundaries. A zone is known by its position here.
+export fn Watch.new(outlines: [Outline]) -> Watch fails BadZone {
+  claim if succeeds {
+    result.zones.size == outlines.size and every zone in result.zones { zone.tally == Tally {} }
+  }
+
+  var zones = List<Zone>()
+  zones.reserve(outlines.size)
+  for index, outline in outlines {
+    ring = Boundary.new(outline.corners) catch flaw { fail BadZone { zone: index, flaw } }
+    zones.push(Zone { boundary: ring })
+  }
+
+  Watch { zones }
+}
+
+// Half of the way round the globe, in meters, rounded up.
+const largest_error = 20_016_000.0
+
+// Takes the next fix. If the report counts any changes, read them from `status` before the next.
+export fn Watch.observe(edit self, fix: Fix) -> Report fails BadFix {
+  claim never allocates
+  claim if fails { identical(self, old self) }
+
+  if not sphere.is_on_globe(fix.latitude, fix.longitude) { fail :bad_position }
+  if not 0.0 <= fix.error <= largest_error { fail :bad_error }
+  time = Moment.checked_from_ms(fix.time_ms) else fail :bad_time
+  if @latest is some(latest) and time <= latest { fail :stale }
+
+  @latest = time
+  point = sphere.point_at(fix.latitude, fix.longitude)
+  var changes = 0, is_checking = false
+  for edit zone in @zones {
+    sighting = Sighting(zone.boundary.depth(point), fix.error, time)
+    zone.record(sighting)
+    if zone.change != :nothing { changes += 1 }
+    if sighting.is_clear and zone.tally.presence != sighting.side.presence() { is_checking = true }
+  }
+
+  Report { changes, is_checking }
+}
+
+// Returns none if there is no such zone.
+export fn Watch.status(self, zone: Int) -> Status? {
+  claim (result is not none) == (0 <= zone < @zones.size)
+  claim if result is some(status) {
+    status.presence == @zones[zone].tally.presence and status.change == @zones[zone].change
+  }
+
+  found = try @zones.get(zone)
+  Status { presence: found.tally.presence, change: found.change }
+}
