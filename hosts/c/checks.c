@@ -1,0 +1,109 @@
+// Tests the built library through its C header.
+#include "collar.h"
+
+#include <math.h>
+#include <stdio.h>
+#include <stdlib.h>
+#include <time.h>
+
+#define CHECK(condition) \
+  do { \
+    if (!(condition)) { \
+      fprintf(stderr, "%s:%d: failed: %s\n", __FILE__, __LINE__, #condition); \
+      exit(1); \
+    } \
+  } while (0)
+
+static collar_Watch watch_over(const collar_Corner *corners, size_t count) {
+  collar_Outline outline = {.corners = {corners, count}};
+  collar_WatchOrBadZone made = collar_Watch_new((collar_OutlineSlice){&outline, 1});
+  CHECK(made.kind == collar_WatchOrBadZone_ok);
+  return made.ok;
+}
+
+static collar_ReportOrBadFix offer(collar_Watch *watch, int64_t minute, double lat, double lon) {
+  collar_Fix fix = {.time_ms = minute * 60000, .latitude = lat, .longitude = lon, .error = 10};
+  return collar_Watch_observe(watch, &fix);
+}
+
+static collar_Report observe(collar_Watch *watch, int64_t minute, double lat, double lon) {
+  collar_ReportOrBadFix outcome = offer(watch, minute, lat, lon);
+  CHECK(outcome.kind == collar_ReportOrBadFix_ok);
+  return outcome.ok;
+}
+
+static const collar_Corner wrangel[] = {{71, 179.9}, {71, -179.9}, {71.1, -179.9}, {71.1, 179.9}};
+
+static void a_walk_over_the_date_line_enters_and_leaves_once(void) {
+  collar_Watch watch = watch_over(wrangel, 4);
+  const collar_Change expected[] = {
+    [2] = collar_Change_found_outside, [7] = collar_Change_entered, [27] = collar_Change_left,
+    [39] = collar_Change_nothing,
+  };
+
+  for (int step = 0; step < 40; step++) {
+    collar_Report report = observe(&watch, step * 10, 71.05, remainder(179.855 + step * 0.01, 360));
+    CHECK(report.changes == (expected[step] != collar_Change_nothing));
+    CHECK(collar_Watch_status(&watch, 0).value.change == expected[step]);
+  }
+
+  CHECK(!collar_Watch_status(&watch, 1).is_some);
+  collar_drop_Watch(&watch);
+}
+
+static void check_refused(collar_ReportOrBadFix outcome, collar_BadFix reason) {
+  CHECK(outcome.kind == collar_ReportOrBadFix_failed && outcome.failed == reason);
+}
+
+static void bad_input_is_refused_and_does_not_abort(void) {
+  collar_Corner broken[] = {{71, 23}, {NAN, 23}, {71, 24}};
+  collar_Outline outlines[] = {{.corners = {wrangel, 4}}, {.corners = {broken, 3}}};
+  collar_WatchOrBadZone made = collar_Watch_new((collar_OutlineSlice){outlines, 2});
+  CHECK(made.kind == collar_WatchOrBadZone_failed);
+  CHECK(made.failed.zone == 1 && made.failed.flaw == collar_Flaw_off_globe);
+
+  collar_Watch watch = watch_over(wrangel, 4);
+  observe(&watch, 0, 71, 23);
+  check_refused(offer(&watch, 0, 71, 23), collar_BadFix_stale);
+  check_refused(offer(&watch, 1, 71, INFINITY), collar_BadFix_bad_position);
+  check_refused(collar_Watch_observe(&watch, &(collar_Fix){.error = NAN}), collar_BadFix_bad_error);
+  check_refused(collar_Watch_observe(&watch, &(collar_Fix){.time_ms = INT64_MAX}),
+                collar_BadFix_bad_time);
+  collar_drop_Watch(&watch);
+}
+
+static double seconds_since(clock_t start) { return (double)(clock() - start) / CLOCKS_PER_SEC; }
+
+// The animal walks over the pole, through a ragged zone of far more corners than a herder draws.
+static void a_huge_zone_around_the_pole_works(void) {
+  enum { corner_count = 20000, fix_count = 2000 };
+  static collar_Corner corners[corner_count];
+  for (int i = 0; i < corner_count; i++) {
+    corners[i] = (collar_Corner){89.5 + 0.001 * sin(i * 0.1), i * 360.0 / corner_count};
+  }
+
+  clock_t start = clock();
+  collar_Watch watch = watch_over(corners, corner_count);
+  printf("%d corners: %.2f s to load, ", corner_count, seconds_since(start));
+
+  start = clock();
+  int64_t changes = 0;
+  for (int step = 0; step < fix_count; step++) {
+    double past_pole = 2.0 * step / fix_count - 1;
+    changes += observe(&watch, step, 90 - fabs(past_pole), past_pole < 0 ? 30 : -150).changes;
+    if (past_pole == 0) {
+      CHECK(collar_Watch_status(&watch, 0).value.presence == collar_Presence_inside);
+    }
+  }
+
+  printf("%.2f ms a fix\n", 1000 * seconds_since(start) / fix_count);
+  CHECK(changes == 3);  // It was found outside, entered and left.
+  collar_drop_Watch(&watch);
+}
+
+int main(void) {
+  a_walk_over_the_date_line_enters_and_leaves_once();
+  bad_input_is_refused_and_does_not_abort();
+  a_huge_zone_around_the_pole_works();
+  return 0;
+}
