@@ -12,3 +12,9 @@
 5. An animal in a zone is also in every zone that surrounds that one.
 6. A zone works the same anywhere on the globe, even across the date line or around a pole.
 7. A track that is too sparse gets no prediction, and the library says so.
+
+## Other rules
+- A fix dated the same as the last one, or no later than the one before that, is refused as stale.
+- A fix dated between the last two is taken, since the last one's date was probably wild. Unconfirmed evidence is then dropped.
+- A jump is a fix that would take more than 25 m/s to reach, after allowing both margins. The fix after a jump is never one, so an animal on a truck is reported within six fixes.
+- Any fix back on the old side starts the count for a crossing over, even a vague or a wild one.

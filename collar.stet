@@ -6,6 +6,7 @@ must not panic
 
 import ./core/boundary { Boundary, Corner, Flaw }
 import ./core/evidence { Change, Presence, Sighting, Tally }
+import ./core/gate { Gate, Position }
 import ./core/sphere
 
 // A zone's corners, in order, either way round. Its edges are great circles, and its inside is the
@@ -36,7 +37,9 @@ pub data Status { presence: Presence, change: Change }
 pub data Report {
   // How many zones this fix changed. The status of each zone says how.
   changes: Int,
-  // The fix is clearly on a side that isn't confirmed yet, so it's worth taking another soon.
+  // No reindeer could have got here from the last fix, so this one doesn't count toward a crossing.
+  is_jump: Bool,
+  // The fix is a jump, or is clearly on a side that isn't confirmed yet. Take another one soon.
   is_checking: Bool,
 }
 
@@ -49,7 +52,7 @@ fn Zone.record(edit self, sighting: Sighting) {
 }
 
 // Follows one animal.
-pub type Watch { zones: List<Zone>, latest: Moment? = none }
+pub type Watch { zones: List<Zone>, gate: Gate = Gate() }
 
 // Begins a watch, with its own copy of the boundaries. A zone is known by its position here.
 export fn Watch.new(outlines: [Outline]) -> Watch fails BadZone {
@@ -78,19 +81,38 @@ export fn Watch.observe(edit self, fix: Fix) -> Report fails BadFix {
   if not sphere.is_on_globe(fix.latitude, fix.longitude) { fail :bad_position }
   if not 0.0 <= fix.error <= largest_error { fail :bad_error }
   time = Moment.checked_from_ms(fix.time_ms) else fail :bad_time
-  if @latest is some(latest) and time <= latest { fail :stale }
+  if @gate.is_stale(time) { fail :stale }
 
-  @latest = time
   point = sphere.point_at(fix.latitude, fix.longitude)
-  var changes = 0, is_checking = false
+  verdict = @gate.admit(Position { time, point, margin: evidence.margin(fix.error) })
+  if verdict == :rewound { drop_runs(edit @zones) }
+
+  // A jump can't be clear, but it can still break a run. It may be the one honest fix among wild
+  // ones.
+  is_jump = verdict == :jump
+  error = if is_jump { F64.infinity() } else { fix.error }
+
+  var changes = 0, is_checking = is_jump
   for edit zone in @zones {
-    sighting = Sighting(zone.boundary.depth(point), fix.error, time)
+    sighting = Sighting(zone.boundary.depth(point), error, time)
     zone.record(sighting)
     if zone.change != :nothing { changes += 1 }
     if sighting.is_clear and zone.tally.presence != sighting.side.presence() { is_checking = true }
   }
 
-  Report { changes, is_checking }
+  Report { changes, is_jump, is_checking }
+}
+
+// Call this after setting the collar's clock back, or its fixes would be refused as stale. It
+// forgets the fixes so far, and keeps which zones the animal is in.
+export fn Watch.forget_fixes(edit self) {
+  drop_runs(edit @zones)
+  @gate = Gate()
+}
+
+// A run is timed from its first fix, so it means nothing once the clock has gone back.
+fn drop_runs(edit zones: [Zone]) {
+  for edit zone in zones { zone.tally.run = none }
 }
 
 // Returns none if there is no such zone.

@@ -88,6 +88,48 @@ test "a fix that is given again is refused" {
   expect trial.watch.observe(again) fails :stale
 }
 
+test "a few wild fixes that no animal could have made report nothing" {
+  var trial = settled(:kautokeino)
+  trial.walk([9000.0, -20_000.0, 30_000.0, 70_000.0, 1100.0, 1100.0], 60)
+  expect trial.log.is_empty()
+}
+
+test "an honest fix among wild ones counts against them, even as a jump" {
+  var trial = settled(:kautokeino)
+  trial.walk([9000.0], 3600)
+  trial.walk([1100.0, 9000.0, 1100.0, 9000.0, 1100.0, 9000.0], 60)
+  expect trial.log.is_empty()
+}
+
+test "a sprint is no jump, but anything much faster is" {
+  var trial = settled(:kautokeino)
+  expect not trial.watch.observe(trial.fix_at(1860, 1100.0 + 1560.0)).is_jump
+  report = trial.watch.observe(trial.fix_at(1920, 1100.0 + 1560.0 + 1580.0))
+  expect report.is_jump and report.is_checking
+}
+
+test "an animal that is driven off on a truck is still reported" {
+  var trial = settled(:kautokeino)
+  trial.walk([3100.0, 5100.0, 7100.0, 9100.0, 11_100.0, 13_100.0], 60)
+  expect trial.log == ["left 0 at 13100"]
+}
+
+test "one fix that is dated years ahead doesn't deafen the watch" {
+  var trial = settled(:kautokeino)
+  _ = trial.watch.observe(trial.fix_at(620_000_000, 900.0))
+  trial.walk([900.0, 800.0, 700.0])
+  expect trial.log == ["entered 1 at 700"]
+}
+
+test "setting the clock back keeps the zones, and drops unconfirmed evidence" {
+  var trial = settled(:kautokeino)
+  trial.walk([900.0, 900.0])
+  trial.watch.forget_fixes()
+  trial.seconds = 0
+  trial.walk([900.0, 800.0, 700.0])
+  expect trial.log == ["entered 1 at 700"]
+}
+
 test "a refused zone is named" {
   good = Place.kautokeino.square(100.0)
   expect Watch.new([Outline { corners: good }, Outline { corners: good[..2] }]) fails BadZone {
