@@ -1,0 +1,68 @@
+import ./places { Place }
+
+// Makes a track from seconds, meters east and meters north. Each fix has a margin of 35 meters.
+fn tracked(place: Place, fixes: [(Int, F64, F64)]) -> Track {
+  var track = Track()
+  for (seconds, east, north) in fixes {
+    time = Moment.from_seconds(seconds)
+    track.add(Position { time, point: place.point(east, north), margin: 35.0 })
+  }
+
+  track
+}
+
+// The motion of an animal whose fixes are `interval` seconds apart, at these meters east.
+fn motion_of(interval: Int, easts: [F64]) -> Motion {
+  tracked(:kautokeino, List.filled_by(easts.size, i => (i * interval, easts[i], 0.0))).motion()
+}
+
+fn is_moving_at(motion: Motion, speed: F64) -> Bool {
+  motion is :moving(velocity) and velocity.length().is_near(speed, 0.001)
+}
+
+test "too few, too old or too close together is too sparse" {
+  expect motion_of(600, []) is :too_sparse
+  expect motion_of(600, [0.0, 600.0]) is :too_sparse
+  expect motion_of(5401, [0.0, 600.0, 1200.0, 1800.0]) is :too_sparse
+  expect motion_of(29, [0.0, 290.0, 580.0]) is :too_sparse
+  expect is_moving_at(motion_of(5400, [0.0, 540.0, 1080.0]), 0.1)
+  expect is_moving_at(motion_of(30, [0.0, 300.0, 600.0]), 10.0)
+}
+
+test "a steady walk gives its velocity, anywhere" (place: Place, east: i8, north: i8) {
+  (x, y) = (F64(east) * 10.0, F64(north) * 10.0 + 5.0)
+  motion = tracked(place, [(0, -x, -y), (400, -0.6 * x, -0.6 * y), (1000, 0.0, 0.0)]).motion()
+  expected = (place.point(x, y) - place.point(0.0, 0.0)).scale(sphere.earth_radius / 1000.0)
+  match motion {
+    :moving(velocity) => expect (velocity - expected).length() < 0.001
+    :resting => expect x.hypot(y) < 50.0
+    else => expect false
+  }
+}
+
+test "jitter is resting, and so is a halt after a walk" {
+  expect motion_of(600, [0.0, 12.0, -9.0, 4.0, -14.0, 8.0, 0.0, 11.0, -6.0]) is :resting
+  expect motion_of(600, [0.0, 900.0, 1800.0, 2700.0, 2705.0, 2698.0]) is :resting
+}
+
+test "a slow drift shows once there are enough fixes" {
+  expect motion_of(600, [0.0, 12.0, 24.0]) is :resting
+  expect is_moving_at(motion_of(600, [0.0, 12.0, 24.0, 36.0, 48.0, 60.0]), 0.02)
+}
+
+test "a fix every second is thinned, and still gives a speed" {
+  expect is_moving_at(motion_of(1, List.filled_by(each(200, 211), i => F64(i))), 1.0)
+}
+
+test "a wild fix is erratic until three fixes have followed it" {
+  easts = [0.0, 600.0, 1200.0, 9000.0, 2400.0, 3000.0, 3600.0]
+  expect motion_of(600, easts[..each(4, 5, 6)]) is :erratic
+  expect is_moving_at(motion_of(600, easts), 1.0)
+}
+
+test "a vague fix barely bends the course" {
+  var track = tracked(:kautokeino, [(0, 0.0, 0.0), (600, 600.0, 0.0)])
+  point = Place.kautokeino.point(2000.0, 900.0)
+  track.add(Position { time: Moment.from_seconds(1200), point, margin: 5000.0 })
+  expect is_moving_at(track.motion(), 1.0)
+}
