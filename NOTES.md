@@ -18,3 +18,4 @@
 - A fix dated between the last two is taken, since the last one's date was probably wild. Unconfirmed evidence is then dropped.
 - A jump is a fix that would take more than 25 m/s to reach, after allowing both margins. The fix after a jump is never one, so an animal on a truck is reported within six fixes.
 - Any fix back on the old side starts the count for a crossing over, even a vague or a wild one.
+- A forecast runs from the latest fix along a great circle, to the boundary itself. The crossing is confirmed later than that.

@@ -7,7 +7,8 @@ must not panic
 import ./core/boundary { Boundary, Corner, Flaw }
 import ./core/evidence { Change, Presence, Sighting, Tally }
 import ./core/gate { Gate, Position }
-import ./core/sphere
+import ./core/sphere { Point }
+import ./core/track { Motion, Track }
 
 // A zone's corners, in order, either way round. Its edges are great circles, and its inside is the
 // smaller part of the globe. Zones may nest and overlap.
@@ -34,6 +35,19 @@ pub type BadFix =
 // Where the animal stands with one zone, and what the last fix that wasn't refused changed.
 pub data Status { presence: Presence, change: Change }
 
+// The boundary that is closest to the fix, in any direction.
+pub data Nearest { zone: Size, meters: F64 }
+
+// The first boundary on the animal's course, and how far off it is at the present speed.
+pub data Arrival { zone: Size, meters: F64, seconds: F64 }
+
+pub type Forecast =
+  | too_sparse     // There aren't three fixes from the last three hours that span a minute.
+  | erratic        // The last fixes don't lie along any one course.
+  | resting        // The fixes move no more than their errors explain.
+  | nothing_ahead  // The course meets no boundary within a day.
+  | arrival(Arrival)
+
 pub data Report {
   // How many zones this fix changed. The status of each zone says how.
   changes: Int,
@@ -41,6 +55,9 @@ pub data Report {
   is_jump: Bool,
   // The fix is a jump, or is clearly on a side that isn't confirmed yet. Take another one soon.
   is_checking: Bool,
+  // This is none only if there are no zones.
+  nearest: Nearest?,
+  forecast: Forecast,
 }
 
 type Zone { boundary: Boundary, tally: Tally = Tally {}, change: Change = :nothing }
@@ -52,7 +69,7 @@ fn Zone.record(edit self, sighting: Sighting) {
 }
 
 // Follows one animal.
-pub type Watch { zones: List<Zone>, gate: Gate = Gate() }
+pub type Watch { zones: List<Zone>, gate: Gate = Gate(), track: Track = Track() }
 
 // Begins a watch, with its own copy of the boundaries. A zone is known by its position here.
 export fn Watch.new(outlines: [Outline]) -> Watch fails BadZone {
@@ -84,23 +101,59 @@ export fn Watch.observe(edit self, fix: Fix) -> Report fails BadFix {
   if @gate.is_stale(time) { fail :stale }
 
   point = sphere.point_at(fix.latitude, fix.longitude)
-  verdict = @gate.admit(Position { time, point, margin: evidence.margin(fix.error) })
-  if verdict == :rewound { drop_runs(edit @zones) }
+  position = Position { time, point, margin: evidence.margin(fix.error) }
+  verdict = @gate.admit(position)
+  if verdict == :rewound {
+    drop_runs(edit @zones)
+    @track = Track()
+  }
+
+  is_jump = verdict == :jump
+  if not is_jump { @track.add(position) }
 
   // A jump can't be clear, but it can still break a run. It may be the one honest fix among wild
   // ones.
-  is_jump = verdict == :jump
   error = if is_jump { F64.infinity() } else { fix.error }
 
-  var changes = 0, is_checking = is_jump
-  for edit zone in @zones {
-    sighting = Sighting(zone.boundary.depth(point), error, time)
+  var changes = 0, is_checking = is_jump, nearest: Nearest? = none
+  for index, edit zone in @zones {
+    depth = zone.boundary.depth(point)
+    sighting = Sighting(depth, error, time)
     zone.record(sighting)
     if zone.change != :nothing { changes += 1 }
     if sighting.is_clear and zone.tally.presence != sighting.side.presence() { is_checking = true }
+    if depth.abs() < (nearest?.meters else F64.infinity()) {
+      nearest = Nearest { zone: index, meters: depth.abs() }
+    }
   }
 
-  Report { changes, is_jump, is_checking }
+  forecast = if is_jump { Forecast.erratic } else { predict(@zones, point, @track.motion()) }
+  Report { changes, is_jump, is_checking, nearest, forecast }
+}
+
+// No reindeer holds a course for longer than a day.
+const horizon_seconds = 86_400.0
+
+fn predict(zones: [Zone], point: Point, motion: Motion) -> Forecast {
+  velocity = match motion {
+    :too_sparse => return :too_sparse
+    :erratic => return :erratic
+    :resting => return :resting
+    :moving(moving) => moving
+  }
+
+  heading = velocity.normalize_or_zero()
+  var forecast = Forecast.nothing_ahead, soonest = horizon_seconds
+  for index, zone in zones {
+    meters = zone.boundary.distance_ahead(point, heading) else continue
+    seconds = meters / velocity.length()
+    if seconds < soonest {
+      soonest = seconds
+      forecast = :arrival(Arrival { zone: index, meters, seconds })
+    }
+  }
+
+  forecast
 }
 
 // Call this after setting the collar's clock back, or its fixes would be refused as stale. It
@@ -108,6 +161,7 @@ export fn Watch.observe(edit self, fix: Fix) -> Report fails BadFix {
 export fn Watch.forget_fixes(edit self) {
   drop_runs(edit @zones)
   @gate = Gate()
+  @track = Track()
 }
 
 // A run is timed from its first fix, so it means nothing once the clock has gone back.

@@ -1,7 +1,13 @@
 import ./core/places { Place }
 
 // A watch over a range that reaches 5 km from the place, and a calving ground that reaches 1 km.
-type Trial { place: Place, watch: Watch, seconds: Int = 0, log: List<Text> = [] }
+type Trial {
+  place: Place,
+  watch: Watch,
+  seconds: Int = 0,
+  log: List<Text> = [],
+  report: Report? = none,
+}
 
 fn Trial.new(place: Place) -> Trial {
   range = place.square(5000.0)
@@ -20,6 +26,7 @@ fn Trial.walk(edit self, easts: [F64], interval: Int = 600, error: F64 = 10.0) {
     @seconds += interval
     fix = @fix_at(@seconds, east, error)
     report = @watch.observe(fix)
+    @report = report
     logged = @log.size
     for zone in 0..2 {
       status = @watch.status(zone) else panic("there are two zones")
@@ -140,6 +147,58 @@ test "a refused zone is named" {
 
 test "a watch may have no zones" {
   var watch = Watch.new([])
-  expect watch.observe(Fix { time_ms: 0, latitude: 0.0, longitude: 0.0, error: 0.0 }).changes == 0
+  report = watch.observe(Fix { time_ms: 0, latitude: 0.0, longitude: 0.0, error: 0.0 })
+  expect report.changes == 0 and report.nearest is none
   expect watch.status(each(-1, 0)) is none
+}
+
+fn forecast_after(place: Place, easts: [F64], interval: Int = 600) -> Forecast {
+  var trial = Trial(place)
+  trial.walk(easts, interval)
+  trial.report?.forecast else panic("no fixes")
+}
+
+fn is_arrival(forecast: Forecast, zone: Int, meters: F64, seconds: F64) -> Bool {
+  forecast is :arrival(arrival)
+    and arrival.zone == zone
+    and arrival.meters.is_near(meters, 0.1)
+    and arrival.seconds.is_near(seconds, 0.1)
+}
+
+test "the forecast is for the first boundary ahead, and not the closest one behind" {
+  place = each(Place.all)
+  expect is_arrival(forecast_after(place, [4900.0, 4600.0, 4300.0]), 1, 3300.0, 6600.0)
+  expect is_arrival(forecast_after(place, [0.0, 600.0, 1200.0]), 0, 3800.0, 3800.0)
+  expect is_arrival(forecast_after(place, [-600.0, 0.0, 600.0]), 1, 400.0, 400.0)
+}
+
+test "when there is no arrival to predict, the forecast says why" {
+  place = each(Place.all)
+  expect forecast_after(place, [2000.0, 2600.0]) is :too_sparse
+  expect forecast_after(place, [2000.0, 2600.0, 3200.0], 4 * 3600) is :too_sparse
+  expect forecast_after(place, [2000.0, 2010.0, 1995.0]) is :resting
+  expect forecast_after(place, [2000.0, 4000.0, 2000.0]) is :erratic
+  expect forecast_after(place, [6000.0, 6600.0, 7200.0]) is :nothing_ahead
+  expect forecast_after(place, [99_000.0, 98_400.0, 97_800.0]) is :nothing_ahead
+}
+
+test "a jump gets no forecast, and doesn't spoil the next one" {
+  expect forecast_after(:wrangel, [2000.0, 2060.0, 2120.0, 50_000.0], 60) is :erratic
+  forecast = forecast_after(:wrangel, [2000.0, 2060.0, 2120.0, 50_000.0, 2240.0], 60)
+  expect is_arrival(forecast, 0, 2760.0, 2760.0)
+}
+
+test "the track starts over when the clock goes back" {
+  var trial = settled(:kautokeino)
+  if each(true, false) { trial.watch.forget_fixes() } else { trial.seconds -= 700 }
+  trial.walk([1200.0, 1300.0])
+  expect trial.report?.forecast is some(:too_sparse)
+}
+
+test "the nearest boundary is given even without a forecast" {
+  (east, zone, meters) = each((1300.0, 1, 300.0), (4500.0, 0, 500.0), (-200.0, 1, 800.0))
+  var trial = Trial(:north_pole)
+  trial.walk([east])
+  nearest = trial.report?.nearest else panic("there are zones")
+  expect nearest.zone == zone and nearest.meters.is_near(meters, 0.01)
 }

@@ -1,6 +1,7 @@
 // The boundary of one zone: a ring of arcs, whose inside is the smaller part of the globe.
 
 import math { tau }
+import vectors { Vec3 }
 import ./sphere { Arc, Point, earth_radius }
 
 // A corner of a zone, in degrees north and east.
@@ -83,4 +84,15 @@ pub fn Boundary.depth(self, point: Point) -> F64 {
 
   meters = sphere.distance(point, closest)
   if area_away_from(@edges, point) > hemisphere { meters } else { -meters }
+}
+
+// Returns the meters that a straight walk takes to meet the boundary, or none if it never does.
+pub fn Boundary.distance_ahead(self, start: Point, heading: Vec3<F64>) -> F64? {
+  var least: F64? = none
+  for edge in @edges {
+    meters = edge.distance_ahead(start, heading) else continue
+    least = min(meters, least else meters)
+  }
+
+  least
 }

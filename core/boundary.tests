@@ -108,3 +108,21 @@ test "depth agrees with a flat map, anywhere and either way round" (
     expect zone.depth(place.point(x, y)).is_near(flat_depth(outline, x, y), 0.005)
   }
 }
+
+test "a walk stays on its side until the distance ahead, and is then on the boundary" (
+  place: Place,
+  spokes: [u8; 12],
+  bearing: u8,
+) {
+  outline = star(spokes)
+  angle = F64(bearing) + 0.5
+  start = place.point(0.0, 0.0)
+  stride = place.point(angle.cos(), angle.sin()) - start
+  heading = start.cross(stride).cross(start).normalize_or_zero()
+  meters = Boundary.new(place.ring(outline)).distance_ahead(start, heading) else panic("no way out")
+  expect flat_depth(outline, meters * angle.cos(), meters * angle.sin()).abs() < 0.005
+  for step in 0..100 {
+    walked = meters * F64(step) / 100.0
+    expect flat_depth(outline, walked * angle.cos(), walked * angle.sin()) > 0.0
+  }
+}

@@ -1,6 +1,7 @@
 // Points and great-circle arcs on the globe. A point is a unit vector from the Earth's center, so
 // nothing here has a special case for the date line or the poles.
 
+import math { tau }
 import vectors { Vec3, vec3 }
 
 // The Earth's mean radius, in meters.
@@ -45,6 +46,19 @@ pub fn Arc.closest_to(self, point: Point) -> Point {
   }
 
   if (point - @from).length_squared() <= (point - @to).length_squared() { @from } else { @to }
+}
+
+// Returns the meters that a walk from `start` takes to meet the arc, or none if it never does. The
+// walk follows a great circle, and `heading` is a unit vector that is level at `start`.
+pub fn Arc.distance_ahead(self, start: Point, heading: Vec3<F64>) -> F64? {
+  leftward = start.cross(heading)
+  from_offset = @from.dot(leftward)
+  to_offset = @to.dot(leftward)
+  if (from_offset > 0.0) == (to_offset > 0.0) { return none }
+
+  meeting = @from.scale(to_offset.abs()) + @to.scale(from_offset.abs())
+  angle = meeting.dot(heading).atan2(meeting.dot(start))
+  earth_radius * if angle < 0.0 { angle + tau } else { angle }
 }
 
 // Tells whether each arc passes right through the other. Arcs that only touch don't.

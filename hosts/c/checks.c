@@ -45,6 +45,13 @@ static void a_walk_over_the_date_line_enters_and_leaves_once(void) {
     collar_Report report = observe(&watch, step * 10, 71.05, remainder(179.855 + step * 0.01, 360));
     CHECK(report.changes == (expected[step] != collar_Change_nothing));
     CHECK(collar_Watch_status(&watch, 0).value.change == expected[step]);
+    if (step < 2) CHECK(report.forecast.kind == collar_Forecast_too_sparse);
+    if (step == 2) {
+      // The fence is two and a half steps away.
+      CHECK(report.forecast.kind == collar_Forecast_arrival);
+      CHECK(fabs(report.forecast.arrival.seconds - 1500) < 1);
+      CHECK(report.nearest.is_some && fabs(report.nearest.value.meters - 902.7) < 1);
+    }
   }
 
   CHECK(!collar_Watch_status(&watch, 1).is_some);
