@@ -70,6 +70,10 @@ fn Zone.record(edit self, sighting: Sighting) {
 
 // Follows one animal.
 pub type Watch { zones: List<Zone>, gate: Gate = Gate(), track: Track = Track() }
+  // No run is dated in the future, which would hold up a crossing.
+  claim every zone in @zones {
+    if zone.tally.run is some(run) { @gate.latest is some(latest) and run.since <= latest }
+  }
 
 // Begins a watch, with its own copy of the boundaries. A zone is known by its position here.
 export fn Watch.new(outlines: [Outline]) -> Watch fails BadZone {
@@ -94,6 +98,33 @@ const largest_error = 20_016_000.0
 export fn Watch.observe(edit self, fix: Fix) -> Report fails BadFix {
   claim never allocates
   claim if fails { identical(self, old self) }
+  claim succeeds == is_acceptable(fix, old @gate)
+  claim @zones.size == old @zones.size
+
+  // Every zone counts the fix once, and its status tells just what that changed.
+  claim if succeeds {
+    every index, zone in @zones {
+      has_counted(zone, (old @zones)[index], fix, result.is_jump, old @gate)
+    }
+  }
+
+  claim if succeeds {
+    result.changes == @zones.count(zone => zone.change != :nothing)
+  }
+
+  claim if succeeds { @gate.is_stale(Moment.from_ms(fix.time_ms)) }
+
+  // Two fixes in a row are never both jumps.
+  claim if succeeds and result.is_jump { old @gate.anchor is not none and @gate.anchor is none }
+
+  // A sparse track gets no prediction, and any other isn't called sparse.
+  claim if succeeds {
+    if result.is_jump {
+      result.forecast is :erratic
+    } else {
+      (result.forecast is :too_sparse) == @track.is_sparse()
+    }
+  }
 
   if not sphere.is_on_globe(fix.latitude, fix.longitude) { fail :bad_position }
   if not 0.0 <= fix.error <= largest_error { fail :bad_error }
@@ -131,10 +162,31 @@ export fn Watch.observe(edit self, fix: Fix) -> Report fails BadFix {
   Report { changes, is_jump, is_checking, nearest, forecast }
 }
 
+spec fn is_acceptable(fix: Fix, before: Gate) -> Bool {
+  -90.0 <= fix.latitude <= 90.0
+    and -180.0 <= fix.longitude <= 360.0
+    and 0.0 <= fix.error <= 20_016_000.0
+    and Moment.checked_from_ms(fix.time_ms) is some(time)
+    and not before.is_stale(time)
+}
+
+spec fn has_counted(zone: Zone, before: Zone, fix: Fix, is_jump: Bool, old_gate: Gate) -> Bool {
+  time = Moment.checked_from_ms(fix.time_ms) else return false
+  is_rewound = old_gate.latest is some(latest) and time < latest
+  start = if is_rewound { Tally { presence: before.tally.presence } } else { before.tally }
+  depth = before.boundary.depth(sphere.point_at(fix.latitude, fix.longitude))
+  identical(zone.boundary, before.boundary)
+    and zone.tally
+      == start.after(Sighting(depth, if is_jump { F64.infinity() } else { fix.error }, time))
+    and zone.change == evidence.change(before.tally.presence, zone.tally.presence)
+}
+
 // No reindeer holds a course for longer than a day.
 const horizon_seconds = 86_400.0
 
 fn predict(zones: [Zone], point: Point, motion: Motion) -> Forecast {
+  claim (result is :too_sparse) == (motion is :too_sparse)
+
   velocity = match motion {
     :too_sparse => return :too_sparse
     :erratic => return :erratic
@@ -159,6 +211,9 @@ fn predict(zones: [Zone], point: Point, motion: Motion) -> Forecast {
 // Call this after setting the collar's clock back, or its fixes would be refused as stale. It
 // forgets the fixes so far, and keeps which zones the animal is in.
 export fn Watch.forget_fixes(edit self) {
+  claim @zones.size == old @zones.size and @gate.latest is none and @track.fixes().is_empty()
+  claim every index, zone in @zones { has_dropped_run(zone, (old @zones)[index]) }
+
   drop_runs(edit @zones)
   @gate = Gate()
   @track = Track()
@@ -166,7 +221,13 @@ export fn Watch.forget_fixes(edit self) {
 
 // A run is timed from its first fix, so it means nothing once the clock has gone back.
 fn drop_runs(edit zones: [Zone]) {
+  claim every index, zone in zones { has_dropped_run(zone, (old zones)[index]) }
+
   for edit zone in zones { zone.tally.run = none }
+}
+
+spec fn has_dropped_run(zone: Zone, before: Zone) -> Bool {
+  identical(zone, Zone { ..before, tally: Tally { presence: before.tally.presence } })
 }
 
 // Returns none if there is no such zone.

@@ -126,3 +126,15 @@ pub proof fn zones_stay_nested(
 }
 
 pub proof fn zones_start_nested(now: Moment) { claim are_nested(Tally {}, Tally {}, now) }
+
+// They also stay nested when the clock goes back, and the runs are dropped.
+pub proof fn zones_stay_nested_without_runs(inner: Tally, outer: Tally, then: Moment, now: Moment) {
+  require are_nested(inner, outer, then)
+
+  claim are_nested(Tally { presence: inner.presence }, Tally { presence: outer.presence }, now)
+}
+
+// A jump is given an infinite error, so it's never clear.
+pub proof fn jumps_are_never_clear(depth: F64, time: Moment) {
+  claim not Sighting(depth, F64.infinity(), time).is_clear
+}

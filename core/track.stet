@@ -34,8 +34,19 @@ pub fn Track.new() -> Track {
 
 pub fn Track.fixes(self) -> [Position] { @slots[..@size] }
 
+// There aren't three fixes from the last three hours that span a minute.
+pub spec fn Track.is_sparse(self) -> Bool {
+  not any oldest in 2..@size { 1m <= @slots[0].time - @slots[oldest].time <= 3h }
+}
+
 // Takes a fix that is later than all the others.
 pub fn Track.add(edit self, position: Position) {
+  claim 1 <= @size <= old @size + 1 and identical(@slots[0], position)
+  claim every index in 1..@size {
+    identical(@slots[index], (old @slots)[index]) and index < old @size
+      or identical(@slots[index], (old @slots)[index - 1])
+  }
+
   is_crowded = @size >= 2 and @slots[0].time - @slots[1].time < spacing
   if not is_crowded {
     for index in reverse 1..capacity { @slots[index] = @slots[index - 1] }
@@ -48,11 +59,12 @@ pub fn Track.add(edit self, position: Position) {
 // Fits a line to as few fixes as show movement, so that a turn is noticed soon. A slow drift takes
 // more of them to stand out from their errors.
 pub fn Track.motion(self) -> Motion {
+  claim (result is :too_sparse) == @is_sparse()
+
   var motion = Motion.too_sparse
   for count in 3..=@size {
     span = @slots[0].time - @slots[count - 1].time
-    if span > memory { break }
-    if span < shortest_span { continue }
+    if not shortest_span <= span <= memory { continue }
 
     fitted = fit(@slots[..count])
     if fitted is :erratic and motion is :resting { break }  // It moved earlier, and has stopped.
@@ -66,6 +78,8 @@ pub fn Track.motion(self) -> Motion {
 // Fits a steady velocity by least squares, trusting each fix by its margin.
 fn fit(fixes: [Position]) -> Motion {
   require fixes.size >= 1
+
+  claim result is not :too_sparse
 
   newest = fixes[0]
   var total_weight = 0.0, mean_time = 0.0, mean_place = Vec3<F64>.zero()
