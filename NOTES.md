@@ -2,6 +2,7 @@
 
 ## Open questions
 - **Should a dash through a narrow zone be reported?** Today a zone is entered only when fixes show the animal inside it for a minute. One that runs across a railway corridor between fixes enters and leaves nothing. Draw such a zone a few hundred meters wide, and wake by the forecast.
+- **May a wild fix be the last of the three that confirm a crossing?** Today it may, but only just after an honest clear fix on that side. So an animal that really crossed, and at once stepped back, can be reported as across. Asking for more would delay every real crossing.
 - **Should a collar remember its zones across a restart?** Today it doesn't. It finds the animal anew, and reports where it was found, not a crossing.
 
 ## Rules that must always hold
@@ -16,6 +17,6 @@
 ## Other rules
 - A fix dated the same as the last one, or no later than the one before that, is refused as stale.
 - A fix dated between the last two is taken, since the last one's date was probably wild. Unconfirmed evidence is then dropped.
-- A jump is a fix that would take more than 25 m/s to reach, after allowing both margins. The fix after a jump is never one, so an animal on a truck is reported within six fixes.
-- Any fix back on the old side starts the count for a crossing over, even a vague or a wild one.
+- A jump is a fix that would take more than 25 m/s to reach, after allowing both margins. The fix after a jump is never one, so an animal on a truck is still reported, if its fixes come at least once a minute.
+- Any fix back on the old side starts the count for a crossing over, even a vague or a wild one. Unclear fixes on the new side do too, if they part two clear ones by over two minutes.
 - A forecast runs from the latest fix along a great circle, to the boundary itself. The crossing is confirmed later than that.

@@ -66,6 +66,26 @@ test "one wild fix reports nothing" (place: Place, wild: i32, interval: u16) {
   expect trial.log.is_empty()
 }
 
+test "a wild fix can't complete evidence that dribbled in during a doze just over the line" {
+  var trial = settled(:kautokeino)
+  trial.walk([5040.0, 5031.0, 5031.0, 5031.0, 5045.0, 5031.0, 5026.0, 5012.0], 300)
+  trial.walk([7646.0, 4857.0, 4700.0], 300)
+  expect trial.log.is_empty()
+}
+
+test "a wild fix can't complete the evidence from minutes ago, as the animal skirts the line" {
+  var trial = settled(:kautokeino)
+  trial.walk([5037.0, 5044.0, 5029.0, 5004.0, 5004.0, 5691.0, 4990.0], 60)
+  expect trial.log.is_empty()
+}
+
+test "a crossing is confirmed even if every other fix is too vague to help" {
+  var trial = settled(:kautokeino)
+  trial.walk([2000.0])
+  for error in [10.0, 500.0, 10.0, 500.0, 10.0] { trial.walk([800.0], 60, error) }
+  expect trial.log == ["entered 1 at 800"]
+}
+
 test "vague fixes count once they are far enough from the boundary" {
   var trial = settled(:kautokeino)
   trial.walk([5500.0, 5500.0, 5500.0, 5700.0, 5700.0, 5700.0], error: 300.0)

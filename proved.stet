@@ -48,8 +48,20 @@ pub proof fn one_fix_clears_the_count(start: Tally, sighting: Sighting, side: Si
   claim counted(start.after(sighting), side) == 0
 }
 
+// Rule 2 again. A wild fix can't finish off old evidence either. The fix before the one that makes
+// a report is on the same side, and is clear too, or else the last clear one is under two minutes
+// old.
+pub proof fn deciding_fix_is_backed(start: Tally, before: Sighting, deciding: Sighting) {
+  require start.after(before).after(deciding).presence != start.after(before).presence
+
+  claim before.side == deciding.side
+  claim before.is_clear
+    or (start.run is some(run) and run.side == deciding.side and deciding.time - run.latest <= 2m)
+}
+
 // Rule 3. Whatever came before, the animal is on the new side by the third clear fix there, if that
-// is a minute after the first. Unclear fixes on that side may come between them.
+// is a minute after the first. Unclear fixes on that side may come between them, if all come
+// within two minutes.
 pub proof fn crossing_is_prompt(
   start: Tally,
   first: Sighting,
@@ -58,23 +70,41 @@ pub proof fn crossing_is_prompt(
 ) {
   require if start.run is some(run) { run.since <= first.time }
   require first.is_clear and last.is_clear and clear_fixes(between, first.side) >= 1
-  require last.side == first.side and every sighting in between { sighting.side == first.side }
+  require last.side == first.side
+  require between.all(sighting => sighting.is_clear) or last.time - first.time <= 2m
+  require every sighting in between {
+    sighting.side == first.side and first.time <= sighting.time <= last.time
+  }
+
   require last.time - first.time >= 1m
 
   claim replay(start.after(first), between).after(last).presence == first.side.presence()
 
-  run_goes_on(start.after(first), between, first.side, first.time)
+  run_goes_on(start.after(first), between, first.side, first.time, last.time)
 }
 
-proof fn run_goes_on(start: Tally, sightings: [Sighting], side: Side, since: Moment) {
-  require start.run is some(run) and run.side == side and run.since <= since
-  require every sighting in sightings { sighting.side == side }
+proof fn run_goes_on(
+  start: Tally,
+  sightings: [Sighting],
+  side: Side,
+  since: Moment,
+  until: Moment,
+) {
+  require start.run is some(run)
+    and run.side == side
+    and run.since <= since <= run.latest
+    and not run.is_paused
+  require every sighting in sightings { sighting.side == side and since <= sighting.time <= until }
+  require sightings.all(sighting => sighting.is_clear) or until - since <= 2m
 
-  claim replay(start, sightings).run is some(run) and run.side == side and run.since <= since
+  claim replay(start, sightings).run is some(run)
+    and run.side == side
+    and run.since <= since <= run.latest
+    and (not run.is_paused or until - since <= 2m)
   claim counted(replay(start, sightings), side) >= min(3, 1 + clear_fixes(sightings, side))
 
   if sightings.size > 0 {
-    run_goes_on(start, sightings[..sightings.size - 1], side, since)
+    run_goes_on(start, sightings[..sightings.size - 1], side, since, until)
   }
 }
 
@@ -94,12 +124,18 @@ pub proof fn crossing_is_told_once(start: Tally, sightings: [Sighting], side: Si
 // `leader` is at least as far along toward `side` as `follower` is.
 spec fn leads(leader: Tally, follower: Tally, side: Side, now: Moment) -> Bool {
   (follower.presence != side.presence() or leader.presence == side.presence())
-    and counted(leader, side) >= counted(follower, side)
-    and start_of(leader, side, now) <= start_of(follower, side, now) <= now
-}
-
-spec fn start_of(tally: Tally, side: Side, now: Moment) -> Moment {
-  if tally.run is some(run) and run.side == side { run.since } else { now }
+    and if follower.run is some(behind) and behind.side == side {
+      leader.run is some(ahead)
+        and ahead.side == side
+        and ahead.fixes >= behind.fixes
+        and ahead.since <= behind.since
+        and behind.latest <= ahead.latest
+        and (behind.is_paused or not ahead.is_paused)
+    } else {
+      true
+    }
+    and (leader.run?.since else now) <= now
+    and (leader.run?.latest else now) <= now
 }
 
 spec fn are_nested(inner: Tally, outer: Tally, now: Moment) -> Bool {

@@ -1,12 +1,16 @@
 // Decides, for one zone, when the fixes have shown that the animal is really on the other side.
 //
 // A crossing takes three clear fixes beyond the boundary, spread over a minute or more, with no fix
-// back on the old side between them.
+// back on the old side between them, and no long spell of unclear ones.
 
 export const fixes_to_confirm = 3
 
 // Fixes that are seconds apart tend to share one error, such as an echo from a cliff.
 export const seconds_to_confirm = 60
+
+// Clear fixes with unclear ones between them count together only if they are this close in time.
+// Otherwise an animal that lingers at the line would collect them, for a wild fix to complete.
+const longest_pause = 2m
 
 // Even with a perfect fix, an animal that shifts this many meters hasn't gone anywhere.
 const least_margin = 15.0
@@ -44,9 +48,18 @@ pub fn Sighting.new(depth: F64, error: F64, time: Moment) -> Sighting {
   Sighting { side, is_clear: depth.abs() > margin(error), time }
 }
 
-// The clear fixes on one side, since the last fix of any kind on the other. Counting stops when
-// there are enough.
-pub data Run { side: Side, fixes: Int, since: Moment } where 1 <= fixes <= fixes_to_confirm
+// The clear fixes that back one side. Counting stops when there are enough.
+pub data Run {
+  side: Side,
+  fixes: Int,
+  since: Moment,
+  latest: Moment,
+  is_paused: Bool = false,  // An unclear fix has come since the latest clear one.
+} where 1 <= fixes <= fixes_to_confirm
+
+fn Run.is_broken_by(self, sighting: Sighting) -> Bool {
+  sighting.side != @side or (@is_paused and sighting.time - @latest > longest_pause)
+}
 
 pub data Tally { presence: Presence = :unknown, run: Run? = none }
 
@@ -56,16 +69,18 @@ pub fn Tally.after(self, sighting: Sighting) -> Tally {
     or (sighting.is_clear and result.presence == sighting.side.presence())
 
   Sighting { side, is_clear, time } = sighting
-  unbroken = if @run is some(run) and run.side == side { @run } else { none }
-  if not is_clear { return Tally { presence: @presence, run: unbroken } }
-
-  run = match unbroken {
-    some(earlier) => Run { ..earlier, fixes: min(earlier.fixes + 1, fixes_to_confirm) }
-    none => Run { side, fixes: 1, since: time }
+  unbroken = if @run is some(run) and not run.is_broken_by(sighting) { @run } else { none }
+  if not is_clear {
+    return Tally { presence: @presence, run: unbroken.map(run => Run { ..run, is_paused: true }) }
   }
 
-  is_confirmed = run.fixes == fixes_to_confirm and time - run.since >= seconds_to_confirm * 1s
-  Tally { presence: if is_confirmed { side.presence() } else { @presence }, run }
+  fixes = min((unbroken?.fixes else 0) + 1, fixes_to_confirm)
+  since = unbroken?.since else time
+  is_confirmed = fixes == fixes_to_confirm and time - since >= seconds_to_confirm * 1s
+  Tally {
+    presence: if is_confirmed { side.presence() } else { @presence },
+    run: Run { side, fixes, since, latest: time },
+  }
 }
 
 pub table change(before: Presence, after: Presence) -> Change {

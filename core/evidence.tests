@@ -30,8 +30,14 @@ test "a crossing is reported on the third clear fix, and once" {
 }
 
 test "an unclear fix beyond the boundary keeps the count, and one behind it starts over" {
-  expect play(:outside, "IiiIiI") == ".....E"
+  expect play(:outside, "IiiIiI", 30s) == ".....E"
   expect play(:outside, "IIoIIOIII") == "........E"
+}
+
+test "the count lapses when unclear fixes part two clear ones by over two minutes" {
+  expect play(:outside, "IIiI", 60s) == "...E"
+  expect play(:outside, "IIiIII", 61s) == ".....E"
+  expect play(:outside, "III", 24h) == "..E"
 }
 
 test "dozing and wild fixes report nothing" {

@@ -10,3 +10,7 @@ compile() {
 
 compile hosts/c/checks.c -o dist/checks
 dist/checks
+
+compile hosts/c/herd.c hosts/c/firmware.c -o dist/herd
+dist/herd
+dist/herd 500

@@ -1,0 +1,37 @@
+#include "firmware.h"
+
+#include <math.h>
+
+enum { shortest_sleep = 30, walking_sleep = 60, resting_sleep = 300, longest_sleep = 1800 };
+
+static const double brisk_walk = 1.5;  // Meters a second.
+
+static int choose_sleep(const collar_Report *report) {
+  if (report->is_checking) return shortest_sleep;
+  if (!report->nearest.is_some) return longest_sleep;
+
+  // A forecast is only a guess, so wake before a change of mind could reach any boundary.
+  double seconds = report->nearest.value.meters / brisk_walk;
+  if (report->forecast.kind == collar_Forecast_arrival) {
+    seconds = fmin(seconds, report->forecast.arrival.seconds / 2);
+  }
+
+  // An erratic track may end in a wild fix, whose distance to a boundary means nothing.
+  if (report->forecast.kind == collar_Forecast_erratic) seconds = fmin(seconds, resting_sleep);
+
+  int least = report->forecast.kind == collar_Forecast_resting ? resting_sleep : walking_sleep;
+  return (int)fmax(least, fmin(seconds, longest_sleep));
+}
+
+int firmware_wake(collar_Watch *watch, int64_t zone_count) {
+  collar_Fix fix = receiver_fix();
+  collar_ReportOrBadFix outcome = collar_Watch_observe(watch, &fix);
+  if (outcome.kind != collar_ReportOrBadFix_ok) return walking_sleep;  // Try the receiver again.
+
+  for (int64_t zone = 0; outcome.ok.changes > 0 && zone < zone_count; zone++) {
+    collar_Change change = collar_Watch_status(watch, zone).value.change;
+    if (change != collar_Change_nothing) radio_send(zone, change);
+  }
+
+  return choose_sleep(&outcome.ok);
+}
