@@ -1,7 +1,7 @@
 // The rules in NOTES.md that span several fixes, proved for one zone's tally. The claims on
 // `Watch.observe` say that each zone's tally moves in just this way.
 
-import ./core/evidence { Side, Sighting, Tally }
+import ./core/evidence { Presence, Side, Sighting, Tally }
 
 // The tally after all of these fixes, oldest first.
 spec fn replay(start: Tally, sightings: [Sighting]) -> Tally {
@@ -119,6 +119,17 @@ pub proof fn crossing_is_told_once(start: Tally, sightings: [Sighting], side: Si
   if sightings.size > 0 {
     crossing_is_told_once(start, sightings[..sightings.size - 1], side)
   }
+}
+
+// Rule 4 again. Every change of side is told, in the right direction, and nothing else is.
+pub proof fn changes_are_named_truly(before: Presence, side: Side) {
+  spec told = evidence.change(before, side.presence())
+  claim side.presence() == if side == :inside { Presence.inside } else { Presence.outside }
+  claim evidence.change(before, before) == :nothing
+  claim (told == :entered) == (before == :outside and side == :inside)
+  claim (told == :left) == (before == :inside and side == :outside)
+  claim (told == :found_inside) == (before == :unknown and side == :inside)
+  claim (told == :found_outside) == (before == :unknown and side == :outside)
 }
 
 // `leader` is at least as far along toward `side` as `follower` is.
