@@ -60,6 +60,7 @@ These take as given how deep each fix lies in each zone, and whether it's an imp
 - After a fix on one side, one or two clear fixes on the other never put the animal there. The fix that makes a report comes straight after another clear one on that side, or within two minutes of one.
 - Three clear fixes in a row that span a minute always put the animal on their side, if the clock didn't go back among them and none is a jump. Two fixes in a row are never both jumps.
 - Each change of side is reported by the fix that confirms it, and more fixes on that side report nothing.
+- A report says `is_checking` just if its fix is a jump, or is clear on an unconfirmed side of any zone. No boundary is closer than the one that it calls nearest.
 - If every fix is at least as deep in one zone as in another, the animal is never in the second alone.
 - A refused fix changes nothing, and the same fix can't count twice in a row. A fix whose numbers are in range is refused only if it's stale.
 - If the fixes that the watch has kept are too sparse, it predicts nothing. It says `too_sparse` just then, except that a jump is always `erratic`.

@@ -112,6 +112,22 @@ export fn Watch.observe(edit self, fix: Fix) -> Report fails BadFix {
     result.changes == @zones.count(zone => zone.change != :nothing)
   }
 
+  // The collar is asked for another fix just if this one is a jump, or any zone is in doubt.
+  claim if succeeds {
+    result.is_checking == (result.is_jump or any zone in @zones { is_in_doubt(zone, fix) })
+  }
+
+  // The nearest boundary is at the distance that's given, and no other is nearer.
+  claim if succeeds and result.nearest is some(closest) {
+    closest.zone < @zones.size and closest.meters == depth_of(@zones[closest.zone], fix).abs()
+  }
+
+  claim if succeeds {
+    every zone in @zones {
+      not depth_of(zone, fix).abs() < (result.nearest?.meters else F64.infinity())
+    }
+  }
+
   claim if succeeds { @gate.is_stale(Moment.from_ms(fix.time_ms)) }
 
   // Two fixes in a row are never both jumps.
@@ -148,6 +164,8 @@ export fn Watch.observe(edit self, fix: Fix) -> Report fails BadFix {
 
   var changes = 0, is_checking = is_jump, nearest: Nearest? = none
   for index, edit zone in @zones {
+    invariant is_checking == (is_jump or any done in 0..index { is_in_doubt(@zones[done], fix) })
+
     depth = zone.boundary.depth(point)
     sighting = Sighting(depth, error, time)
     zone.record(sighting)
@@ -170,11 +188,22 @@ spec fn is_acceptable(fix: Fix, before: Gate) -> Bool {
     and not before.is_stale(time)
 }
 
+spec fn depth_of(zone: Zone, fix: Fix) -> F64 {
+  zone.boundary.depth(sphere.point_at(fix.latitude, fix.longitude))
+}
+
+// The fix is clearly on a side that the zone hasn't confirmed.
+spec fn is_in_doubt(zone: Zone, fix: Fix) -> Bool {
+  depth = depth_of(zone, fix)
+  side: Presence = if depth > 0.0 { :inside } else { :outside }
+  depth.abs() > 2.0 * fix.error + 15.0 and zone.tally.presence != side
+}
+
 spec fn has_counted(zone: Zone, before: Zone, fix: Fix, is_jump: Bool, old_gate: Gate) -> Bool {
   time = Moment.checked_from_ms(fix.time_ms) else return false
   is_rewound = old_gate.latest is some(latest) and time < latest
   start = if is_rewound { Tally { presence: before.tally.presence } } else { before.tally }
-  depth = before.boundary.depth(sphere.point_at(fix.latitude, fix.longitude))
+  depth = depth_of(before, fix)
   identical(zone.boundary, before.boundary)
     and zone.tally
       == start.after(Sighting(depth, if is_jump { F64.infinity() } else { fix.error }, time))

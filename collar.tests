@@ -100,6 +100,16 @@ test "the watch asks for more fixes just while a crossing is unconfirmed" {
   }
 }
 
+test "a crossing of the first zone asks for more fixes too, while the last one is quiet" {
+  var trial = settled(:kautokeino)
+  for (east, is_checking) in [(5010.0, false), (5100.0, true), (5100.0, true), (5100.0, false)] {
+    trial.walk([east])
+    expect trial.report?.is_checking == is_checking
+  }
+
+  expect trial.log == ["left 0 at 5100"]
+}
+
 test "a bad fix is refused, and says why" {
   var trial = settled(:kautokeino)
   good = trial.fix_at(9000, 0.0)
