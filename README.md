@@ -54,11 +54,13 @@ It prints `on the range`, `a boundary in 14 minutes`, `a boundary in 4 minutes` 
 
 ## What's proved
 
-These take as given how deep each fix lies in each zone, and whether it's an impossible jump. Working those out is only tested.
+These take as given how deep each fix lies in each zone, and how far it is from the last. Working those out is only tested.
 
 - Fixes that aren't clear never make a report, however many there are.
 - After a fix on one side, one or two clear fixes on the other never put the animal there. The fix that makes a report comes straight after another clear one on that side, or within two minutes of one.
-- Three clear fixes in a row that span a minute always put the animal on their side, if the clock didn't go back among them and none is a jump. Two fixes in a row are never both jumps.
+- Three clear fixes in a row that span a minute always put the animal on their side, if the clock didn't go back among them and none is a jump.
+- A fix is a jump just as NOTES.md says, by its own error and the last fix's. Two fixes in a row are never both jumps.
+- After one fix with a wild date, the honest ones are still taken, unless one has that very date.
 - Each change of side is reported by the fix that confirms it, and more fixes on that side report nothing.
 - A report says `is_checking` just if its fix is a jump, or is clear on an unconfirmed side of any zone. No boundary is closer than the one that it calls nearest.
 - If every fix is at least as deep in one zone as in another, the animal is never in the second alone.
@@ -69,5 +71,5 @@ These take as given how deep each fix lies in each zone, and whether it's an imp
 ## What's only tested
 
 - The geometry, against a flat map laid on the date line, both poles and elsewhere, and the refusal of bad zones.
-- Spotting jumps, recovering from a wild date, thinning the track, and the forecast's course, zone and time.
+- Thinning the track, and the forecast's course, zone and time.
 - The C interface, and the firmware on a simulated herd with one wild fix in fifty. In 30,000 simulated days it reported 237,224 crossings, and one was wrong when sent: the animal had really crossed, and had just stepped back (see NOTES.md). No real receiver's data has been tried, and real errors are less independent than the simulated ones.

@@ -133,6 +133,14 @@ export fn Watch.observe(edit self, fix: Fix) -> Report fails BadFix {
   // Two fixes in a row are never both jumps.
   claim if succeeds and result.is_jump { old @gate.anchor is not none and @gate.anchor is none }
 
+  // The gate and the track are given the fix with its own margin.
+  claim if succeeds {
+    position_of(fix) is some(given)
+      and @gate.has_admitted(given, old @gate)
+      and result.is_jump == (old @gate).is_jump(given)
+      and (result.is_jump or identical(@track.fixes().first(), given))
+  }
+
   // A sparse track gets no prediction, and any other isn't called sparse.
   claim if succeeds {
     if result.is_jump {
@@ -186,6 +194,12 @@ spec fn is_acceptable(fix: Fix, before: Gate) -> Bool {
     and 0.0 <= fix.error <= 20_016_000.0
     and Moment.checked_from_ms(fix.time_ms) is some(time)
     and not before.is_stale(time)
+}
+
+spec fn position_of(fix: Fix) -> Position? {
+  time = try Moment.checked_from_ms(fix.time_ms)
+  point = sphere.point_at(fix.latitude, fix.longitude)
+  Position { time, point, margin: 2.0 * fix.error + 15.0 }
 }
 
 spec fn depth_of(zone: Zone, fix: Fix) -> F64 {

@@ -145,6 +145,13 @@ test "a sprint is no jump, but anything much faster is" {
   expect report.is_jump and report.is_checking
 }
 
+test "a vague fix is no jump if its error explains how far off it is" {
+  var trial = settled(:kautokeino)
+  (error, is_jump) = each((700.0, true), (750.0, false))
+  trial.walk([4100.0], 60, error)
+  expect trial.report?.is_jump == is_jump
+}
+
 test "an animal that is driven off on a truck is still reported" {
   var trial = settled(:kautokeino)
   trial.walk([3100.0, 5100.0, 7100.0, 9100.0, 11_100.0, 13_100.0], 60)
@@ -216,6 +223,13 @@ test "a jump gets no forecast, and doesn't spoil the next one" {
   expect forecast_after(:wrangel, [2000.0, 2060.0, 2120.0, 50_000.0], 60) is :erratic
   forecast = forecast_after(:wrangel, [2000.0, 2060.0, 2120.0, 50_000.0, 2240.0], 60)
   expect is_arrival(forecast, 0, 2760.0, 2760.0)
+}
+
+test "a vague fix doesn't bend the forecast" {
+  var trial = Trial(:wrangel)
+  trial.walk([2000.0, 2600.0])
+  trial.walk([4000.0], error: 5000.0)
+  expect trial.report?.forecast is some(:arrival(arrival)) and arrival.seconds.is_near(1000.0, 1.0)
 }
 
 test "the track starts over when the clock goes back" {

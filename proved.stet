@@ -1,7 +1,8 @@
-// The rules in NOTES.md that span several fixes, proved for one zone's tally. The claims on
-// `Watch.observe` say that each zone's tally moves in just this way.
+// The rules in NOTES.md that span several fixes, proved for one zone's tally and for the gate. The
+// claims on `Watch.observe` say that the tallies and the gate move in just this way.
 
 import ./core/evidence { Presence, Side, Sighting, Tally }
+import ./core/gate { Gate, Position }
 
 // The tally after all of these fixes, oldest first.
 spec fn replay(start: Tally, sightings: [Sighting]) -> Tally {
@@ -106,6 +107,26 @@ proof fn run_goes_on(
   if sightings.size > 0 {
     run_goes_on(start, sightings[..sightings.size - 1], side, since, until)
   }
+}
+
+// Rule 3 again. Whatever date one wild fix has, the honest fixes after it are taken, unless the
+// first of them has that very date.
+pub fn wild_date_deafens_nobody(
+  start: Gate,
+  wild: Position,
+  honest: Position,
+  later: Moment,
+) -> Bool {
+  require if start.latest is some(latest) { latest < honest.time }
+  require honest.time != wild.time and honest.time < later
+
+  claim result
+
+  var door = start
+  if not door.is_stale(wild.time) { _ = door.admit(wild) }
+  if door.is_stale(honest.time) { return false }
+  _ = door.admit(honest)
+  not door.is_stale(later)
 }
 
 // Rule 4. Once the animal is on a side, no more fixes on that side can make another report.

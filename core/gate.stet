@@ -20,21 +20,23 @@ pub type Gate {
   pub readonly previous: Moment? = none,
   pub readonly anchor: Position? = none,
 }
+  claim if @previous is some(previous) { @latest is some(latest) and previous < latest }
 
 pub fn Gate.new() -> Gate { Gate {} }
 
 pub fn Gate.is_stale(self, time: Moment) -> Bool {
-  claim if @latest is some(latest) and time > latest { not result }
-  claim if @latest == time { result }
+  claim result == (@latest == time or (@previous is some(previous) and time <= previous))
 
   latest = @latest else return false
   time == latest or (time < latest and @previous is some(previous) and time <= previous)
 }
 
-// Takes a fix that isn't stale.
 pub fn Gate.admit(edit self, position: Position) -> Verdict {
-  claim @latest == position.time
-  claim (result == :rewound) == (old @latest is some(latest) and position.time < latest)
+  proved require not @is_stale(position.time)
+
+  claim @has_admitted(position, old self)
+  claim (result == :rewound) == (old self).is_rewound(position.time)
+  claim (result == :jump) == (old self).is_jump(position)
 
   // Two fixes in a row are never both jumps.
   claim if result == :jump { old @anchor is not none and @anchor is none }
@@ -52,4 +54,23 @@ pub fn Gate.admit(edit self, position: Position) -> Verdict {
 fn is_in_reach(from: Position, to: Position) -> Bool {
   reach = top_speed * (to.time - from.time).float_seconds() + from.margin + to.margin
   sphere.distance(from.point, to.point) <= reach
+}
+
+pub spec fn Gate.is_rewound(self, time: Moment) -> Bool {
+  @latest is some(latest) and time < latest
+}
+
+// Getting there from the anchor would take over 25 m/s, even with both margins allowed for.
+pub spec fn Gate.is_jump(self, to: Position) -> Bool {
+  from = @anchor else return false
+  seconds = (to.time - from.time).float_seconds()
+  not @is_rewound(to.time)
+    and not sphere.distance(from.point, to.point) <= 25.0 * seconds + from.margin + to.margin
+}
+
+// A date that was found to be wild is forgotten, so that no later fix is judged against it.
+pub spec fn Gate.has_admitted(self, position: Position, before: Gate) -> Bool {
+  @latest == position.time
+    and @previous == if before.is_rewound(position.time) { before.previous } else { before.latest }
+    and if before.is_jump(position) { @anchor is none } else { identical(@anchor, position) }
 }
