@@ -66,6 +66,7 @@ These take as given how deep each fix lies in each zone, and how far it is from 
 - If every fix is at least as deep in one zone as in another, the animal is never in the second alone.
 - A refused fix changes nothing, and the same fix can't count twice in a row. A fix whose numbers are in range is refused only if it's stale.
 - If the fixes that the watch has kept are too sparse, it predicts nothing. It says `too_sparse` just then, except that a jump is always `erratic`.
+- A zone is accepted only after each of its edges has been tried against all the others. Telling whether two edges cross is only tested.
 - No call panics, and taking a fix never allocates. Running out of memory while loading zones aborts the program.
 
 ## What's only tested

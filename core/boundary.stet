@@ -19,6 +19,13 @@ pub type Boundary { edges: List<Arc> }
 
 // Joins the corners in order, and the last to the first. They may run either way round.
 pub fn Boundary.new(corners: [Corner]) -> Boundary fails Flaw {
+  // Every edge is tried against every one before it.
+  claim if succeeds {
+    every later, edge in result.edges {
+      every earlier in 0..later { not edge.crosses(result.edges[earlier]) }
+    }
+  }
+
   if not corners.all(corner => sphere.is_on_globe(corner.latitude, corner.longitude)) {
     fail :off_globe
   }

@@ -126,3 +126,40 @@ test "a walk stays on its side until the distance ahead, and is then on the boun
     expect flat_depth(outline, walked * angle.cos(), walked * angle.sin()) > 0.0
   }
 }
+
+// Twice the area of the triangle, positive if it turns left. It's exact for whole meters.
+fn turn(a: (F64, F64), b: (F64, F64), c: (F64, F64)) -> F64 {
+  (b.0 - a.0) * (c.1 - a.1) - (b.1 - a.1) * (c.0 - a.0)
+}
+
+// The model: two edges cross if each has the other's ends on opposite sides of it.
+fn flat_crosses_itself(outline: [(F64, F64)]) -> Bool {
+  edges = List.filled_by(outline.size, i => (outline[i], outline[(i + 1) % outline.size]))
+  edges.any(((a, b)) => {
+    edges.any(
+      ((c, d)) => turn(a, b, c) * turn(a, b, d) < 0.0 and turn(c, d, a) * turn(c, d, b) < 0.0
+    )
+  })
+}
+
+fn flaw_of(corners: [Corner]) -> Flaw? {
+  _ = Boundary.new(corners) catch flaw { return flaw }
+  none
+}
+
+// On so coarse a grid, many edges touch or overlap without crossing.
+test "a zone is refused as crossing itself just if it does on a flat map" (
+  place: Place,
+  spots: List<(u8, u8)>,
+) {
+  outline = spots.first_items(9).map(((x, y)) => (100.0 * F64(x % 5), 100.0 * F64(y % 5)))
+  expect (flaw_of(place.ring(outline)) == :crosses_itself) == flat_crosses_itself(outline)
+}
+
+test "two edges that cross are found however far apart they are in the list" {
+  west_loop = [(-100.0, -100.0), (-200.0, -150.0), (-300.0, 0.0), (-200.0, 150.0), (-100.0, 100.0)]
+  figure_of_eight = west_loop + west_loop.map(((x, y)) => (-2.0 * x, 2.0 * y))
+  first = each(0..figure_of_eight.size)
+  outline = figure_of_eight[first..] + figure_of_eight[..first]
+  expect flaw_of(each(Place.all).ring(outline)) == :crosses_itself
+}
