@@ -66,11 +66,12 @@ These take as given how deep each fix lies in each zone, and how far it is from 
 - If every fix is at least as deep in one zone as in another, the animal is never in the second alone.
 - A refused fix changes nothing, and the same fix can't count twice in a row. A fix whose numbers are in range is refused only if it's stale.
 - If the fixes that the watch has kept are too sparse, it predicts nothing. It says `too_sparse` just then, except that a jump is always `erratic`.
+- Given the animal's velocity and how far ahead each boundary lies, an arrival is the soonest one within a day, and `nothing_ahead` means that there is none.
 - A zone is accepted only after each of its edges has been tried against all the others. Telling whether two edges cross is only tested.
 - No call panics, and taking a fix never allocates. Running out of memory while loading zones aborts the program.
 
 ## What's only tested
 
 - The geometry, against a flat map laid on the date line, both poles and elsewhere, and the refusal of bad zones.
-- Thinning the track, and the forecast's course, zone and time.
+- Thinning the track, and the forecast's course, speed and distances.
 - The C interface, and the firmware on a simulated herd with one wild fix in fifty. In 30,000 simulated days it reported 237,224 crossings, and one was wrong when sent: the animal had really crossed, and had just stepped back (see NOTES.md). No real receiver's data has been tried, and real errors are less independent than the simulated ones.

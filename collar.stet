@@ -229,6 +229,22 @@ const horizon_seconds = 86_400.0
 
 fn predict(zones: [Zone], point: Point, motion: Motion) -> Forecast {
   claim (result is :too_sparse) == (motion is :too_sparse)
+  claim (result is :erratic) == (motion is :erratic)
+  claim (result is :resting) == (motion is :resting)
+
+  // An arrival is within a day, and is the time that the course takes to meet that zone.
+  claim if result is :arrival(first) {
+    first.seconds < 24.0 * 3600.0
+      and first.zone < zones.size
+      and seconds_to_meet(zones[first.zone], point, motion) == first.seconds
+  }
+
+  // No boundary is met before the arrival, or within a day if there is none.
+  claim every zone in zones {
+    if seconds_to_meet(zone, point, motion) is some(seconds) {
+      not seconds < if result is :arrival(first) { first.seconds } else { 24.0 * 3600.0 }
+    }
+  }
 
   velocity = match motion {
     :too_sparse => return :too_sparse
@@ -240,6 +256,17 @@ fn predict(zones: [Zone], point: Point, motion: Motion) -> Forecast {
   heading = velocity.normalize_or_zero()
   var forecast = Forecast.nothing_ahead, soonest = horizon_seconds
   for index, zone in zones {
+    invariant soonest == if forecast is :arrival(first) { first.seconds } else { horizon_seconds }
+    invariant if forecast is :arrival(first) {
+      soonest < horizon_seconds
+        and first.zone < index
+        and seconds_to_meet(zones[first.zone], point, motion) == soonest
+    }
+
+    invariant every done in 0..index {
+      if seconds_to_meet(zones[done], point, motion) is some(other) { not other < soonest }
+    }
+
     meters = zone.boundary.distance_ahead(point, heading) else continue
     seconds = meters / velocity.length()
     if seconds < soonest {
@@ -249,6 +276,12 @@ fn predict(zones: [Zone], point: Point, motion: Motion) -> Forecast {
   }
 
   forecast
+}
+
+spec fn seconds_to_meet(zone: Zone, point: Point, motion: Motion) -> F64? {
+  :moving(velocity) = motion else return none
+  meters = try zone.boundary.distance_ahead(point, velocity.normalize_or_zero())
+  meters / velocity.length()
 }
 
 // Call this after setting the collar's clock back, or its fixes would be refused as stale. It

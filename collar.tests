@@ -219,6 +219,16 @@ test "when there is no arrival to predict, the forecast says why" {
   expect forecast_after(place, [99_000.0, 98_400.0, 97_800.0]) is :nothing_ahead
 }
 
+test "the forecast looks a day ahead, and no further" {
+  place = each(Place.all)
+
+  // At a meter a second, these are seven minutes under and over a day from the range.
+  expect forecast_after(place, [92_180.0, 91_580.0, 90_980.0]) is :arrival(arrival)
+    and arrival.zone == 0
+    and arrival.seconds.is_near(85_980.0, 30.0)
+  expect forecast_after(place, [93_020.0, 92_420.0, 91_820.0]) is :nothing_ahead
+}
+
 test "a jump gets no forecast, and doesn't spoil the next one" {
   expect forecast_after(:wrangel, [2000.0, 2060.0, 2120.0, 50_000.0], 60) is :erratic
   forecast = forecast_after(:wrangel, [2000.0, 2060.0, 2120.0, 50_000.0, 2240.0], 60)

@@ -66,3 +66,13 @@ test "a vague fix barely bends the course" {
   track.add(Position { time: Moment.from_seconds(1200), point, margin: 5000.0 })
   expect is_moving_at(track.motion(), 1.0)
 }
+
+test "a walk may bend by its margin and a fifth of its length, and no more" {
+  place = each(Place.all)
+
+  // The middle fix lies two thirds of its detour off the fitted line, and may be 35 + 240 m off.
+  bent = tracked(place, [(0, 0.0, 0.0), (600, 600.0, 410.0), (1200, 1200.0, 0.0)])
+  too_bent = tracked(place, [(0, 0.0, 0.0), (600, 600.0, 415.0), (1200, 1200.0, 0.0)])
+  expect is_moving_at(bent.motion(), 1.0)
+  expect too_bent.motion() is :erratic
+}
