@@ -48,7 +48,7 @@ It prints `on the range`, `a boundary in 14 minutes`, `a boundary in 4 minutes` 
 - **Crossings.** A fix is *clear* if it's farther from the boundary than twice its error plus 15 m. A crossing takes three clear fixes on the new side, over a minute or more. While the report says `is_checking`, take another fix in 30 s.
 - **The first side** to be confirmed is reported as found, and not as a crossing. Until then the animal's presence is `unknown`.
 - **Forecasts** take three fixes from the last three hours that span a minute. Otherwise the forecast is `too_sparse`. It may also be `resting`, `erratic` or `nothing_ahead`. The distance to the nearest boundary comes with every report.
-- **Edges are great circles,** so a long one bows toward the pole. Add corners to follow a parallel.
+- **Edges are great circles,** so a long one bows toward the pole. Add corners to follow a parallel. Where an inner zone shares a stretch of the outer one's edge, give both the same corners along it, or the inner one may stick out.
 - **If you set the clock back,** call `collar_Watch_forget_fixes`.
 - **Cost.** Only `collar_Watch_new` allocates, and it keeps 72 bytes for each corner. On a desktop processor, a zone of 20,000 corners loads in about half a second, and a fix then takes under half a millisecond. Loading grows with the square of a zone's corners.
 
@@ -73,5 +73,6 @@ These take as given how deep each fix lies in each zone, and how far it is from 
 ## What's only tested
 
 - The geometry, against a flat map laid on the date line, both poles and elsewhere, and the refusal of bad zones.
+- That a fix is at least as deep in a zone as in one that it surrounds, with zones that share edges and corners. Depths are rounded to the millimeter so that such zones agree. They could still disagree about a fix that's within nanometers of halfway between two millimeters.
 - Thinning the track, and the forecast's course, speed and distances.
 - The C interface, and the firmware on a simulated herd with one wild fix in fifty. In 30,000 simulated days it reported 237,224 crossings, and one was wrong when sent: the animal had really crossed, and had just stepped back (see NOTES.md). No real receiver's data has been tried, and real errors are less independent than the simulated ones.

@@ -174,8 +174,8 @@ spec fn are_nested(inner: Tally, outer: Tally, now: Moment) -> Bool {
   leads(outer, inner, :inside, now) and leads(inner, outer, :outside, now)
 }
 
-// Rule 5. A fix is always at least as deep in a zone as in one that it surrounds. So tallies that
-// start out nested stay nested, and the animal is never in the inner zone alone.
+// Rule 5. A fix is at least as deep in a zone as in one that it surrounds, which is only tested. So
+// tallies that start out nested stay nested, and the animal is never in the inner zone alone.
 pub proof fn zones_stay_nested(
   inner: Tally,
   outer: Tally,

@@ -80,6 +80,9 @@ fn has_inside(edges: [Arc]) -> Bool {
 }
 
 // Returns the meters from the point to the boundary, positive inside and negative outside.
+//
+// It's in whole millimeters. Two zones that share an edge work out depths that differ by
+// nanometers, which would put a fix on that edge inside one of them and outside the other.
 pub fn Boundary.depth(self, point: Point) -> F64 {
   var closest = -point
   for edge in @edges {
@@ -89,7 +92,7 @@ pub fn Boundary.depth(self, point: Point) -> F64 {
     }
   }
 
-  meters = sphere.distance(point, closest)
+  meters = (1000.0 * sphere.distance(point, closest)).round() / 1000.0
   if area_away_from(@edges, point) > hemisphere { meters } else { -meters }
 }
 
