@@ -2,7 +2,8 @@
 
 ## Open questions
 - **Should a dash through a narrow zone be reported?** Today a zone is entered only when fixes show the animal inside it for a minute. One that runs across a railway corridor between fixes enters and leaves nothing. Draw such a zone a few hundred meters wide, and wake by the forecast.
-- **May a wild fix be the last of the three that confirm a crossing?** Today it may, but only just after an honest clear fix on that side. So an animal that really crossed, and at once stepped back, can be reported as across. Asking for more would delay every real crossing.
+- **May a wild fix be the last of the three that confirm a crossing?** Today it may, but only after two honest clear fixes on that side, and with no silence since (see README.md). If those were 30 s apart, it has to come within 150 s. If they were six hours apart, it may come six hours later. So an animal that really crossed, and stepped back before the next fix, can be reported as across. Asking for more would delay every real crossing on a collar with a slow pace.
+- **Should a crossing wait for a fourth fix after a silence?** Rules 2 and 3 disagree there, since nothing tells an honest third fix from a wild one. Today it waits, which costs 30 s if the firmware heeds `is_checking`.
 - **Should a collar remember its zones across a restart?** Today it doesn't. It finds the animal anew, and reports where it was found, not a crossing.
 
 ## Rules that must always hold

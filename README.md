@@ -46,6 +46,7 @@ int main(void) {
 It prints `on the range`, `a boundary in 14 minutes`, `a boundary in 4 minutes` and `left the range`.
 
 - **Crossings.** A fix is *clear* if it's farther from the boundary than twice its error plus 15 m. A crossing takes three clear fixes on the new side, over a minute or more. While the report says `is_checking`, take another fix in 30 s.
+- **After a silence,** it takes one more clear fix. A *silence* is a wait that's over two minutes longer than the clear fixes before it spanned, so fixes at a steady pace have none, however slow.
 - **The first side** to be confirmed is reported as found, and not as a crossing. Until then the animal's presence is `unknown`.
 - **Forecasts** take three fixes from the last three hours that span a minute. Otherwise the forecast is `too_sparse`. It may also be `resting`, `erratic` or `nothing_ahead`. The distance to the nearest boundary comes with every report.
 - **Edges are great circles,** so a long one bows toward the pole. Add corners to follow a parallel. Where an inner zone shares a stretch of the outer one's edge, give both the same corners along it, or the inner one may stick out.
@@ -57,8 +58,8 @@ It prints `on the range`, `a boundary in 14 minutes`, `a boundary in 4 minutes` 
 These take as given how deep each fix lies in each zone, and how far it is from the last. Working those out is only tested.
 
 - Fixes that aren't clear never make a report, however many there are.
-- After a fix on one side, one or two clear fixes on the other never put the animal there. The fix that makes a report comes straight after another clear one on that side, or within two minutes of one.
-- Three clear fixes in a row that span a minute always put the animal on their side, if the clock didn't go back among them and none is a jump.
+- After a fix on one side, one or two clear fixes on the other never put the animal there, and nor do any number that span less than a minute. A fix after a silence can't complete them. The fix that makes a report is the next after a clear one on that side, or is within two minutes of one.
+- Three clear fixes in a row that span a minute always put the animal on their side, if the clock didn't go back among them and none is a jump. If a silence came before the third, a fourth does.
 - A fix is a jump just as NOTES.md says, by its own error and the last fix's. Two fixes in a row are never both jumps.
 - After one fix with a wild date, the honest ones are still taken, unless one has that very date.
 - Each change of side is reported by the fix that confirms it, and more fixes on that side report nothing.

@@ -79,6 +79,28 @@ test "a wild fix can't complete the evidence from minutes ago, as the animal ski
   expect trial.log.is_empty()
 }
 
+// A trial whose animal gave two clear fixes off the range, and then none for six hours.
+fn gone_silent(interval: Int) -> Trial {
+  var trial = settled(:kautokeino)
+  trial.walk([5050.0])
+  trial.walk([5050.0], interval)
+  trial.walk([8000.0], 6 * 3600)
+  trial
+}
+
+test "a wild fix can't complete the evidence from before a silence" {
+  var trial = gone_silent(each(30, 60, 600))
+  expect trial.report?.is_checking == true
+  trial.walk([4000.0, 4000.0, 4000.0], 30)
+  expect trial.log.is_empty()
+}
+
+test "an honest fix after a silence is reported as soon as the next one agrees" {
+  var trial = gone_silent(30)
+  trial.walk([8010.0], each(30, 100 * 3600))
+  expect trial.log == ["left 0 at 8010"]
+}
+
 test "a crossing is confirmed even if every other fix is too vague to help" {
   var trial = settled(:kautokeino)
   trial.walk([2000.0])

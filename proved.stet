@@ -49,9 +49,9 @@ pub proof fn one_fix_clears_the_count(start: Tally, sighting: Sighting, side: Si
   claim counted(start.after(sighting), side) == 0
 }
 
-// Rule 2 again. A wild fix can't finish off old evidence either. The fix before the one that makes
-// a report is on the same side, and is clear too, or else the last clear one is under two minutes
-// old.
+// Rule 2 again. A wild fix can't finish off evidence that unclear fixes have followed. The fix
+// before the one that makes a report is on the same side, and is clear too, or else the last clear
+// one is under two minutes old.
 pub proof fn deciding_fix_is_backed(start: Tally, before: Sighting, deciding: Sighting) {
   require start.after(before).after(deciding).presence != start.after(before).presence
 
@@ -60,14 +60,64 @@ pub proof fn deciding_fix_is_backed(start: Tally, before: Sighting, deciding: Si
     or (start.run is some(run) and run.side == deciding.side and deciding.time - run.latest <= 2m)
 }
 
+// Rule 2 once more. Say that the clear fixes on a side, which came between `from` and `until`, are
+// too few or too brief. Then a wild fix after a silence can't finish them off.
+pub proof fn wild_fix_after_silence_moves_nobody(
+  start: Tally,
+  sightings: [Sighting],
+  side: Side,
+  from: Moment,
+  until: Moment,
+  wild: Sighting,
+) {
+  require start.presence != side.presence() and counted(start, side) == 0
+  require are_between(sightings, side, from, until)
+  require clear_fixes(sightings, side) <= 2 or until - from < 1m
+  require wild.time - until > (until - from) + 2m
+
+  claim replay(start, sightings).after(wild).presence != side.presence()
+
+  brief_burst_moves_nobody(start, sightings, side, from, until)
+  if clear_fixes(sightings, side) <= 2 { wild_fixes_move_nobody(start, sightings, side) }
+}
+
+spec fn are_between(sightings: [Sighting], side: Side, from: Moment, until: Moment) -> Bool {
+  every sighting in sightings {
+    if sighting.is_clear and sighting.side == side { from <= sighting.time <= until }
+  }
+}
+
+// Clear fixes that span less than a minute move nobody, however many there are.
+pub proof fn brief_burst_moves_nobody(
+  start: Tally,
+  sightings: [Sighting],
+  side: Side,
+  from: Moment,
+  until: Moment,
+) {
+  require start.presence != side.presence() and counted(start, side) == 0
+  require are_between(sightings, side, from, until)
+
+  claim if replay(start, sightings).run is some(run) and run.side == side {
+    from <= run.since and run.latest <= until
+  }
+
+  claim if until - from < 1m { replay(start, sightings).presence != side.presence() }
+
+  if sightings.size > 0 {
+    brief_burst_moves_nobody(start, sightings[..sightings.size - 1], side, from, until)
+  }
+}
+
 // Rule 3. Whatever came before, the animal is on the new side by the third clear fix there, if that
-// is a minute after the first. Unclear fixes on that side may come between them, if all come
-// within two minutes.
+// is a minute after the first. If a silence came before that fix, it's there by the next clear one.
+// Unclear fixes on that side may come between the three, if all come within two minutes.
 pub proof fn crossing_is_prompt(
   start: Tally,
   first: Sighting,
   between: [Sighting],
   last: Sighting,
+  next: Sighting,
 ) {
   require if start.run is some(run) { run.since <= first.time }
   require first.is_clear and last.is_clear and clear_fixes(between, first.side) >= 1
@@ -79,7 +129,15 @@ pub proof fn crossing_is_prompt(
 
   require last.time - first.time >= 1m
 
-  claim replay(start.after(first), between).after(last).presence == first.side.presence()
+  spec tally = replay(start.after(first), between).after(last)
+  spec before = between[between.size - 1]
+  claim if last.time - before.time <= (before.time - first.time) + 2m {
+    tally.presence == first.side.presence()
+  }
+
+  claim if next.is_clear and next.side == first.side and next.time >= last.time {
+    tally.after(next).presence == first.side.presence()
+  }
 
   run_goes_on(start.after(first), between, first.side, first.time, last.time)
 }
@@ -102,6 +160,10 @@ proof fn run_goes_on(
     and run.side == side
     and run.since <= since <= run.latest
     and (not run.is_paused or until - since <= 2m)
+  claim if sightings.last() is some(last) and last.is_clear {
+    replay(start, sightings).run?.latest == last.time
+  }
+
   claim counted(replay(start, sightings), side) >= min(3, 1 + clear_fixes(sightings, side))
 
   if sightings.size > 0 {

@@ -1,7 +1,8 @@
 // Decides, for one zone, when the fixes have shown that the animal is really on the other side.
 //
 // A crossing takes three clear fixes beyond the boundary, spread over a minute or more, with no fix
-// back on the old side between them, and no long spell of unclear ones.
+// back on the old side between them, and no long spell of unclear ones. If the fix that
+// completes them comes after a silence, the crossing waits for one more.
 
 export const fixes_to_confirm = 3
 
@@ -61,6 +62,16 @@ fn Run.is_broken_by(self, sighting: Sighting) -> Bool {
   sighting.side != @side or (@is_paused and sighting.time - @latest > longest_pause)
 }
 
+fn Run.is_enough(self) -> Bool {
+  @fixes == fixes_to_confirm and @latest - @since >= seconds_to_confirm * 1s
+}
+
+// The animal may have gone back during a silence, and the fix that ends it may be wild. A silence
+// is measured against the run's own length, so that a collar with a slow, steady pace has none.
+fn Run.was_silent_until(self, time: Moment) -> Bool {
+  time - @latest > (@latest - @since) + longest_pause
+}
+
 pub data Tally { presence: Presence = :unknown, run: Run? = none }
 
 // Returns the tally with one more fix taken into account.
@@ -75,12 +86,10 @@ pub fn Tally.after(self, sighting: Sighting) -> Tally {
   }
 
   fixes = min((unbroken?.fixes else 0) + 1, fixes_to_confirm)
-  since = unbroken?.since else time
-  is_confirmed = fixes == fixes_to_confirm and time - since >= seconds_to_confirm * 1s
-  Tally {
-    presence: if is_confirmed { side.presence() } else { @presence },
-    run: Run { side, fixes, since, latest: time },
-  }
+  run = Run { side, fixes, since: unbroken?.since else time, latest: time }
+  is_backed =
+    unbroken is some(earlier) and (earlier.is_enough() or not earlier.was_silent_until(time))
+  Tally { presence: if run.is_enough() and is_backed { side.presence() } else { @presence }, run }
 }
 
 pub table change(before: Presence, after: Presence) -> Change {

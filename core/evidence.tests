@@ -1,10 +1,14 @@
 // Plays one fix for each letter, and returns a letter for each change. `I` and `O` are clear fixes
 // inside and outside, and `i` and `o` are too close to the boundary to be clear.
 fn play(start: Presence, fixes: Str, interval: Duration = 1m) -> Text {
+  play_at(start, fixes, List.filled_by(fixes.size, index => interval * index))
+}
+
+fn play_at(start: Presence, fixes: Str, times: [Duration]) -> Text {
   var tally = Tally { presence: start }, changes = ""
   for index, letter in fixes.bytes {
     side: Side = if letter is 'I' | 'i' { :inside } else { :outside }
-    time = Moment.epoch() + interval * index
+    time = Moment.epoch() + times[index]
     next = tally.after(Sighting { side, is_clear: letter is 'I' | 'O', time })
     changes.add(match change(tally.presence, next.presence) {
       :nothing => "."
@@ -38,6 +42,17 @@ test "the count lapses when unclear fixes part two clear ones by over two minute
   expect play(:outside, "IIiI", 60s) == "...E"
   expect play(:outside, "IIiIII", 61s) == ".....E"
   expect play(:outside, "III", 24h) == "..E"
+}
+
+test "a third fix waits for a fourth if it took two minutes longer than the others spanned" {
+  expect play_at(:outside, "IIII", [0s, 30s, 180s, 181s]) == "..E."
+  expect play_at(:outside, "IIII", [0s, 30s, 181s, 182s]) == "...E"
+  expect play_at(:outside, "IIII", [0h, 4h, 8h + 2m, 12h]) == "..E."
+  expect play_at(:outside, "IIII", [0h, 4h, 12h, 16h]) == "...E"
+}
+
+test "a silence can't supply the minute that a burst of fixes lacks" {
+  expect play_at(:outside, "IIIIIO", [0s, 1s, 2s, 3s, 6h, 7h]) == "......"
 }
 
 test "dozing and wild fixes report nothing" {
