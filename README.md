@@ -66,7 +66,7 @@ These take as given how deep each fix lies in each zone, and how far it is from 
 - A report says `is_checking` just if its fix is a jump, or is clear on an unconfirmed side of any zone. No boundary is closer than the one that it calls nearest.
 - If every fix is at least as deep in one zone as in another, the animal is never in the second alone.
 - A refused fix changes nothing, and the same fix can't count twice in a row. A fix whose numbers are in range is refused only if it's stale.
-- If the fixes that the watch has kept are too sparse, it predicts nothing. It says `too_sparse` just then, except that a jump is always `erratic`.
+- The forecast is `too_sparse` just if there aren't three fixes from the last three hours that span a minute, except that a jump is always `erratic`. That counts every fix that was taken since the clock last went back, other than jumps, although the watch keeps only eight.
 - Given the animal's velocity and how far ahead each boundary lies, an arrival is the soonest one within a day, and `nothing_ahead` means that there is none.
 - A zone is accepted only after each of its edges has been tried against all the others. Telling whether two edges cross is only tested.
 - No call panics, and taking a fix never allocates. Running out of memory while loading zones aborts the program.
@@ -75,5 +75,5 @@ These take as given how deep each fix lies in each zone, and how far it is from 
 
 - The geometry, against a flat map laid on the date line, both poles and elsewhere, and the refusal of bad zones.
 - That a fix is at least as deep in a zone as in one that it surrounds, with zones that share edges and corners. Depths are rounded to the millimeter so that such zones agree. They could still disagree about a fix that's within nanometers of halfway between two millimeters.
-- Thinning the track, and the forecast's course, speed and distances.
+- The forecast's course, speed and distances, and whether the animal is `resting` or `erratic`.
 - The C interface, and the firmware on a simulated herd with one wild fix in fifty. In 30,000 simulated days it reported 237,224 crossings, and one was wrong when sent: the animal had really crossed, and had just stepped back (see NOTES.md). No real receiver's data has been tried, and real errors are less independent than the simulated ones.

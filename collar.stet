@@ -42,8 +42,10 @@ pub data Nearest { zone: Size, meters: F64 }
 pub data Arrival { zone: Size, meters: F64, seconds: F64 }
 
 pub type Forecast =
-  | too_sparse     // There aren't three fixes from the last three hours that span a minute.
-  | erratic        // The last fixes don't lie along any one course.
+  // There aren't three fixes from the last three hours that span a minute. Jumps don't count, and
+  // nor do fixes from before the clock last went back.
+  | too_sparse
+  | erratic        // The fix is a jump, or the last fixes don't lie along any one course.
   | resting        // The fixes move no more than their errors explain.
   | nothing_ahead  // The course meets no boundary within a day.
   | arrival(Arrival)
@@ -75,8 +77,11 @@ pub type Watch { zones: List<Zone>, gate: Gate = Gate(), track: Track = Track() 
     if zone.tally.run is some(run) { @gate.latest is some(latest) and run.since <= latest }
   }
 
+  claim every time in @track.given { @gate.latest is some(latest) and time <= latest }
+
 // Begins a watch, with its own copy of the boundaries. A zone is known by its position here.
 export fn Watch.new(outlines: [Outline]) -> Watch fails BadZone {
+  claim if succeeds { result.gate.latest is none and result.track.given.is_empty() }
   claim if succeeds {
     result.zones.size == outlines.size and every zone in result.zones { zone.tally == Tally {} }
   }
@@ -141,12 +146,19 @@ export fn Watch.observe(edit self, fix: Fix) -> Report fails BadFix {
       and (result.is_jump or identical(@track.fixes().first(), given))
   }
 
+  // The track is given every fix but the jumps, and starts over only if the clock goes back.
+  claim if succeeds {
+    time = Moment.from_ms(fix.time_ms)
+    earlier = if (old @gate).is_rewound(time) { [] } else { old @track.given }
+    @track.given == if result.is_jump { earlier } else { earlier + [time] }
+  }
+
   // A sparse track gets no prediction, and any other isn't called sparse.
   claim if succeeds {
     if result.is_jump {
       result.forecast is :erratic
     } else {
-      (result.forecast is :too_sparse) == @track.is_sparse()
+      (result.forecast is :too_sparse) == track.is_sparse(@track.given, Moment.from_ms(fix.time_ms))
     }
   }
 

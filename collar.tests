@@ -241,6 +241,13 @@ test "when there is no arrival to predict, the forecast says why" {
   expect forecast_after(place, [99_000.0, 98_400.0, 97_800.0]) is :nothing_ahead
 }
 
+test "three fixes over half an hour give a forecast, even if two are 20 s apart" {
+  var trial = Trial(:wrangel)
+  trial.walk([2000.0, 2020.0], 20)
+  trial.walk([3800.0], 1780)
+  expect trial.report?.forecast is some(forecast) and is_arrival(forecast, 0, 1200.0, 1200.0)
+}
+
 test "the forecast looks a day ahead, and no further" {
   place = each(Place.all)
 

@@ -22,51 +22,104 @@ pub type Motion =
   | resting
   | moving(Vec3<F64>)  // The velocity in meters a second, level with the ground at the newest fix.
 
-// The first `size` of `slots` are the fixes, newest first.
-pub type Track { slots: [Position; capacity], size: Int } where 0 <= size <= capacity
+// The first `size` of `slots` are the fixes that are kept, newest first. `given` has the time of
+// every fix that was added, for the proofs alone.
+pub type Track {
+  slots: [Position; capacity],
+  size: Int,
+  pub readonly given: ProofOnly<List<Moment>>,
+} where 0 <= size <= capacity
+  claim every index in 0..@size { @given.has(@slots[index].time) }
+  claim every index in 1..@size { @slots[index].time < @slots[index - 1].time }
+
+  // A full track reaches back over a minute, however fast the fixes come.
+  claim every index in 3..@size {
+    @slots[index - 1].time - @slots[index].time >= spacing
+      or @slots[0].time - @slots[index].time > memory - shortest_span
+  }
+
+  claim every time in @given { stands_in_for(@slots, @size, time) }
+
+// The fix at this time was kept, or else the ones that were kept will always do as well.
+spec fn stands_in_for(slots: [Position; capacity], size: Int, time: Moment) -> Bool {
+  is_kept = any index in 0..min(size, capacity) { slots[index].time == time }
+  is_pushed_out = size == capacity and time < slots[capacity - 1].time
+  is_thinned_out = any index in 2..min(size, capacity) {
+    slots[index].time < time < slots[index - 1].time
+      and slots[if index == 2 { 0 } else { index - 1 }].time - slots[index].time
+        <= memory - shortest_span
+  }
+
+  is_kept or is_pushed_out or is_thinned_out
+}
 
 pub fn Track.new() -> Track {
-  claim result.fixes().is_empty()
+  claim result.fixes().is_empty() and result.given.is_empty()
 
   unused = Position { time: Moment.epoch(), point: Vec3.zero(), margin: 0.0 }
-  Track { slots: [unused; capacity], size: 0 }
+  Track { slots: [unused; capacity], size: 0, given: proof_only([]) }
 }
 
 pub fn Track.fixes(self) -> [Position] { @slots[..@size] }
 
-// There aren't three fixes from the last three hours that span a minute.
-pub spec fn Track.is_sparse(self) -> Bool {
-  not any oldest in 2..@size { 1m <= @slots[0].time - @slots[oldest].time <= 3h }
+// There aren't three fixes from the last three hours that span a minute, counting the one at `now`.
+pub spec fn is_sparse(times: [Moment], now: Moment) -> Bool {
+  not any oldest in times {
+    1m <= now - oldest <= 3h and any middle in times { oldest < middle < now }
+  }
 }
 
-// Takes a fix that is later than all the others.
 pub fn Track.add(edit self, position: Position) {
+  proved require every time in @given { time < position.time }
+
+  claim @given == old @given + [position.time]
   claim 1 <= @size <= old @size + 1 and identical(@slots[0], position)
   claim every index in 1..@size {
     identical(@slots[index], (old @slots)[index]) and index < old @size
       or identical(@slots[index], (old @slots)[index - 1])
   }
 
-  is_crowded = @size >= 2 and @slots[0].time - @slots[1].time < spacing
-  if not is_crowded {
-    for index in reverse 1..capacity { @slots[index] = @slots[index - 1] }
+  // A crowded fix is kept if it might be needed to make three once its neighbor is too old.
+  is_dropped = @is_crowded() and position.time - @slots[2].time <= memory - shortest_span
+  if not is_dropped {
+    for index in reverse 2..capacity { @slots[index] = @slots[index - 1] }
     @size = min(@size + 1, capacity)
   }
 
+  @slots[1] = @slots[0]
   @slots[0] = position
+  @given = proof_only(@given + [position.time])
+}
+
+// The second newest fix came too soon after the third.
+fn Track.is_crowded(self) -> Bool { @size >= 3 and @slots[1].time - @slots[2].time < spacing }
+
+pub fn Track.motion(self) -> Motion {
+  claim (result is :too_sparse) == is_sparse(@given, @slots[0].time)
+
+  // A crowded fix would give one spot twice the weight, so it's used only to make three.
+  if @is_crowded() {
+    var thinned = @slots
+    thinned[1] = thinned[0]
+    motion = motion_along(thinned[1..@size])
+    if motion is not :too_sparse { return motion }
+  }
+
+  motion_along(@fixes())
 }
 
 // Fits a line to as few fixes as show movement, so that a turn is noticed soon. A slow drift takes
 // more of them to stand out from their errors.
-pub fn Track.motion(self) -> Motion {
-  claim (result is :too_sparse) == @is_sparse()
+fn motion_along(fixes: [Position]) -> Motion {
+  claim (result is not :too_sparse)
+    == any oldest in 2..fixes.size { 1m <= fixes[0].time - fixes[oldest].time <= 3h }
 
   var motion = Motion.too_sparse
-  for count in 3..=@size {
-    span = @slots[0].time - @slots[count - 1].time
+  for count in 3..=fixes.size {
+    span = fixes[0].time - fixes[count - 1].time
     if not shortest_span <= span <= memory { continue }
 
-    fitted = fit(@slots[..count])
+    fitted = fit(fixes[..count])
     if fitted is :erratic and motion is :resting { break }  // It moved earlier, and has stopped.
     motion = fitted
     if motion is not :resting { break }

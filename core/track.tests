@@ -76,3 +76,34 @@ test "a walk may bend by its margin and a fifth of its length, and no more" {
   expect is_moving_at(bent.motion(), 1.0)
   expect too_bent.motion() is :erratic
 }
+
+test "fixes that are seconds apart still count toward the three" {
+  seconds =
+    each<List<Int>>([0, 20, 1800], [0, 29, 60], [0, 10, 20, 10_805], [0, 10, 10_801, 10_802])
+  track = tracked(:kautokeino, seconds.map(second => (second, F64(second), 0.0)))
+  expect is_moving_at(track.motion(), 1.0)
+}
+
+test "a wild fix is erratic even if the two before it came seconds apart" {
+  fixes = [(0, 0.0, 0.0), (1800, 1800.0, 0.0), (1820, 1820.0, 0.0), (3600, 3600.0, 4000.0)]
+  expect tracked(:kautokeino, fixes).motion() is :erratic
+}
+
+// The waits lie around the spacing, the shortest span and the memory.
+const waits = [1, 10, 29, 30, 31, 59, 60, 600, 5400, 10_710, 10_740, 10_770, 10_790, 10_801]
+
+test "a track is too sparse just if all of its fixes would be, without thinning" (
+  steps: List<(u8, u8)>,
+) {
+  var track = Track(), times = List<Int>(), now = 0
+  for (wait, repeats) in steps {
+    seconds = waits[Int(wait) % waits.size]
+    for _ in 0..=if seconds < 30 { repeats % 70 } else { 0 } {
+      now += seconds
+      times.push(now)
+      track.add(Position { time: Moment.from_seconds(now), point: Vec3.zero(), margin: 35.0 })
+      recent = times.filter(time => now - time <= 3 * 3600)
+      expect (track.motion() is :too_sparse) == (recent.size < 3 or now - recent[0] < 60)
+    }
+  }
+}
