@@ -86,6 +86,13 @@ export fn Watch.new(outlines: [Outline]) -> Watch fails BadZone {
     result.zones.size == outlines.size and every zone in result.zones { zone.tally == Tally {} }
   }
 
+  // Each zone has the boundary of its own outline.
+  claim if succeeds {
+    every index, zone in result.zones {
+      identical(zone.boundary, Boundary.new(outlines[index].corners))
+    }
+  }
+
   var zones = List<Zone>()
   zones.reserve(outlines.size)
   for index, outline in outlines {
@@ -144,6 +151,12 @@ export fn Watch.observe(edit self, fix: Fix) -> Report fails BadFix {
       and @gate.has_admitted(given, old @gate)
       and result.is_jump == (old @gate).is_jump(given)
       and (result.is_jump or identical(@track.fixes().first(), given))
+  }
+
+  // The forecast is from this fix, and looks at every zone.
+  claim if succeeds and not result.is_jump {
+    here = sphere.point_at(fix.latitude, fix.longitude)
+    identical(result.forecast, predict(@zones, here, @track.motion()))
   }
 
   // The track is given every fix but the jumps, and starts over only if the clock goes back.

@@ -285,3 +285,25 @@ test "the nearest boundary is given even without a forecast" {
   nearest = trial.report?.nearest else panic("there are zones")
   expect nearest.zone == zone and nearest.meters.is_near(meters, 0.01)
 }
+
+test "each of many zones is forecast, checked and reported under its own number" {
+  place = Place.wrangel
+  rings = List.filled_by(6, zone => {
+    west = 1000.0 * F64(zone)
+    place.ring([(west, -300.0), (west + 500.0, -300.0), (west + 500.0, 300.0), (west, 300.0)])
+  })
+
+  var trial = Trial { place, watch: Watch.new(rings.map(corners => Outline { corners })) }
+
+  zone = each(0..6)
+  for step, east in [-220.0, -160.0, -100.0, 50.0, 110.0, 170.0] {
+    report = trial.watch.observe(trial.fix_at(60 * step, 1000.0 * F64(zone) + east))
+    expect report.nearest?.zone == zone
+    if step == 2 { expect is_arrival(report.forecast, zone, 100.0, 100.0) }
+    if step > 2 { expect report.is_checking == (step < 5) }
+  }
+
+  for other in 0..6 {
+    expect (trial.watch.status(other)?.change == :entered) == (other == zone)
+  }
+}
