@@ -45,6 +45,21 @@ test "a zone may reach more than halfway round the globe" {
   expect not zone.holds(0.0, 180.0) and not zone.holds(90.0, 0.0)
 }
 
+test "a zone may be a pen of a few square meters, anywhere, but not a speck" {
+  place = each(Place.all)
+  pen = Boundary.new(place.ring([(0.0, 0.0), (2.0, 0.0), (2.0, 2.0), (0.1, 2.0), (0.0, 1.9)]))
+  expect pen.depth(place.point(1.0, 0.5)).is_near(0.5, 0.001)
+  expect pen.depth(place.point(0.0, 2.0)).is_near(-0.071, 0.001)
+  expect Boundary.new(place.square(0.4)) fails :no_inside
+}
+
+test "a zone may be almost half of the globe, either way round" {
+  ring = [(1.0, 0.0), (1.0, 90.0), (1.0, 180.0), (1.0, -90.0)]
+  zone = drawn(each(copy ring[..], ring.reversed()))
+  expect zone.holds(90.0, 0.0) and zone.holds(1.1, 90.0)
+  expect not zone.holds(-90.0, 0.0) and not zone.holds(0.9, 90.0)
+}
+
 test "repeated corners and straight runs of corners are accepted" {
   place = each(Place.all)
   zone = Boundary.new(place.ring([

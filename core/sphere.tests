@@ -10,6 +10,11 @@ test "a degree is as long across the date line or the pole as anywhere else" {
   expect distance(point_at(89.5, 10.0), point_at(89.5, -170.0)).is_near(meters_per_degree, 0.01)
 }
 
+test "a distance may be more than a quarter of the way round" {
+  expect distance(point_at(80.0, 23.0), point_at(-70.0, 23.0))
+    .is_near(150.0 * meters_per_degree, 1.0)
+}
+
 test "a short distance is right to a micrometer" {
   expect distance(point_at(69.0, 23.0), point_at(69.000001, 23.0)).is_near(0.111195, 1e-6)
 }

@@ -50,6 +50,18 @@ test "a slow drift shows once there are enough fixes" {
   expect is_moving_at(motion_of(600, [0.0, 12.0, 24.0, 36.0, 48.0, 60.0]), 0.02)
 }
 
+test "movement starts just where the errors can't explain it, over up to eight fixes" {
+  expect motion_of(600, [0.0, 24.0, 48.0]) is :resting
+  expect motion_of(600, [0.0, 25.5, 51.0]) is :moving(_)
+  expect motion_of(600, List.filled_by(7, i => 6.0 * F64(i))) is :resting
+  expect is_moving_at(motion_of(600, List.filled_by(8, i => 6.0 * F64(i))), 0.01)
+}
+
+test "fixes 30 s apart aren't thinned, so a turn shows within a minute" {
+  expect is_moving_at(motion_of(30, [0.0, 150.0, 300.0, 450.0, 600.0, 300.0, 0.0]), 10.0)
+  expect is_moving_at(motion_of(30, [0.0, 150.0, 300.0, 450.0, 150.0, -150.0]), 10.0)
+}
+
 test "a fix every second is thinned, and still gives a speed" {
   expect is_moving_at(motion_of(1, List.filled_by(each(200, 211), i => F64(i))), 1.0)
 }
@@ -64,6 +76,20 @@ test "a vague fix barely bends the course" {
   var track = tracked(:kautokeino, [(0, 0.0, 0.0), (600, 600.0, 0.0)])
   point = Place.kautokeino.point(2000.0, 900.0)
   track.add(Position { time: Moment.from_seconds(1200), point, margin: 5000.0 })
+  expect is_moving_at(track.motion(), 1.0)
+}
+
+test "an older vague fix is judged by its own margin" {
+  var track = Track()
+  for (seconds, east, north, margin) in [
+    (0, 0.0, 900.0, 5000.0),
+    (600, 600.0, 0.0, 35.0),
+    (1200, 1200.0, 0.0, 35.0),
+  ] {
+    point = Place.kautokeino.point(east, north)
+    track.add(Position { time: Moment.from_seconds(seconds), point, margin })
+  }
+
   expect is_moving_at(track.motion(), 1.0)
 }
 
