@@ -11,6 +11,9 @@ compile() {
 compile hosts/c/checks.c -o dist/checks
 dist/checks
 
+compile hosts/c/firmware_checks.c hosts/c/firmware.c -o dist/firmware_checks
+dist/firmware_checks
+
 compile hosts/c/herd.c hosts/c/firmware.c -o dist/herd
 dist/herd
 dist/herd 500
