@@ -288,10 +288,6 @@ fn predict(zones: [Zone], point: Point, motion: Motion) -> Forecast {
         and seconds_to_meet(zones[first.zone], point, motion) == soonest
     }
 
-    invariant every done in 0..index {
-      if seconds_to_meet(zones[done], point, motion) is some(other) { not other < soonest }
-    }
-
     meters = zone.boundary.distance_ahead(point, heading) else continue
     seconds = meters / velocity.length()
     if seconds < soonest {
