@@ -4,6 +4,7 @@
 - **Should a dash through a narrow zone be reported?** Today a zone is entered only when fixes show the animal inside it for a minute. One that runs across a railway corridor between fixes enters and leaves nothing. Draw such a zone a few hundred meters wide, and wake by the forecast.
 - **May a wild fix be the last of the three that confirm a crossing?** Today it may, but only after two honest clear fixes on that side, and with no silence since (see README.md). If those were 30 s apart, it has to come within 150 s. If they were six hours apart, it may come six hours later. So an animal that really crossed, and stepped back before the next fix, can be reported as across. Asking for more would delay every real crossing on a collar with a slow pace.
 - **Should a crossing wait for a fourth fix after a silence?** Rules 2 and 3 disagree there, since nothing tells an honest third fix from a wild one. Today it waits, which costs 30 s if the firmware heeds `is_checking`.
+- **Should the watch recover by itself from two wild dates in a row?** Today, if both are in the future and the second is the later, honest fixes are refused as stale, since they look like old ones given again. The firmware then has to call `forget_fixes`, and the demo firmware doesn't.
 - **Should a collar remember its zones across a restart?** Today it doesn't. It finds the animal anew, and reports where it was found, not a crossing.
 
 ## Rules that must always hold
@@ -18,7 +19,7 @@
 ## Other rules
 - A fix dated the same as the last one, or no later than the one before that, is refused as stale.
 - A fix dated between the last two is taken, since the last one's date was probably wild. Unconfirmed evidence is then dropped.
-- A jump is a fix that would take more than 25 m/s to reach, after allowing both margins. The fix after a jump is never one, so an animal on a truck is still reported, if its fixes come at least once a minute.
+- A jump is a fix that would take more than 25 m/s to reach, after allowing both margins. A fix that's dated before the last is never one. Nor is the fix after a jump, so an animal on a truck is still reported, if its fixes come at least once a minute.
 - Any fix back on the old side starts the count for a crossing over, even a vague or a wild one. Unclear fixes on the new side do too, if they part two clear ones by over two minutes.
 - A fix's distance to a boundary is rounded to the millimeter, and a fix right on the boundary counts as outside.
 - A zone of less than a square meter is refused as having no inside.

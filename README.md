@@ -55,7 +55,7 @@ It prints `on the range`, `a boundary in 14 minutes`, `a boundary in 4 minutes` 
 
 ## What's proved
 
-These take as given how deep each fix lies in each zone, and how far it is from the last. Working those out is only tested.
+These take as given how deep each fix lies in each zone, and how far it is from the last. Working those out is only tested. The rules about several fixes are in proved.stet, for one step or one zone at a time, and the claims on `Watch.observe` say that the watch takes just those steps.
 
 - Fixes that aren't clear never make a report, however many there are.
 - After a fix on one side, one or two clear fixes on the other never put the animal there, and nor do any number that span less than a minute. A fix after a silence can't complete them. The fix that makes a report is the next after a clear one on that side, or is within two minutes of one.
@@ -73,7 +73,8 @@ These take as given how deep each fix lies in each zone, and how far it is from 
 
 ## What's only tested
 
-- The geometry, against a flat map laid on the date line, both poles and elsewhere, and the refusal of bad zones.
+- The geometry, and so that a zone works the same anywhere. It's compared with a flat map laid on the date line, both poles and elsewhere.
+- That bad zones are refused, and good ones accepted.
 - That a fix is at least as deep in a zone as in one that it surrounds, with zones that share edges and corners. Depths are rounded to the millimeter so that such zones agree. They could still disagree about a fix that's within nanometers of halfway between two millimeters.
 - The forecast's course, speed and distances, and whether the animal is `resting` or `erratic`.
-- The C interface, and the firmware on a simulated herd with one wild fix in fifty. In 30,000 simulated days it reported 237,224 crossings, and one was wrong when sent: the animal had really crossed, and had just stepped back (see NOTES.md). No real receiver's data has been tried, and real errors are less independent than the simulated ones.
+- The C interface, the firmware's sleeps, and the firmware on a simulated herd with one wild fix in fifty. In 30,000 simulated days it reported 237,517 crossings, none was wrong, and the longest wait was 34 minutes. A wrong report is still possible, if the animal really crosses and steps back just as a wild fix comes (see NOTES.md). That happened once in an earlier run of that size. No real receiver's data has been tried, and real errors are less independent than the simulated ones.

@@ -31,6 +31,11 @@ test "a wild date is forgotten once a fix has come before it" {
   ]) == "follows follows rewound rewound stale follows"
 }
 
+test "after two rising wild dates, an honest fix looks like an old one" {
+  expect verdicts([(60, 0.0), (8_000_000, 0.0), (9_000_000, 0.0), (120, 0.0)])
+    == "follows follows follows stale"
+}
+
 test "a rewound fix is no jump, wherever it is, and the next is judged against it" {
   east = each(0.0, 50_000.0)
   expect verdicts([(60, 0.0), (9_000_000, 0.0), (120, east), (180, east + 2000.0)])
