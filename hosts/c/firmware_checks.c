@@ -34,6 +34,14 @@ static const Wake script[] = {
   {40640, -50, 30, collar_Change_nothing},
   {62240, -3000, 30, collar_Change_nothing},  // A fix after a silence is checked at once.
   {62270, -3000, 1800, collar_Change_left},
+  {620000000, -3000, 1800, collar_Change_nothing},  // Two fixes are dated twenty years ahead.
+  {620001800, -3000, 1800, collar_Change_nothing},
+  {67670, 3000, 60, collar_Change_nothing},  // The honest ones then look stale, but only at first.
+  {67730, 3000, 60, collar_Change_nothing},
+  {67790, 3000, 60, collar_Change_nothing},
+  {67850, 3000, 30, collar_Change_nothing},
+  {67880, 3000, 30, collar_Change_nothing},
+  {67910, 3000, 1800, collar_Change_entered},
 };
 
 int main(void) {
