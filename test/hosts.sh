@@ -14,6 +14,9 @@ dist/checks
 compile hosts/c/firmware_checks.c hosts/c/firmware.c -o dist/firmware_checks
 dist/firmware_checks
 
+compile hosts/c/mishaps.c hosts/c/firmware.c -o dist/mishaps
+dist/mishaps
+
 compile hosts/c/herd.c hosts/c/firmware.c -o dist/herd
 dist/herd
 dist/herd 500
