@@ -4,7 +4,7 @@
 - **Should a dash through a narrow zone be reported?** Today a zone is entered only when fixes show the animal inside it for a minute. One that runs across a railway corridor between fixes enters and leaves nothing. Draw such a zone a few hundred meters wide, and wake by the forecast.
 - **May a wild fix be the last of the three that confirm a crossing?** Today it may, but only after two honest clear fixes on that side, and with no silence since (see README.md). If those were 30 s apart, it has to come within 150 s. If they were six hours apart, it may come six hours later. So an animal that really crossed, and stepped back before the next fix, can be reported as across. Asking for more would delay every real crossing on a collar with a slow pace.
 - **Should a crossing wait for a fourth fix after a silence?** Rules 2 and 3 disagree there, since nothing tells an honest third fix from a wild one. Today it waits, which costs 30 s if the firmware heeds `is_checking`.
-- **Should the watch recover by itself from two wild dates in a row?** Today, if both are in the future and the second is the later, honest fixes are refused as stale, since they look like old ones given again. The firmware then has to call `forget_fixes`, and the demo firmware doesn't.
+- **Should the watch recover by itself from two wild dates in a row?** Today the firmware has to call `forget_fixes`, as the demo firmware does. The watch can't tell the honest fixes from old ones given again, so if it recovered by itself, a replayed log would report its crossings twice.
 - **Should a collar remember its zones across a restart?** Today it doesn't. It finds the animal anew, and reports where it was found, not a crossing.
 
 ## Rules that must always hold

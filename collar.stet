@@ -305,8 +305,9 @@ spec fn seconds_to_meet(zone: Zone, point: Point, motion: Motion) -> F64? {
   meters / velocity.length()
 }
 
-// Call this after setting the collar's clock back, or its fixes would be refused as stale. It
-// forgets the fixes so far, and keeps which zones the animal is in.
+// Call this after setting the collar's clock back, and whenever a few fresh fixes in a row are
+// refused as stale. Otherwise every fix is refused until the clock passes the dates that were
+// given. It forgets the fixes so far, and keeps which zones the animal is in.
 export fn Watch.forget_fixes(edit self) {
   claim @zones.size == old @zones.size and @gate.latest is none and @track.fixes().is_empty()
   claim every index, zone in @zones { has_dropped_run(zone, (old @zones)[index]) }

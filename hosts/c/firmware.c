@@ -3,6 +3,7 @@
 #include <math.h>
 
 enum { shortest_sleep = 30, walking_sleep = 60, resting_sleep = 300, longest_sleep = 1800 };
+enum { stale_fixes_to_forget = 3 };
 
 static const double brisk_walk = 1.5;  // Meters a second.
 
@@ -23,13 +24,25 @@ static int choose_sleep(const collar_Report *report) {
   return (int)fmax(least, fmin(seconds, longest_sleep));
 }
 
-int firmware_wake(collar_Watch *watch, int64_t zone_count) {
-  collar_Fix fix = receiver_fix();
-  collar_ReportOrBadFix outcome = collar_Watch_observe(watch, &fix);
-  if (outcome.kind != collar_ReportOrBadFix_ok) return walking_sleep;  // Try the receiver again.
+// This firmware never gives an old fix again. So if fixes keep looking stale, the clock has gone
+// back or was wrong before, and the watch would refuse every fix until it caught up.
+static void count_stale_fix(Firmware *firmware) {
+  if (++firmware->stale_fixes < stale_fixes_to_forget) return;
+  collar_Watch_forget_fixes(&firmware->watch);
+  firmware->stale_fixes = 0;
+}
 
-  for (int64_t zone = 0; outcome.ok.changes > 0 && zone < zone_count; zone++) {
-    collar_Change change = collar_Watch_status(watch, zone).value.change;
+int firmware_wake(Firmware *firmware) {
+  collar_Fix fix = receiver_fix();
+  collar_ReportOrBadFix outcome = collar_Watch_observe(&firmware->watch, &fix);
+  if (outcome.kind != collar_ReportOrBadFix_ok) {
+    if (outcome.failed == collar_BadFix_stale) count_stale_fix(firmware);
+    return walking_sleep;  // Try the receiver again.
+  }
+
+  firmware->stale_fixes = 0;
+  for (int64_t zone = 0; outcome.ok.changes > 0 && zone < firmware->zone_count; zone++) {
+    collar_Change change = collar_Watch_status(&firmware->watch, zone).value.change;
     if (change != collar_Change_nothing) radio_send(zone, change);
   }
 

@@ -42,6 +42,12 @@ static const Wake script[] = {
   {67850, 3000, 30, collar_Change_nothing},
   {67880, 3000, 30, collar_Change_nothing},
   {67910, 3000, 1800, collar_Change_entered},
+  {80000, -3000, 30, collar_Change_nothing},  // A fix that's repeated now and then loses nothing.
+  {80000, -3000, 60, collar_Change_nothing},
+  {80000, -3000, 60, collar_Change_nothing},
+  {80150, -3000, 30, collar_Change_nothing},
+  {80150, -3000, 60, collar_Change_nothing},
+  {80240, -3000, 1800, collar_Change_left},
 };
 
 int main(void) {
@@ -50,11 +56,12 @@ int main(void) {
   collar_WatchOrBadZone made = collar_Watch_new((collar_OutlineSlice){&outline, 1});
   if (made.kind != collar_WatchOrBadZone_ok) return 1;
 
+  Firmware firmware = {.watch = made.ok, .zone_count = 1};
   int failures = 0;
   for (size_t i = 0; i < sizeof script / sizeof *script; i++) {
     current = script[i];
     sent = collar_Change_nothing;
-    int sleep = firmware_wake(&made.ok, 1);
+    int sleep = firmware_wake(&firmware);
 
     // The firmware rounds down, so a sleep that's worked out may be a second short.
     if ((sleep != current.sleep && sleep != current.sleep - 1) || sent != current.sent) {
@@ -63,6 +70,6 @@ int main(void) {
     }
   }
 
-  collar_drop_Watch(&made.ok);
+  collar_drop_Watch(&firmware.watch);
   return failures > 0;
 }

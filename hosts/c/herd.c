@@ -128,7 +128,7 @@ static collar_Watch load_zones(void) {
 }
 
 static void live_a_day(const Animal *animal, bool is_telling) {
-  collar_Watch watch = load_zones();
+  Firmware firmware = {.watch = load_zones(), .zone_count = zone_count};
   world = (typeof(world)){.is_telling = is_telling, .east = animal->east, .north = animal->north};
   if (is_telling) printf("%s %s\n", animal->name, animal->story);
 
@@ -147,11 +147,11 @@ static void live_a_day(const Animal *animal, bool is_telling) {
       }
     }
 
-    if (world.now == wakes_at) wakes_at += firmware_wake(&watch, zone_count);
+    if (world.now == wakes_at) wakes_at += firmware_wake(&firmware);
     time_untold_crossings();
   }
 
-  collar_drop_Watch(&watch);
+  collar_drop_Watch(&firmware.watch);
 }
 
 // A third of a wanderer's rests are right on the railway corridor's edge.

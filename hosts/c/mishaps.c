@@ -79,8 +79,9 @@ static bool is_told_promptly_and_once(void) {
   collar_WatchOrBadZone made = collar_Watch_new((collar_OutlineSlice){&outline, 1});
   if (made.kind != collar_WatchOrBadZone_ok) return false;
 
-  while (trial.now < 12 * hour) trial.now += firmware_wake(&made.ok, 1);
-  collar_drop_Watch(&made.ok);
+  Firmware firmware = {.watch = made.ok, .zone_count = 1};
+  while (trial.now < 12 * hour) trial.now += firmware_wake(&firmware);
+  collar_drop_Watch(&firmware.watch);
   return trial.reports == 1 && trial.reported_at > 0 && trial.reported_at <= deadline();
 }
 
