@@ -122,6 +122,13 @@ test "the watch asks for more fixes just while a crossing is unconfirmed" {
   }
 }
 
+test "a vague fix doesn't call off the check of a crossing" {
+  var trial = settled(:kautokeino)
+  trial.walk([5200.0], 1800)
+  trial.walk([5300.0], 30, error: 500.0)
+  expect trial.report?.is_checking == true
+}
+
 test "a crossing of the first zone asks for more fixes too, while the last one is quiet" {
   var trial = settled(:kautokeino)
   for (east, is_checking) in [(5010.0, false), (5100.0, true), (5100.0, true), (5100.0, false)] {
