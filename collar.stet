@@ -129,6 +129,15 @@ export fn Watch.observe(edit self, fix: Fix) -> Report fails BadFix {
     result.is_checking == (result.is_jump or any zone in @zones { is_in_doubt(zone, fix) })
   }
 
+  // The collar is never let sleep on evidence of a crossing, which would lapse.
+  claim if succeeds {
+    every zone in @zones {
+      if zone.tally.run is some(run) and run.side.presence() != zone.tally.presence {
+        result.is_checking
+      }
+    }
+  }
+
   // The nearest boundary is at the distance that's given, and no other is nearer.
   claim if succeeds and result.nearest is some(closest) {
     closest.zone < @zones.size and closest.meters == depth_of(@zones[closest.zone], fix).abs()

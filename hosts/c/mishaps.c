@@ -14,6 +14,7 @@ typedef enum {
   dates_scattered,  // For a spell, each date is off by its own amount.
   dates_frozen,     // For a spell, the date doesn't change.
   clock_reset,      // The dates are off by the same amount from then on.
+  vague_fixes,      // From then on, only every second, third or fourth fix is sharp.
   mishap_count,
 } Mishap;
 
@@ -23,7 +24,9 @@ static struct {
   Mishap mishap;
   int begins, ends;
   int64_t shift_ms;
-  int now, reports, reported_at;
+  int sharp_every;
+  double vague_error;
+  int now, fixes, reports, reported_at;
 } trial;
 
 static double uniform(double low, double high) {
@@ -42,11 +45,20 @@ static double meters_beyond(void) {
   return fmin(fmax(trial.now - trial.sets_off, 0) - 1000, trial.stops_at);
 }
 
+// A vague fix is anywhere within its error. One on the wrong side would rightly start the count
+// over, so this stays on the animal's side.
+static void blur(collar_Fix *fix) {
+  double meters = meters_beyond() + trial.vague_error * uniform(-1, 1);
+  fix->latitude = copysign(meters, meters_beyond()) / meters_per_degree;
+  fix->error = trial.vague_error;
+}
+
 collar_Fix receiver_fix(void) {
   collar_Fix fix = {.time_ms = trial.now * INT64_C(1000),
                     .latitude = meters_beyond() / meters_per_degree, .longitude = 180, .error = 10};
   if (trial.now < trial.begins) return fix;
   if (trial.mishap == clock_reset) fix.time_ms += trial.shift_ms;
+  if (trial.mishap == vague_fixes && ++trial.fixes % trial.sharp_every != 0) blur(&fix);
   if (trial.now >= trial.ends) return fix;
 
   if (trial.mishap == dates_shifted) fix.time_ms += trial.shift_ms;
@@ -66,11 +78,14 @@ static void draw_trial(Mishap mishap) {
   trial.sets_off = (int)uniform(1 * hour, 4 * hour);
   trial.stops_at = uniform(100, 5000);
   trial.begins = (int)uniform(10 * minute, 4 * hour);
-  trial.ends = trial.begins + (mishap == clock_reset ? 0 : (int)uniform(0, 2 * hour));
+  bool is_lasting = mishap == clock_reset || mishap == vague_fixes;
+  trial.ends = trial.begins + (is_lasting ? 0 : (int)uniform(0, 2 * hour));
   trial.shift_ms = wild_shift_ms();
+  trial.sharp_every = (int)uniform(2, 5);
+  trial.vague_error = uniform(100, 5000);
 }
 
-// The wait begins when the animal is 100 m beyond the line, and the receiver has settled down.
+// The wait begins when the animal is 100 m beyond the line, and any spell is over.
 static int deadline(void) { return (int)fmax(trial.sets_off + 1100, trial.ends) + 35 * minute; }
 
 static bool is_told_promptly_and_once(void) {
