@@ -63,7 +63,7 @@ These take as given how deep each fix lies in each zone, and how far it is from 
 - A fix is a jump just as NOTES.md says, by its own error and the last fix's. Two fixes in a row are never both jumps.
 - After one fix with a wild date, the honest ones are still taken, unless one has that very date.
 - Each change of side is reported by the fix that confirms it, and more fixes on that side report nothing.
-- A report says `is_checking` just if its fix is a jump, or is clear on an unconfirmed side of any zone. No boundary is closer than the one that it calls nearest.
+- A report says `is_checking` just if its fix is a jump, or any zone is counting clear fixes on a side that isn't confirmed. One such fix starts the count. No boundary is closer than the one that it calls nearest.
 - If every fix is at least as deep in one zone as in another, the animal is never in the second alone.
 - A refused fix changes nothing, and the same fix can't count twice in a row. A fix whose numbers are in range is refused only if it's stale.
 - The forecast is `too_sparse` just if there aren't three fixes from the last three hours that span a minute, except that a jump is always `erratic`. That counts every fix that was taken since the clock last went back, other than jumps, although the watch keeps only eight.

@@ -55,7 +55,7 @@ pub data Report {
   changes: Int,
   // No reindeer could have got here from the last fix, so this one doesn't count toward a crossing.
   is_jump: Bool,
-  // The fix is a jump, or is clearly on a side that isn't confirmed yet. Take another one soon.
+  // The fix is a jump, or there's evidence for a side that isn't confirmed. Take another one soon.
   is_checking: Bool,
   // This is none only if there are no zones.
   nearest: Nearest?,
@@ -124,17 +124,16 @@ export fn Watch.observe(edit self, fix: Fix) -> Report fails BadFix {
     result.changes == @zones.count(zone => zone.change != :nothing)
   }
 
-  // The collar is asked for another fix just if this one is a jump, or any zone is in doubt.
+  // The collar is asked for another fix just if this one is a jump, or any zone holds evidence of a
+  // crossing, which would lapse while it slept.
   claim if succeeds {
-    result.is_checking == (result.is_jump or any zone in @zones { is_in_doubt(zone, fix) })
+    result.is_checking == (result.is_jump or any zone in @zones { has_evidence(zone) })
   }
 
-  // The collar is never let sleep on evidence of a crossing, which would lapse.
+  // One clear fix is enough to start that.
   claim if succeeds {
     every zone in @zones {
-      if zone.tally.run is some(run) and run.side.presence() != zone.tally.presence {
-        result.is_checking
-      }
+      if is_clearly_across(zone, fix) { result.is_checking }
     }
   }
 
@@ -206,13 +205,12 @@ export fn Watch.observe(edit self, fix: Fix) -> Report fails BadFix {
 
   var changes = 0, is_checking = is_jump, nearest: Nearest? = none
   for index, edit zone in @zones {
-    invariant is_checking == (is_jump or any done in 0..index { is_in_doubt(@zones[done], fix) })
+    invariant is_checking == (is_jump or any done in 0..index { has_evidence(@zones[done]) })
 
     depth = zone.boundary.depth(point)
-    sighting = Sighting(depth, error, time)
-    zone.record(sighting)
+    zone.record(Sighting(depth, error, time))
     if zone.change != :nothing { changes += 1 }
-    if sighting.is_clear and zone.tally.presence != sighting.side.presence() { is_checking = true }
+    if zone.tally.is_in_doubt() { is_checking = true }
     if depth.abs() < (nearest?.meters else F64.infinity()) {
       nearest = Nearest { zone: index, meters: depth.abs() }
     }
@@ -240,8 +238,12 @@ spec fn depth_of(zone: Zone, fix: Fix) -> F64 {
   zone.boundary.depth(sphere.point_at(fix.latitude, fix.longitude))
 }
 
+spec fn has_evidence(zone: Zone) -> Bool {
+  zone.tally.run is some(run) and run.side.presence() != zone.tally.presence
+}
+
 // The fix is clearly on a side that the zone hasn't confirmed.
-spec fn is_in_doubt(zone: Zone, fix: Fix) -> Bool {
+spec fn is_clearly_across(zone: Zone, fix: Fix) -> Bool {
   depth = depth_of(zone, fix)
   side: Presence = if depth > 0.0 { :inside } else { :outside }
   depth.abs() > 2.0 * fix.error + 15.0 and zone.tally.presence != side

@@ -125,8 +125,14 @@ test "the watch asks for more fixes just while a crossing is unconfirmed" {
 test "a vague fix doesn't call off the check of a crossing" {
   var trial = settled(:kautokeino)
   trial.walk([5200.0], 1800)
+  for _ in 0..4 {
+    trial.walk([5300.0], 30, error: 500.0)
+    expect trial.report?.is_checking == true
+  }
+
+  // The evidence has lapsed by now, so the collar may sleep.
   trial.walk([5300.0], 30, error: 500.0)
-  expect trial.report?.is_checking == true
+  expect trial.report?.is_checking == false
 }
 
 test "a crossing of the first zone asks for more fixes too, while the last one is quiet" {

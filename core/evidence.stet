@@ -74,6 +74,9 @@ fn Run.was_silent_until(self, time: Moment) -> Bool {
 
 pub data Tally { presence: Presence = :unknown, run: Run? = none }
 
+// There is evidence for a side that isn't confirmed yet.
+pub fn Tally.is_in_doubt(self) -> Bool { @run is some(run) and run.side.presence() != @presence }
+
 // Returns the tally with one more fix taken into account.
 pub fn Tally.after(self, sighting: Sighting) -> Tally {
   claim result.presence == @presence

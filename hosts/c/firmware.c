@@ -7,12 +7,13 @@ enum { stale_fixes_to_forget = 3 };
 
 static const double brisk_walk = 1.5;  // Meters a second.
 
-static int choose_sleep(const collar_Report *report) {
+static int choose_sleep(const collar_Report *report, double error) {
   if (report->is_checking) return shortest_sleep;
   if (!report->nearest.is_some) return longest_sleep;
 
-  // A forecast is only a guess, so wake before a change of mind could reach any boundary.
-  double seconds = report->nearest.value.meters / brisk_walk;
+  // A forecast is only a guess, so wake before a change of mind could reach any boundary. The
+  // animal may be nearer to it than the fix is, by up to twice the fix's error.
+  double seconds = (report->nearest.value.meters - 2 * error) / brisk_walk;
   if (report->forecast.kind == collar_Forecast_arrival) {
     seconds = fmin(seconds, report->forecast.arrival.seconds / 2);
   }
@@ -46,5 +47,5 @@ int firmware_wake(Firmware *firmware) {
     if (change != collar_Change_nothing) radio_send(zone, change);
   }
 
-  return choose_sleep(&outcome.ok);
+  return choose_sleep(&outcome.ok, fix.error);
 }

@@ -27,9 +27,9 @@ static const Wake script[] = {
   {1200, 9000, 10, 1800, collar_Change_found_inside},
   {1500, NAN, 10, 60, collar_Change_nothing},  // A refused fix is soon tried again.
   {1800, 20000, 10, 300, collar_Change_nothing},  // An erratic track cuts a long sleep short.
-  {20000, 900, 10, 600, collar_Change_nothing},  // It wakes before a brisk walk could get there.
+  {20000, 900, 10, 586, collar_Change_nothing},  // It wakes before a brisk walk could get there.
   {40000, 3000, 10, 1800, collar_Change_nothing},
-  {40200, 2000, 10, 1333, collar_Change_nothing},
+  {40200, 2000, 10, 1320, collar_Change_nothing},
   {40400, 1000, 10, 100, collar_Change_nothing},  // It wakes halfway to an arrival.
   {40610, -50, 10, 30, collar_Change_nothing},
   {40640, -50, 10, 30, collar_Change_nothing},
