@@ -32,6 +32,17 @@ test "a fix right on a shared meridian doesn't put the animal in the inner zone 
   expect watch.status(1)?.presence == :inside
 }
 
+test "a ground on the date line is in a polar range that was drawn on a flat world map" {
+  rim = [(70.0, -180.0), (70.0, -90.0), (70.0, 0.0), (70.0, 90.0), (70.0, 180.0)]
+  range = in_degrees(rim + [(90.0, 180.0), (90.0, -180.0)])
+  calving = in_degrees([(79.9, 179.0), (79.9, -179.0), (80.1, -179.0), (80.1, 179.0)])
+  var watch = Watch.new([Outline { corners: range }, Outline { corners: calving }])
+
+  spot = Corner { latitude: 80.0, longitude: each(180.0, -180.0, 179.999) }
+  for index in 0..3 { observe_nested(edit watch, 2, 600 * index, spot, 10.0) }
+  expect watch.status(1)?.presence == :inside
+}
+
 // Each lies within `square`, and holds `pen`.
 type Middle = same | corner | strip | triangle | notched
 
