@@ -178,3 +178,76 @@ test "two edges that cross are found however far apart they are in the list" {
   outline = figure_of_eight[first..] + figure_of_eight[..first]
   expect flaw_of(each(Place.all).ring(outline)) == :crosses_itself
 }
+
+// A tour of a few squares on a grid. It starts as one square, and each step splices in the ring of
+// a neighbor, so it runs there and back along the side that they share. It may close round a hole.
+type Patchwork { cells: List<(Int, Int)>, tour: List<(Int, Int)> }
+
+fn Patchwork.new(steps: [u8]) -> Patchwork {
+  var cells: List<(Int, Int)> = [(0, 0)], tour = ring_of_cell(0, 0)
+  for step in steps {
+    at = Int(step) % tour.size
+    ((ax, ay), (bx, by)) = (tour[at], tour[(at + 1) % tour.size])
+
+    // This is the square on the right of that side.
+    cell = (min(ax, bx) + min(by - ay, 0), min(ay, by) + min(ax - bx, 0))
+    if cells.has(cell) { continue }
+
+    ring = ring_of_cell(cell.0, cell.1)
+    joint = ring.find((ax, ay)) else panic("the square is beside that side")
+    cells.push(cell)
+    tour = tour[..at] + ring[joint..] + ring[..joint] + tour[at..]
+  }
+
+  Patchwork { cells, tour }
+}
+
+fn ring_of_cell(x: Int, y: Int) -> List<(Int, Int)> {
+  [(x, y), (x + 1, y), (x + 1, y + 1), (x, y + 1)]
+}
+
+// Returns the tour in meters. Without the corners that it goes straight through, the two sides of
+// a seam have different corners.
+fn Patchwork.outline(self, keeps_straight_corners: Bool) -> List<(F64, F64)> {
+  all = @tour.map(((x, y)) => (100.0 * F64(x), 100.0 * F64(y)))
+  var kept = List<(F64, F64)>()
+  for index, (x, y) in all {
+    ((ax, ay), (bx, by)) = (all[(index + all.size - 1) % all.size], all[(index + 1) % all.size])
+    if keeps_straight_corners or (x - ax, y - ay) != (bx - x, by - y) { kept.push((x, y)) }
+  }
+
+  kept
+}
+
+// The model knows nothing of the tour. It's the distance to the closest square of the other kind.
+fn Patchwork.depth(self, x: F64, y: F64) -> F64 {
+  var to_inside = F64.infinity(), to_outside = F64.infinity()
+  for column in -20..20 {
+    for row in -20..20 {
+      east = max((x - 100.0 * F64(column) - 50.0).abs() - 50.0, 0.0)
+      north = max((y - 100.0 * F64(row) - 50.0).abs() - 50.0, 0.0)
+      if @cells.has((column, row)) {
+        to_inside = min(to_inside, east.hypot(north))
+      } else {
+        to_outside = min(to_outside, east.hypot(north))
+      }
+    }
+  }
+
+  to_outside - to_inside
+}
+
+test "depth depends on the ground that a zone covers, and not on how its outline tours it" (
+  place: Place,
+  steps: List<u8>,
+  keeps_straight_corners: Bool,
+  is_clockwise: Bool,
+  spots: List<(i8, i8)>,
+) {
+  land = Patchwork(steps.first_items(16))
+  outline = land.outline(keeps_straight_corners)
+  zone = Boundary.new(place.ring(if is_clockwise { outline.reversed() } else { outline }))
+  for (x, y) in outline + spots.first_items(8).map(((x, y)) => (F64(x) * 2.5, F64(y) * 2.5)) {
+    expect zone.depth(place.point(x, y)).is_near(land.depth(x, y), 0.005)
+  }
+}
