@@ -22,5 +22,6 @@
 - A jump is a fix that would take more than 25 m/s to reach, after allowing both margins. A fix that's dated before the last is never one. Nor is the fix after a jump, so an animal on a truck is still reported, if its fixes come at least once a minute.
 - Any fix back on the old side starts the count for a crossing over, even a vague or a wild one. Unclear fixes on the new side do too, if they part two clear ones by over two minutes.
 - A fix's distance to a boundary is rounded to the millimeter, and a fix right on the boundary counts as outside.
+- A stretch that an outline runs along and back, to within a millimeter, is no boundary. So such a seam may lead to a pole, a hole or a second pasture.
 - A zone of less than a square meter is refused as having no inside.
 - A forecast runs from the latest fix along a great circle, to the boundary itself. The crossing is confirmed later than that.

@@ -1,4 +1,5 @@
-// The boundary of one zone: a ring of arcs, whose inside is the smaller part of the globe.
+// The boundary of one zone: arcs that form one ring or more, whose inside is the smaller part of
+// the globe.
 
 import math { tau }
 import vectors { Vec3 }
@@ -21,8 +22,8 @@ pub type Boundary { edges: List<Arc> }
 pub fn Boundary.new(corners: [Corner]) -> Boundary fails Flaw {
   // Every edge is tried against every one before it.
   claim if succeeds {
-    every later, edge in result.edges {
-      every earlier in 0..later { not edge.crosses(result.edges[earlier]) }
+    every later, edge in ring_of(corners) {
+      every earlier in 0..later { not edge.crosses(ring_of(corners)[earlier]) }
     }
   }
 
@@ -30,15 +31,20 @@ pub fn Boundary.new(corners: [Corner]) -> Boundary fails Flaw {
     fail :off_globe
   }
 
-  edges = join(corners.map(corner => sphere.point_at(corner.latitude, corner.longitude)))
-  if edges.size < 3 { fail :too_few_corners }
+  ring = ring_of(corners)
+  if ring.size < 3 { fail :too_few_corners }
 
-  for index, edge in edges {
-    if edges[..index].any(earlier => edge.crosses(earlier)) { fail :crosses_itself }
+  for index, edge in ring {
+    if ring[..index].any(earlier => edge.crosses(earlier)) { fail :crosses_itself }
   }
 
+  edges = without_seams(cut_at_corners(ring))
   if not has_inside(edges) { fail :no_inside }
   Boundary { edges }
+}
+
+fn ring_of(corners: [Corner]) -> List<Arc> fails Flaw {
+  join(corners.map(corner => sphere.point_at(corner.latitude, corner.longitude)))
 }
 
 // Maps often repeat a corner, most of all the first one at the end, so repeats are passed over.
@@ -52,6 +58,35 @@ fn join(points: [Point]) -> List<Arc> fails Flaw {
       from = to
     } else if from.dot(to) < 0.0 {
       fail :opposite_corners
+    }
+  }
+
+  edges
+}
+
+// Cuts each edge wherever it runs through a corner, so that edges meet only at their ends.
+fn cut_at_corners(ring: [Arc]) -> List<Arc> fails Flaw {
+  corners = ring.map(edge => edge.from)
+  var points = List<Point>()
+  for edge in ring {
+    passed = corners.filter(corner => edge.passes(corner))
+    points.push(edge.from)
+    points.append(passed.sorted_by(corner => sphere.distance(edge.from, corner)))
+  }
+
+  join(points)
+}
+
+// A seam is a stretch that the ring runs along and back, as maps do to reach a pole or a hole. It
+// has the same ground on both sides, so it's no boundary.
+fn without_seams(ring: [Arc]) -> List<Arc> {
+  var edges = List<Arc>()
+  edges.reserve(ring.size)
+  for edge in ring {
+    if edges.find_where(earlier => edge.retraces(earlier)) is some(index) {
+      _ = edges.remove(index)
+    } else {
+      edges.push(edge)
     }
   }
 

@@ -26,6 +26,26 @@ test "a zone around the pole holds it" {
   expect not zone.holds(84.0, 180.0)
 }
 
+test "a seam to the pole is no boundary, to be near or to reach" {
+  rim = [(80.0, -180.0), (80.0, -90.0), (80.0, 0.0), (80.0, 90.0), (80.0, 180.0)]
+  zone = drawn(rim + [(85.0, 180.0), (90.0, 180.0), (90.0, -180.0)])
+  start = sphere.point_at(each(90.0, 88.0, 85.0), each(180.0, -180.0, 179.0))
+  heading = start.cross(sphere.point_at(88.0, -170.0)).cross(start).normalize_or_zero()
+  expect zone.depth(start).is_near(drawn(rim).depth(start), 0.002)
+  expect zone.distance_ahead(start, heading) is some(meters)
+    and drawn(rim).distance_ahead(start, heading) is some(expected)
+    and meters.is_near(expected, 0.002)
+}
+
+test "a seam may lead to a hole, which is outside the zone" {
+  place = each(Place.all)
+  outer = [(0.0, 0.0), (900.0, 0.0), (900.0, 900.0), (0.0, 900.0), (0.0, 0.0)]
+  hole = [(300.0, 300.0), (300.0, 600.0), (600.0, 600.0), (600.0, 300.0), (300.0, 300.0)]
+  zone = Boundary.new(place.ring(outer[..] + hole))
+  expect zone.depth(place.point(100.0, 100.0)).is_near(100.0, 0.002)
+  expect zone.depth(place.point(450.0, 400.0)).is_near(-100.0, 0.002)
+}
+
 test "a corner may be the pole itself" {
   zone = drawn([(90.0, 0.0), (90.0, 90.0), (0.0, 90.0), (0.0, 0.0)])
   expect zone.depth(sphere.point_at(1.0, 45.0)).is_near(meters_per_degree, 0.01)

@@ -30,6 +30,8 @@ pub type Arc { pub readonly from: Point, pub readonly to: Point, left: Vec3<F64>
 // About a millimeter on the ground, in radians. That's far above rounding, and below any survey.
 const hair = 1.6e-10
 
+fn is_same_spot(a: Point, b: Point) -> Bool { (a - b).length_squared() <= hair * hair }
+
 // Returns none if the points are the same or opposite, since no one way is then the shortest.
 pub fn Arc.between(from: Point, to: Point) -> Arc? {
   // Subtracting first keeps the normal accurate when the points are close together.
@@ -46,6 +48,17 @@ pub fn Arc.closest_to(self, point: Point) -> Point {
   }
 
   if (point - @from).length_squared() <= (point - @to).length_squared() { @from } else { @to }
+}
+
+// Tells whether the arc runs through the point, somewhere between its ends.
+pub fn Arc.passes(self, point: Point) -> Bool {
+  point.dot(@left).abs() <= hair
+    and @from.cross(point).dot(@left) > hair
+    and point.cross(@to).dot(@left) > hair
+}
+
+pub fn Arc.retraces(self, other: Arc) -> Bool {
+  is_same_spot(@from, other.to) and is_same_spot(@to, other.from)
 }
 
 // Returns the meters that a walk from `start` takes to meet the arc, or none if it never does. The
