@@ -191,6 +191,12 @@ test "a zone is refused as crossing itself just if it does on a flat map" (
   expect (flaw_of(place.ring(outline)) == :crosses_itself) == flat_crosses_itself(outline)
 }
 
+test "a hole that is drawn the same way round as its zone is refused" {
+  outer = [(0.0, 0.0), (900.0, 0.0), (900.0, 900.0), (0.0, 900.0), (0.0, 0.0)]
+  hole = [(300.0, 300.0), (600.0, 300.0), (600.0, 600.0), (300.0, 600.0), (300.0, 300.0)]
+  expect flaw_of(each(Place.all).ring(outer[..] + hole)) is not none
+}
+
 test "two edges that cross are found however far apart they are in the list" {
   west_loop = [(-100.0, -100.0), (-200.0, -150.0), (-300.0, 0.0), (-200.0, 150.0), (-100.0, 100.0)]
   figure_of_eight = west_loop + west_loop.map(((x, y)) => (-2.0 * x, 2.0 * y))
