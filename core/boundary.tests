@@ -191,6 +191,57 @@ test "a zone is refused as crossing itself just if it does on a flat map" (
   expect (flaw_of(place.ring(outline)) == :crosses_itself) == flat_crosses_itself(outline)
 }
 
+// How many times the outline goes round the spot, anticlockwise.
+fn flat_winding(outline: [(F64, F64)], spot: (F64, F64)) -> Int {
+  var turns = 0
+  for index, a in outline {
+    b = outline[(index + 1) % outline.size]
+    if a.1 <= spot.1 < b.1 and turn(a, b, spot) > 0.0 { turns += 1 }
+    if b.1 <= spot.1 < a.1 and turn(a, b, spot) < 0.0 { turns -= 1 }
+  }
+
+  turns
+}
+
+// A walk along the sides of a small grid's squares. It meets itself often, and only at corners.
+fn grid_walk(stops: [(u8, u8)]) -> List<(F64, F64)> {
+  var outline = List<(F64, F64)>()
+  for index, (x, y) in stops {
+    (next_x, _) = stops[(index + 1) % stops.size]
+    (east, north, next_east) = (Int(x % 4), Int(y % 4), Int(next_x % 4))
+    for step in 0..=(next_east - east).abs() {
+      outline.push((100.0 * F64(east + step * (next_east - east).sign()), 100.0 * F64(north)))
+    }
+  }
+
+  outline
+}
+
+test "an accepted zone holds the ground that it goes round once, and has no edge within that" (
+  place: Place,
+  stops: List<(u8, u8)>,
+) {
+  outline = grid_walk(stops.first_items(6))
+  middles = List.filled_by(9, i => (50.0 + 100.0 * F64(i % 3), 50.0 + 100.0 * F64(i / 3)))
+  zone = Boundary.new(place.ring(outline)) catch flaw {
+    // An outline that goes round all of its ground once, the same way, has just one meaning.
+    windings = Set.of(middles.map(spot => flat_winding(outline, spot)) + [0])
+    expect flaw is :too_few_corners
+      or not (windings == Set.of([0, 1]) or windings == Set.of([0, -1]))
+    return
+  }
+
+  for (x, y) in middles {
+    expect flat_winding(outline, (x, y)).abs()
+      == if zone.depth(place.point(x, y)) > 0.0 { 1 } else { 0 }
+    for (east, north) in [(50.0, 0.0), (0.0, 50.0)] {
+      is_boundary = zone.depth(place.point(x + east, y + north)) == 0.0
+      beyond = flat_winding(outline, (x + 2.0 * east, y + 2.0 * north))
+      expect is_boundary == (flat_winding(outline, (x, y)).abs() != beyond.abs())
+    }
+  }
+}
+
 test "a hole that is drawn the same way round as its zone is refused" {
   outer = [(0.0, 0.0), (900.0, 0.0), (900.0, 900.0), (0.0, 900.0), (0.0, 0.0)]
   hole = [(300.0, 300.0), (600.0, 300.0), (600.0, 600.0), (300.0, 600.0), (300.0, 300.0)]
