@@ -23,5 +23,6 @@
 - Any fix back on the old side starts the count for a crossing over, even a vague or a wild one. Unclear fixes on the new side do too, if they part two clear ones by over two minutes.
 - A fix's distance to a boundary is rounded to the millimeter, and a fix right on the boundary counts as outside.
 - A stretch that an outline runs along and back, to within a millimeter, is no boundary. So such a seam may lead to a pole, a hole or a second pasture.
+- An outline that goes twice round some ground, or twice the same way along an edge, is refused. So a hole has to run the other way round from its zone.
 - A zone of less than a square meter is refused as having no inside.
 - A forecast runs from the latest fix along a great circle, to the boundary itself. The crossing is confirmed later than that.

@@ -15,6 +15,9 @@ pub type Flaw =
   | opposite_corners  // An edge joins opposite points of the globe, so it could run any way.
   | crosses_itself    // Two edges cross, which usually means that corners are out of order.
   | no_inside         // The edges enclose nothing, or cut the globe exactly in half.
+  // The outline goes twice round some ground, or twice the same way along an edge. A hole has to
+  // run the other way round from its zone.
+  | overlaps_itself
 
 pub type Boundary { edges: List<Arc> }
 
@@ -38,7 +41,9 @@ pub fn Boundary.new(corners: [Corner]) -> Boundary fails Flaw {
     if ring[..index].any(earlier => edge.crosses(earlier)) { fail :crosses_itself }
   }
 
-  edges = without_seams(cut_at_corners(ring))
+  pieces = cut_at_corners(ring)
+  edges = without_seams(pieces)
+  if overlaps_itself(edges, pieces) { fail :overlaps_itself }
   if not has_inside(edges) { fail :no_inside }
   Boundary { edges }
 }
@@ -103,6 +108,23 @@ fn area_away_from(edges: [Arc], point: Point) -> F64 {
 
 const square_meter = 1.0 / (earth_radius * earth_radius)
 const hemisphere = tau
+
+// A ring that crosses none of its edges may still cross itself where it comes back to a corner. The
+// ground beside it changes only at such corners, so just the edges that leave them are tried.
+fn overlaps_itself(edges: [Arc], ring: [Arc]) -> Bool {
+  edges.any(edge => {
+    ring.count(other => sphere.is_same_spot(other.from, edge.from)) > 1
+      and not parts_inside_from_outside(edge, edges)
+  })
+}
+
+// Without an edge's own triangle, the sum at its middle is halfway between the sums on its two
+// sides. Those are a whole globe apart, and the outside's is less than a hemisphere.
+fn parts_inside_from_outside(edge: Arc, edges: [Arc]) -> Bool {
+  others = edges.filter(other => not other.repeats(edge))
+  middle = edge.from.mix(edge.to, 0.5).normalize_or_zero()
+  others.size == edges.size - 1 and area_away_from(others, middle) < 2.0 * hemisphere
+}
 
 fn has_inside(edges: [Arc]) -> Bool {
   first = edges.first() else return false

@@ -245,7 +245,7 @@ test "an accepted zone holds the ground that it goes round once, and has no edge
 test "a hole that is drawn the same way round as its zone is refused" {
   outer = [(0.0, 0.0), (900.0, 0.0), (900.0, 900.0), (0.0, 900.0), (0.0, 0.0)]
   hole = [(300.0, 300.0), (600.0, 300.0), (600.0, 600.0), (300.0, 600.0), (300.0, 300.0)]
-  expect flaw_of(each(Place.all).ring(outer[..] + hole)) is not none
+  expect flaw_of(each(Place.all).ring(outer[..] + hole)) == :overlaps_itself
 }
 
 test "two edges that cross are found however far apart they are in the list" {

@@ -30,7 +30,7 @@ pub type Arc { pub readonly from: Point, pub readonly to: Point, left: Vec3<F64>
 // About a millimeter on the ground, in radians. That's far above rounding, and below any survey.
 const hair = 1.6e-10
 
-fn is_same_spot(a: Point, b: Point) -> Bool { (a - b).length_squared() <= hair * hair }
+pub fn is_same_spot(a: Point, b: Point) -> Bool { (a - b).length_squared() <= hair * hair }
 
 // Returns none if the points are the same or opposite, since no one way is then the shortest.
 pub fn Arc.between(from: Point, to: Point) -> Arc? {
@@ -55,6 +55,10 @@ pub fn Arc.passes(self, point: Point) -> Bool {
   point.dot(@left).abs() <= hair
     and @from.cross(point).dot(@left) > hair
     and point.cross(@to).dot(@left) > hair
+}
+
+pub fn Arc.repeats(self, other: Arc) -> Bool {
+  is_same_spot(@from, other.from) and is_same_spot(@to, other.to)
 }
 
 pub fn Arc.retraces(self, other: Arc) -> Bool {
