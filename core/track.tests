@@ -45,6 +45,11 @@ test "jitter is resting, and so is a halt after a walk" {
   expect motion_of(600, [0.0, 900.0, 1800.0, 2700.0, 2705.0, 2698.0]) is :resting
 }
 
+test "a halt is resting even if the walk before it took much longer" {
+  halt = [(7200, 2000.0, 0.0), (7800, 2000.0, 0.0), (8400, 2000.0, 0.0)]
+  expect tracked(:kautokeino, [(0, 0.0, 0.0)][..] + halt).motion() is :resting
+}
+
 test "a slow drift shows once there are enough fixes" {
   expect motion_of(600, [0.0, 12.0, 24.0]) is :resting
   expect is_moving_at(motion_of(600, [0.0, 12.0, 24.0, 36.0, 48.0, 60.0]), 0.02)
