@@ -50,6 +50,29 @@ test "a halt is resting even if the walk before it took much longer" {
   expect tracked(:kautokeino, [(0, 0.0, 0.0)][..] + halt).motion() is :resting
 }
 
+test "an animal that stays on one spot is never given a speed that would take it off that spot" (
+  earlier: List<(u8, i8, i8)>,
+  first_wait: u8,
+  second_wait: u8,
+) {
+  var fixes = List<(Int, F64, F64)>(), now = 0
+  for (wait, east, north) in earlier {
+    fixes.push((now, 30.0 * F64(east), 30.0 * F64(north)))
+    now += 30 + 30 * Int(wait)
+  }
+
+  middle = 30 + 5 * Int(first_wait)
+  span = middle + 30 + 5 * Int(second_wait)
+  for seconds in [0, middle, span] { fixes.push((now + seconds, 0.0, 0.0)) }
+
+  // It could have gone from one edge of the margin to the other, and no further.
+  match tracked(:kautokeino, fixes).motion() {
+    :moving(velocity) => expect velocity.length() * F64(span) <= 2.0 * 35.0
+    :resting => {}
+    else => expect false
+  }
+}
+
 test "a slow drift shows once there are enough fixes" {
   expect motion_of(600, [0.0, 12.0, 24.0]) is :resting
   expect is_moving_at(motion_of(600, [0.0, 12.0, 24.0, 36.0, 48.0, 60.0]), 0.02)
