@@ -119,7 +119,8 @@ fn motion_along(fixes: [Position]) -> Motion {
     span = fixes[0].time - fixes[count - 1].time
     if not shortest_span <= span <= memory { continue }
 
-    fitted = fit(fixes[..count])
+    // A long walk's bends could hide a halt at its end, so a drift has to keep within the margins.
+    fitted = fit(fixes[..count], if motion is :resting { 0.0 } else { meander })
     if fitted is :erratic and motion is :resting { break }  // It moved earlier, and has stopped.
     motion = fitted
     if motion is not :resting { break }
@@ -128,8 +129,9 @@ fn motion_along(fixes: [Position]) -> Motion {
   motion
 }
 
-// Fits a steady velocity by least squares, trusting each fix by its margin.
-fn fit(fixes: [Position]) -> Motion {
+// Fits a steady velocity by least squares, trusting each fix by its margin. A fix may be off the
+// line by that, and by `bend` times the way walked.
+fn fit(fixes: [Position], bend: F64) -> Motion {
   require fixes.size >= 1
 
   claim result is not :too_sparse
@@ -153,7 +155,7 @@ fn fit(fixes: [Position]) -> Motion {
   }
 
   velocity = trend.scale(1.0 / spread)
-  slack = meander * velocity.length() * seconds_from(fixes[fixes.size - 1], newest)
+  slack = bend * velocity.length() * seconds_from(fixes[fixes.size - 1], newest)
   for fix in fixes {
     on_line = mean_place + velocity.scale(seconds_from(newest, fix) - mean_time)
     if (meters_from(newest, fix) - on_line).length() > fix.margin + slack { return :erratic }
