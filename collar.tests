@@ -284,6 +284,13 @@ test "a vague fix doesn't bend the forecast" {
   expect trial.report?.forecast is some(:arrival(arrival)) and arrival.seconds.is_near(1000.0, 1.0)
 }
 
+test "a vague fix beyond a boundary doesn't hide that the animal is walking toward it" {
+  var trial = Trial(:wrangel)
+  trial.walk([2000.0, 2600.0])
+  trial.walk([5300.0], error: 3000.0)
+  expect trial.report?.forecast is some(:arrival(arrival)) and arrival.seconds.is_near(1800.0, 5.0)
+}
+
 test "the track starts over when the clock goes back" {
   var trial = settled(:kautokeino)
   if each(true, false) { trial.watch.forget_fixes() } else { trial.seconds -= 700 }
