@@ -291,6 +291,23 @@ test "a vague fix beyond a boundary doesn't hide that the animal is walking towa
   expect trial.report?.forecast is some(:arrival(arrival)) and arrival.seconds.is_near(1800.0, 5.0)
 }
 
+test "a steady walk's arrival is right wherever a vague fix lands within its error" (
+  place: Place,
+  vagueness: u8,
+  east: i8,
+  north: i8,
+) {
+  var trial = Trial(place)
+  trial.walk([2000.0, 2600.0])
+
+  error = 500.0 + 20.0 * F64(vagueness)
+  spot = place.corner(3200.0 + error * F64(east) / 128.0, error * F64(north) / 128.0)
+  fix = Fix { time_ms: 1_800_000, latitude: spot.latitude, longitude: spot.longitude, error }
+  expect trial.watch.observe(fix).forecast is :arrival(arrival)
+    and arrival.zone == 0
+    and arrival.seconds.is_near(1800.0, 18.0)
+}
+
 test "the track starts over when the clock goes back" {
   var trial = settled(:kautokeino)
   if each(true, false) { trial.watch.forget_fixes() } else { trial.seconds -= 700 }
