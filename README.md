@@ -67,7 +67,7 @@ These take as given how deep each fix lies in each zone, and how far it is from 
 - If every fix is at least as deep in one zone as in another, the animal is never in the second alone.
 - A refused fix changes nothing, and the same fix can't count twice in a row. A fix whose numbers are in range is refused only if it's stale.
 - The forecast is `too_sparse` just if there aren't three fixes from the last three hours that span a minute, except that a jump is always `erratic`. That counts every fix that was taken since the clock last went back, other than jumps, although the watch keeps only eight.
-- Given the animal's velocity and how far ahead each boundary lies, an arrival is the soonest one within a day, and `nothing_ahead` means that there is none.
+- Given the animal's course and how far ahead each boundary lies, an arrival is the soonest one within a day, and `nothing_ahead` means that there is none.
 - A zone is accepted only after each of its edges has been tried against all the others. Telling whether two edges cross is only tested.
 - No call panics, and taking a fix never allocates. Running out of memory while loading zones aborts the program.
 

@@ -7,8 +7,8 @@ must not panic
 import ./core/boundary { Boundary, Corner, Flaw }
 import ./core/evidence { Change, Presence, Sighting, Tally }
 import ./core/gate { Gate, Position }
-import ./core/sphere { Point }
-import ./core/track { Motion, Track }
+import ./core/sphere
+import ./core/track { Course, Motion, Track }
 
 // A zone's corners, in order, either way round. Its edges are great circles, and its inside is the
 // smaller part of the globe. Zones may nest and overlap.
@@ -161,10 +161,9 @@ export fn Watch.observe(edit self, fix: Fix) -> Report fails BadFix {
       and (result.is_jump or identical(@track.fixes().first(), given))
   }
 
-  // The forecast is from this fix, and looks at every zone.
+  // The forecast is from the track that ends with this fix, and looks at every zone.
   claim if succeeds and not result.is_jump {
-    here = sphere.point_at(fix.latitude, fix.longitude)
-    identical(result.forecast, predict(@zones, here, @track.motion()))
+    identical(result.forecast, predict(@zones, @track.motion()))
   }
 
   // The track is given every fix but the jumps, and starts over only if the clock goes back.
@@ -216,7 +215,7 @@ export fn Watch.observe(edit self, fix: Fix) -> Report fails BadFix {
     }
   }
 
-  forecast = if is_jump { Forecast.erratic } else { predict(@zones, point, @track.motion()) }
+  forecast = if is_jump { Forecast.erratic } else { predict(@zones, @track.motion()) }
   Report { changes, is_jump, is_checking, nearest, forecast }
 }
 
@@ -263,7 +262,7 @@ spec fn has_counted(zone: Zone, before: Zone, fix: Fix, is_jump: Bool, old_gate:
 // No reindeer holds a course for longer than a day.
 const horizon_seconds = 86_400.0
 
-fn predict(zones: [Zone], point: Point, motion: Motion) -> Forecast {
+fn predict(zones: [Zone], motion: Motion) -> Forecast {
   claim (result is :too_sparse) == (motion is :too_sparse)
   claim (result is :erratic) == (motion is :erratic)
   claim (result is :resting) == (motion is :resting)
@@ -272,21 +271,21 @@ fn predict(zones: [Zone], point: Point, motion: Motion) -> Forecast {
   claim if result is :arrival(first) {
     first.seconds < 24.0 * 3600.0
       and first.zone < zones.size
-      and seconds_to_meet(zones[first.zone], point, motion) == first.seconds
+      and seconds_to_meet(zones[first.zone], motion) == first.seconds
   }
 
   // No boundary is met before the arrival, or within a day if there is none.
   claim every zone in zones {
-    if seconds_to_meet(zone, point, motion) is some(seconds) {
+    if seconds_to_meet(zone, motion) is some(seconds) {
       not seconds < if result is :arrival(first) { first.seconds } else { 24.0 * 3600.0 }
     }
   }
 
-  velocity = match motion {
+  Course { start, velocity } = match motion {
     :too_sparse => return :too_sparse
     :erratic => return :erratic
     :resting => return :resting
-    :moving(moving) => moving
+    :moving(course) => course
   }
 
   heading = velocity.normalize_or_zero()
@@ -296,10 +295,10 @@ fn predict(zones: [Zone], point: Point, motion: Motion) -> Forecast {
     invariant if forecast is :arrival(first) {
       soonest < horizon_seconds
         and first.zone < index
-        and seconds_to_meet(zones[first.zone], point, motion) == soonest
+        and seconds_to_meet(zones[first.zone], motion) == soonest
     }
 
-    meters = zone.boundary.distance_ahead(point, heading) else continue
+    meters = zone.boundary.distance_ahead(start, heading) else continue
     seconds = meters / velocity.length()
     if seconds < soonest {
       soonest = seconds
@@ -310,9 +309,9 @@ fn predict(zones: [Zone], point: Point, motion: Motion) -> Forecast {
   forecast
 }
 
-spec fn seconds_to_meet(zone: Zone, point: Point, motion: Motion) -> F64? {
-  :moving(velocity) = motion else return none
-  meters = try zone.boundary.distance_ahead(point, velocity.normalize_or_zero())
+spec fn seconds_to_meet(zone: Zone, motion: Motion) -> F64? {
+  :moving(Course { start, velocity }) = motion else return none
+  meters = try zone.boundary.distance_ahead(start, velocity.normalize_or_zero())
   meters / velocity.length()
 }
 

@@ -281,7 +281,7 @@ test "a vague fix doesn't bend the forecast" {
   var trial = Trial(:wrangel)
   trial.walk([2000.0, 2600.0])
   trial.walk([4000.0], error: 5000.0)
-  expect trial.report?.forecast is some(:arrival(arrival)) and arrival.seconds.is_near(1000.0, 1.0)
+  expect trial.report?.forecast is some(:arrival(arrival)) and arrival.seconds.is_near(1800.0, 1.0)
 }
 
 test "a vague fix beyond a boundary doesn't hide that the animal is walking toward it" {

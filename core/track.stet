@@ -2,7 +2,7 @@
 
 import vectors { Vec3 }
 import ./gate { Position }
-import ./sphere
+import ./sphere { Point, earth_radius }
 
 const capacity = 8
 
@@ -16,11 +16,11 @@ const shortest_span = 1m
 // No reindeer walks a straight line. A fix may be off the line by this share of the way walked.
 const meander = 0.2
 
-pub type Motion =
-  | too_sparse
-  | erratic
-  | resting
-  | moving(Vec3<F64>)  // The velocity in meters a second, level with the ground at the newest fix.
+// Where the animal was at the newest fix, and its velocity in meters a second, level with the
+// ground there.
+pub data Course { start: Point, velocity: Vec3<F64> }
+
+pub type Motion = too_sparse | erratic | resting | moving(Course)
 
 // The first `size` of `slots` are the fixes that are kept, newest first. `given` has the time of
 // every fix that was added, for the proofs alone.
@@ -162,7 +162,17 @@ fn fit(fixes: [Position], bend: F64) -> Motion {
   }
 
   // The fixes' errors alone could make a speed of up to 1 / sqrt(spread).
-  if velocity.length_squared() * spread > 1.0 { :moving(velocity) } else { :resting }
+  if not velocity.length_squared() * spread > 1.0 { return :resting }
+
+  start = moved_within_margin(newest, mean_place - velocity.scale(mean_time))
+  :moving(Course { start, velocity: velocity - start.scale(velocity.dot(start)) })
+}
+
+// A vague fix says less about where the animal is than the line does, and a sharp one says more. So
+// the fix is moved by these meters toward the line, but no further than its margin.
+fn moved_within_margin(fix: Position, meters: Vec3<F64>) -> Point {
+  angle = min(meters.length(), fix.margin) / earth_radius
+  fix.point.scale(angle.cos()) + meters.normalize_or_zero().scale(angle.sin())
 }
 
 fn weight(fix: Position) -> F64 { 1.0 / (fix.margin * fix.margin) }

@@ -17,7 +17,7 @@ fn motion_of(interval: Int, easts: [F64]) -> Motion {
 }
 
 fn is_moving_at(motion: Motion, speed: F64) -> Bool {
-  motion is :moving(velocity) and velocity.length().is_near(speed, 0.001)
+  motion is :moving(Course { velocity, .. }) and velocity.length().is_near(speed, 0.001)
 }
 
 test "too few, too old or too close together is too sparse" {
@@ -34,7 +34,7 @@ test "a steady walk gives its velocity, anywhere" (place: Place, east: i8, north
   motion = tracked(place, [(0, -x, -y), (400, -0.6 * x, -0.6 * y), (1000, 0.0, 0.0)]).motion()
   expected = (place.point(x, y) - place.point(0.0, 0.0)).scale(sphere.earth_radius / 1000.0)
   match motion {
-    :moving(velocity) => expect (velocity - expected).length() < 0.001
+    :moving(Course { velocity, .. }) => expect (velocity - expected).length() < 0.001
     :resting => expect x.hypot(y) < 50.0
     else => expect false
   }
@@ -67,7 +67,7 @@ test "an animal that stays on one spot is never given a speed that would take it
 
   // It could have gone from one edge of the margin to the other, and no further.
   match tracked(:kautokeino, fixes).motion() {
-    :moving(velocity) => expect velocity.length() * F64(span) <= 2.0 * 35.0
+    :moving(Course { velocity, .. }) => expect velocity.length() * F64(span) <= 2.0 * 35.0
     :resting => {}
     else => expect false
   }
@@ -105,6 +105,13 @@ test "a vague fix barely bends the course" {
   point = Place.kautokeino.point(2000.0, 900.0)
   track.add(Position { time: Moment.from_seconds(1200), point, margin: 5000.0 })
   expect is_moving_at(track.motion(), 1.0)
+}
+
+test "a sharp fix is moved toward the line by its margin, and no further" {
+  place = each(Place.all)
+  bent = tracked(place, [(0, 0.0, 0.0), (600, 600.0, 300.0), (1200, 1200.0, 0.0)])
+  expect bent.motion() is :moving(course)
+    and sphere.distance(course.start, place.point(1200.0, 35.0)) < 0.01
 }
 
 test "an older vague fix is judged by its own margin" {
