@@ -25,4 +25,4 @@
 - A stretch that an outline runs along and back, to within a millimeter, is no boundary. So such a seam may lead to a pole, a hole or a second pasture.
 - An outline that goes twice round some ground, or twice the same way along an edge, is refused. So a hole has to run the other way round from its zone.
 - A zone of less than a square meter is refused as having no inside.
-- A forecast starts from the latest fix, moved by up to its margin toward the line that the last fixes lie along. It runs along a great circle, to the boundary itself. The crossing is confirmed later than that.
+- A forecast runs from the latest fix along a great circle, to the boundary itself. The crossing is confirmed later than that. If that fix is vaguer than those before it, it's first moved toward their line, by up to the difference in their margins.

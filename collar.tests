@@ -291,6 +291,11 @@ test "a vague fix beyond a boundary doesn't hide that the animal is walking towa
   expect trial.report?.forecast is some(:arrival(arrival)) and arrival.seconds.is_near(1800.0, 5.0)
 }
 
+test "an animal that slows down just short of a boundary is still forecast to reach it" {
+  forecast = forecast_after(each(Place.all), [3775.0, 4475.0, 4975.0])
+  expect forecast is :arrival(arrival) and arrival.meters.is_near(25.0, 0.1)
+}
+
 test "a steady walk's arrival is right wherever a vague fix lands within its error" (
   place: Place,
   vagueness: u8,

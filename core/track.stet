@@ -164,15 +164,20 @@ fn fit(fixes: [Position], bend: F64) -> Motion {
   // The fixes' errors alone could make a speed of up to 1 / sqrt(spread).
   if not velocity.length_squared() * spread > 1.0 { return :resting }
 
-  start = moved_within_margin(newest, mean_place - velocity.scale(mean_time))
+  start = best_start(fixes, mean_place - velocity.scale(mean_time))
   :moving(Course { start, velocity: velocity - start.scale(velocity.dot(start)) })
 }
 
 // A vague fix says less about where the animal is than the line does, and a sharp one says more. So
-// the fix is moved by these meters toward the line, but no further than its margin.
-fn moved_within_margin(fix: Position, meters: Vec3<F64>) -> Point {
-  angle = min(meters.length(), fix.margin) / earth_radius
-  fix.point.scale(angle.cos()) + meters.normalize_or_zero().scale(angle.sin())
+// the newest is moved toward the line, but only by as much as its margin exceeds the sharpest one.
+fn best_start(fixes: [Position], to_line: Vec3<F64>) -> Point {
+  require fixes.size >= 1
+
+  newest = fixes[0]
+  var leeway = 0.0
+  for fix in fixes { leeway = max(leeway, newest.margin - fix.margin) }
+  angle = min(to_line.length(), leeway) / earth_radius
+  newest.point.scale(angle.cos()) + to_line.normalize_or_zero().scale(angle.sin())
 }
 
 fn weight(fix: Position) -> F64 { 1.0 / (fix.margin * fix.margin) }

@@ -107,11 +107,13 @@ test "a vague fix barely bends the course" {
   expect is_moving_at(track.motion(), 1.0)
 }
 
-test "a sharp fix is moved toward the line by its margin, and no further" {
+test "a course starts from the newest fix, moved only as far as that is vaguer than the others" {
   place = each(Place.all)
-  bent = tracked(place, [(0, 0.0, 0.0), (600, 600.0, 300.0), (1200, 1200.0, 0.0)])
+  (margin, north) = each((15.0, 0.0), (35.0, 0.0), (55.0, 20.0))
+  var bent = tracked(place, [(0, 0.0, 0.0), (600, 600.0, 300.0)])
+  bent.add(Position { time: Moment.from_seconds(1200), point: place.point(1200.0, 0.0), margin })
   expect bent.motion() is :moving(course)
-    and sphere.distance(course.start, place.point(1200.0, 35.0)) < 0.01
+    and sphere.distance(course.start, place.point(1200.0, north)) < 0.01
 }
 
 test "an older vague fix is judged by its own margin" {
