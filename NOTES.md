@@ -1,10 +1,13 @@
 # Notes
 
 ## Open questions
-- **Should a dash through a narrow zone be reported?** Today a zone is entered only when fixes show the animal inside it for a minute. One that runs across a railway corridor between fixes enters and leaves nothing. Draw such a zone a few hundred meters wide, and wake by the forecast.
+- **Should a dash through a narrow zone be reported?** Today a zone is entered only when fixes show the animal inside it for a minute. One that runs across a railway corridor between fixes enters and leaves nothing, as about one in a hundred does on the demo's 400 m corridor. With errors of 10 m, a zone that's under 70 m wide is accepted but can never be entered, even by an animal that rests there for hours. The watch could refuse such a zone, or report a passage. Until then, draw it a few hundred meters wide, and wake by the forecast.
 - **May a wild fix be the last of the three that confirm a crossing?** Today it may, but only after two honest clear fixes on that side, and with no silence since (see README.md). If those were 30 s apart, it has to come within 150 s. If they were six hours apart, it may come six hours later. So an animal that really crossed, and stepped back before the next fix, can be reported as across. Asking for more would delay every real crossing on a collar with a slow pace.
+- **Should a vague fix hold up a crossing?** Today one that lands on the old side starts the count over, however vague it is. With half of the fixes 500 m vague, the demo firmware tells of an animal 200 m off the range in about ten minutes, but takes an hour once in a hundred times. A collar that ignores `is_checking`, and takes a fix every five minutes, reports nothing for as long as every other fix is vague or it's on a truck at over 25 m/s. Passing over such fixes would be quicker, and would let more wild ones count.
 - **Should a crossing wait for a fourth fix after a silence?** Rules 2 and 3 disagree there, since nothing tells an honest third fix from a wild one. Today it waits, which costs 30 s if the firmware heeds `is_checking`.
 - **Should the watch recover by itself from two wild dates in a row?** Today the firmware has to call `forget_fixes`, as the demo firmware does. The watch can't tell the honest fixes from old ones given again, so if it recovered by itself, a replayed log would report its crossings twice.
+- **Should a forecast trust a lone fix after a long wait?** Today it does. A resting animal's wild fix, after a wait that's twice the one before or more, can read as a walk and give an arrival. It looks just like an animal that got up and left, so calling it `erratic` would cost those their first forecast. Crossings don't depend on it, but the firmware's next sleep does.
+- **Should an edge between two corners at one latitude follow that parallel?** Today it's a great circle, which bows about 300 m north over two degrees of longitude in Sápmi. So a calving ground that's drawn along the range's southern parallel, without shared corners, sticks out of the range, and an animal can be in it alone.
 - **Should a collar remember its zones across a restart?** Today it doesn't. It finds the animal anew, and reports where it was found, not a crossing.
 
 ## Rules that must always hold

@@ -49,6 +49,7 @@ It prints `on the range`, `a boundary in 14 minutes`, `a boundary in 4 minutes` 
 - **After a silence,** it takes one more clear fix. A *silence* is a wait that's over two minutes longer than the clear fixes before it spanned, so fixes at a steady pace have none, however slow.
 - **The first side** to be confirmed is reported as found, and not as a crossing. Until then the animal's presence is `unknown`.
 - **Forecasts** take three fixes from the last three hours that span a minute. Otherwise the forecast is `too_sparse`. It may also be `resting`, `erratic` or `nothing_ahead`. The distance to the nearest boundary comes with every report.
+- **Holes and poles.** An outline may run in to a hole or a pole and back the same way, as map tools draw them. That seam is no boundary. A hole has to run the other way round from its zone.
 - **Edges are great circles,** so a long one bows toward the pole. Add corners to follow a parallel. Where an inner zone shares a stretch of the outer one's edge, give both the same corners along it, or the inner one may stick out.
 - **If fresh fixes keep being refused as `stale`,** call `collar_Watch_forget_fixes`, or the watch may never take another. That happens when the clock is set back, or was ahead for two fixes or more. The demo firmware calls it after three in a row.
 - **Cost.** Only `collar_Watch_new` allocates, and it keeps 72 bytes for each corner. On a desktop processor, a zone of 20,000 corners loads in about two seconds, and a fix then takes under half a millisecond. Loading grows with the square of a zone's corners.
@@ -68,13 +69,14 @@ These take as given how deep each fix lies in each zone, and how far it is from 
 - A refused fix changes nothing, and the same fix can't count twice in a row. A fix whose numbers are in range is refused only if it's stale.
 - The forecast is `too_sparse` just if there aren't three fixes from the last three hours that span a minute, except that a jump is always `erratic`. That counts every fix that was taken since the clock last went back, other than jumps, although the watch keeps only eight.
 - Given the animal's course and how far ahead each boundary lies, an arrival is the soonest one within a day, and `nothing_ahead` means that there is none.
-- A zone is accepted only after each of its edges has been tried against all the others. Telling whether two edges cross is only tested.
+- A zone is accepted only after each edge that was drawn has been tried against all the others. Telling whether two edges cross is only tested.
 - No call panics, and taking a fix never allocates. Running out of memory while loading zones aborts the program.
 
 ## What's only tested
 
 - The geometry, and so that a zone works the same anywhere. It's compared with a flat map laid on the date line, both poles and elsewhere.
-- That bad zones are refused, and good ones accepted.
+- That bad zones are refused, good ones accepted, and seams left out of their boundaries.
 - That a fix is at least as deep in a zone as in one that it surrounds, with zones that share edges and corners. Depths are rounded to the millimeter so that such zones agree. They could still disagree about a fix that's within nanometers of halfway between two millimeters.
-- The forecast's course, speed and distances, and whether the animal is `resting` or `erratic`.
-- The C interface, the firmware's sleeps, and the firmware on a simulated herd with one wild fix in fifty. In 30,000 simulated days it reported 237,517 crossings, none was wrong, and the longest wait was 34 minutes. A wrong report is still possible, if the animal really crosses and steps back just as a wild fix comes (see NOTES.md). That happened once in an earlier run of that size. No real receiver's data has been tried, and real errors are less independent than the simulated ones.
+- The forecast's starting point, course, speed and distances, and whether the animal is `resting` or `erratic`.
+- The C interface, the firmware's sleeps, and that it still tells of a crossing when the receiver's clock goes wrong or most of its fixes are vague.
+- The firmware on a simulated herd with one wild fix in fifty. In 30,000 simulated days it reported 239,986 crossings, none was wrong, and the longest wait was 30 minutes. That doesn't count an animal that was through a narrow zone before it could be confirmed there. Other runs of that size had up to four wrong reports, and about one on average. In each, the animal really crossed and stepped back just as a wild fix came (see NOTES.md), or three wild fixes came within two minutes. No real receiver's data has been tried, and real errors are less independent than the simulated ones.
