@@ -50,8 +50,9 @@ It prints `on the range`, `a boundary in 14 minutes`, `a boundary in 4 minutes` 
 - **The first side** to be confirmed is reported as found, and not as a crossing. Until then the animal's presence is `unknown`.
 - **Forecasts** take three fixes from the last three hours that span a minute. Otherwise the forecast is `too_sparse`. It may also be `resting`, `erratic` or `nothing_ahead`. The distance to the nearest boundary comes with every report.
 - **Holes and poles.** An outline may run in to a hole or a pole and back the same way, as map tools draw them. That seam is no boundary. A hole has to run the other way round from its zone.
-- **Edges are great circles,** so a long one bows toward the pole. Add corners to follow a parallel. Where an inner zone shares a stretch of the outer one's edge, give both the same corners along it, or the inner one may stick out.
-- **If fresh fixes keep being refused as `stale`,** call `collar_Watch_forget_fixes`, or the watch may never take another. That happens when the clock is set back, or was ahead for two fixes or more. The demo firmware calls it after three in a row.
+- **Edges are great circles,** so a long one bows toward the pole, by about 300 m over two degrees of longitude in Sápmi. Add corners to follow a parallel. Where an inner zone shares a stretch of the outer one's edge, give both the same corners along it, or the inner one may stick out.
+- **If fresh fixes keep being refused as `stale`,** call `collar_Watch_forget_fixes`, or the watch may never take another. That happens when the clock is set back, or was ahead for two fixes or more. The watch can't tell honest fixes from old ones given again, so recovery is up to the firmware. The demo firmware calls it after three in a row.
+- **Nothing is kept across a restart.** The collar finds the animal anew, and reports where it was found, not a crossing.
 - **Cost.** Only `collar_Watch_new` allocates, and it keeps 72 bytes for each corner. On a desktop processor, a zone of 20,000 corners loads in about two seconds, and a fix then takes under half a millisecond. Loading grows with the square of a zone's corners.
 
 ## What's proved
