@@ -3,6 +3,7 @@
 
 import math { tau }
 import vectors { Vec3 }
+import ./perimeter { Perimeter }
 import ./sphere { Arc, Point, earth_radius }
 
 // A corner of a zone, in degrees north and east.
@@ -19,7 +20,8 @@ pub type Flaw =
   // run the other way round from its zone.
   | overlaps_itself
 
-pub type Boundary { edges: List<Arc> }
+pub type Boundary { edges: List<Arc>, perimeter: Perimeter }
+  claim @perimeter.edge_count() == @edges.size
 
 // Joins the corners in order, and the last to the first. They may run either way round.
 pub fn Boundary.new(corners: [Corner]) -> Boundary fails Flaw {
@@ -43,9 +45,13 @@ pub fn Boundary.new(corners: [Corner]) -> Boundary fails Flaw {
 
   pieces = cut_at_corners(ring)
   edges = without_seams(pieces)
-  if overlaps_itself(edges, pieces) { fail :overlaps_itself }
+
+  // A ring that crosses none of its edges may still cross itself where it comes back to a corner.
+  // The ground beside it changes only at such corners, so just the edges that leave them are tried.
+  joints = edges.filter(edge => count_leaving(pieces, edge.from) > 1)
+  if not joints.all(edge => parts_inside_from_outside(edge, edges)) { fail :overlaps_itself }
   if not has_inside(edges) { fail :no_inside }
-  Boundary { edges }
+  Boundary { edges, perimeter: Perimeter(edges, forks_among(joints)) }
 }
 
 fn ring_of(corners: [Corner]) -> List<Arc> fails Flaw {
@@ -109,13 +115,18 @@ fn area_away_from(edges: [Arc], point: Point) -> F64 {
 const square_meter = 1.0 / (earth_radius * earth_radius)
 const hemisphere = tau
 
-// A ring that crosses none of its edges may still cross itself where it comes back to a corner. The
-// ground beside it changes only at such corners, so just the edges that leave them are tried.
-fn overlaps_itself(edges: [Arc], ring: [Arc]) -> Bool {
-  edges.any(edge => {
-    ring.count(other => sphere.is_same_spot(other.from, edge.from)) > 1
-      and not parts_inside_from_outside(edge, edges)
-  })
+fn count_leaving(edges: [Arc], corner: Point) -> Int {
+  edges.count(edge => sphere.is_same_spot(edge.from, corner))
+}
+
+// Returns each corner that more than one of these edges leaves, once.
+fn forks_among(edges: [Arc]) -> List<Point> {
+  var forks = List<Point>()
+  for index, edge in edges {
+    if count_leaving(edges[..index], edge.from) == 1 { forks.push(edge.from) }
+  }
+
+  forks
 }
 
 // Without an edge's own triangle, the sum at its middle is halfway between the sums on its two

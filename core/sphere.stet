@@ -40,6 +40,8 @@ pub fn Arc.between(from: Point, to: Point) -> Arc? {
   Arc { from, to, left: normal.scale(1.0 / normal.length()) }
 }
 
+pub fn Arc.meters(self) -> F64 { distance(@from, @to) }
+
 // Returns the point of the arc that is closest to `point`.
 pub fn Arc.closest_to(self, point: Point) -> Point {
   is_alongside = @from.cross(point).dot(@left) > 0.0 and point.cross(@to).dot(@left) > 0.0
