@@ -3,7 +3,7 @@
 
 import math { tau }
 import vectors { Vec3 }
-import ./perimeter { Perimeter }
+import ./perimeter { Perimeter, Spot }
 import ./sphere { Arc, Point, earth_radius }
 
 // A corner of a zone, in degrees north and east.
@@ -160,9 +160,11 @@ pub fn Boundary.depth(self, point: Point) -> F64 {
     }
   }
 
-  meters = (1000.0 * sphere.distance(point, closest)).round() / 1000.0
+  meters = to_the_millimeter(sphere.distance(point, closest))
   if area_away_from(@edges, point) > hemisphere { meters } else { -meters }
 }
+
+fn to_the_millimeter(meters: F64) -> F64 { (1000.0 * meters).round() / 1000.0 }
 
 // Returns the meters that a straight walk takes to meet the boundary, or none if it never does.
 pub fn Boundary.distance_ahead(self, start: Point, heading: Vec3<F64>) -> F64? {
@@ -173,4 +175,52 @@ pub fn Boundary.distance_ahead(self, start: Point, heading: Vec3<F64>) -> F64? {
   }
 
   least
+}
+
+// Tells whether two spots outside the zone are *opposite*: the line between them runs through it,
+// and the way round is longer than twice that line plus 1 km.
+pub fn Boundary.are_opposite(self, from: Point, to: Point) -> Bool {
+  line = Arc.between(from, to) else return false
+  way = @way_round(line) else return false
+  to_the_millimeter(way - 2.0 * line.meters()) > 1000.0 and @is_run_through_by(line)
+}
+
+// Returns the meters along the line to the boundary, along that to where the line last leaves it,
+// and along the line again. They're infinite if the boundary doesn't join those two points, and
+// none if the line never meets it.
+pub fn Boundary.way_round(self, line: Arc) -> F64? {
+  first = try @first_meeting(line)
+  last = try @first_meeting(line.reversed())
+  first.meters + @perimeter.way_between(first.spot, last.spot) + last.meters
+}
+
+// A line may touch corners and follow edges without ever being inside. Between two meetings it's
+// all on one side, so the middle tells.
+fn Boundary.is_run_through_by(self, line: Arc) -> Bool {
+  var last = @first_meeting(line) else return false
+  while @first_meeting(line, beyond: last.meters) is some(next) {
+    if @depth(last.point.mix(next.point, 0.5).normalize_or_zero()) > 0.0 { return true }
+    last = next
+  }
+
+  false
+}
+
+// Where a line meets the boundary, which is `meters` from the line's start.
+data Meeting { point: Point, meters: F64, spot: Spot }
+
+fn Boundary.first_meeting(self, line: Arc, beyond: F64 = -1.0) -> Meeting? {
+  claim if result is some(meeting) { meeting.spot.edge < @edges.size }
+
+  var first: Meeting? = none
+  for index, edge in @edges {
+    point = line.first_meeting(edge) else continue
+    meters = sphere.distance(line.from, point)
+    if beyond < meters < (first?.meters else F64.infinity()) {
+      spot = Spot { edge: index, meters: sphere.distance(edge.from, point) }
+      first = Meeting { point, meters, spot }
+    }
+  }
+
+  first
 }

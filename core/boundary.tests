@@ -328,3 +328,36 @@ test "depth depends on the ground that a zone covers, and not on how its outline
     expect zone.depth(place.point(x, y)).is_near(land.depth(x, y), 0.005)
   }
 }
+
+fn are_opposite(place: Place, outline: [(F64, F64)], from: (F64, F64), to: (F64, F64)) -> Bool {
+  zone = Boundary.new(place.ring(outline))
+  zone.are_opposite(place.point(from.0, from.1), place.point(to.0, to.1))
+}
+
+test "spots are opposite only if the way round is over twice the line plus 1 km" {
+  (north, is_opposite) = each((620.0, false), (630.0, false), (630.001, true), (9000.0, true))
+  corridor = [(0.0, -9000.0), (60.0, -9000.0), (60.0, north), (0.0, north)]
+  expect are_opposite(each(Place.all), corridor, (-100.0, 0.0), (160.0, 0.0)) == is_opposite
+}
+
+test "a line that only touches corners or follows edges doesn't run through the zone" {
+  place = each(Place.all)
+  bay = [(100.0, 0.0), (100.0, -3000.0), (200.0, -3000.0), (200.0, 0.0)]
+  horseshoe = [(0.0, -3100.0), (0.0, each(0.0, -50.0))][..] + bay + [(300.0, 0.0), (300.0, -3100.0)]
+  expect not are_opposite(place, horseshoe, (-100.0, 0.0), (400.0, 0.0))
+  expect not are_opposite(place, horseshoe, (-100.0, -1.0), (150.0, -1.0))
+  expect are_opposite(place, horseshoe, (-100.0, -1000.0), (150.0, -1000.0))
+}
+
+test "a spot isn't opposite itself, or the far side of the globe" {
+  zone = drawn([(10.0, 10.0), (10.0, 20.0), (20.0, 15.0)])
+  spot = sphere.point_at(9.0, 15.0)
+  expect not zone.are_opposite(spot, each(spot, -spot))
+}
+
+test "spots may be opposite across a belt that reaches more than halfway round the globe" {
+  south = [(-1.0, -140.0), (-1.0, -50.0), (-1.0, 50.0), (-1.0, 140.0)]
+  zone = drawn(south + south.reversed().map(((_, longitude)) => (1.0, longitude)))
+  expect zone.are_opposite(sphere.point_at(-50.0, 0.0), sphere.point_at(50.0, 0.0))
+  expect not zone.are_opposite(sphere.point_at(-50.0, 180.0), sphere.point_at(50.0, 180.0))
+}

@@ -42,6 +42,8 @@ pub fn Arc.between(from: Point, to: Point) -> Arc? {
 
 pub fn Arc.meters(self) -> F64 { distance(@from, @to) }
 
+pub fn Arc.reversed(self) -> Arc { Arc { from: @to, to: @from, left: -@left } }
+
 // Returns the point of the arc that is closest to `point`.
 pub fn Arc.closest_to(self, point: Point) -> Point {
   is_alongside = @from.cross(point).dot(@left) > 0.0 and point.cross(@to).dot(@left) > 0.0
@@ -91,6 +93,30 @@ pub fn Arc.crosses(self, other: Arc) -> Bool {
 fn Arc.sees_pass_leftward(self, start: Point, end: Point) -> Bool {
   start.dot(@left) < -hair and end.dot(@left) > hair
 }
+
+// Returns the first point of this arc that the other one crosses or touches.
+pub fn Arc.first_meeting(self, other: Arc) -> Point? {
+  from_offset = other.from.dot(@left)
+  to_offset = other.to.dot(@left)
+  if (from_offset > hair and to_offset > hair) or (from_offset < -hair and to_offset < -hair) {
+    return none
+  }
+
+  if @crosses(other) {
+    return (other.from.scale(to_offset.abs()) + other.to.scale(from_offset.abs())).normalize()
+  }
+
+  // Arcs that only touch do so at an end of one of them.
+  var first: Point? = none
+  for end in [@from, other.from, other.to, @to] {
+    if first is some(met) and distance(@from, met) <= distance(@from, end) { continue }
+    if @touches(end) and other.touches(end) { first = end }
+  }
+
+  first
+}
+
+fn Arc.touches(self, point: Point) -> Bool { is_same_spot(@closest_to(point), point) }
 
 // Returns the signed area, in steradians, of the triangle that the arc makes with the point
 // opposite `point`. It's Van Oosterom and Strackee's formula, written in differences so that it
