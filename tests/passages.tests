@@ -1,0 +1,122 @@
+// Passages, through the whole watch.
+
+import ../collar { Fix, Outline, Watch }
+import ../core/boundary { Corner }
+import ../core/places { Place }
+
+// A strip from the place to `width` meters east of it.
+fn corridor(width: F64, north: F64 = 9000.0) -> List<(F64, F64)> {
+  [(0.0, -9000.0), (width, -9000.0), (width, north), (0.0, north)]
+}
+
+const narrow = corridor(60.0)
+const wide = corridor(400.0)
+
+// A watch over one zone. Fixes are numbered from 1, and `checks` has those that were `is_checking`.
+type Trial {
+  place: Place,
+  watch: Watch,
+  seconds: Int = 0,
+  fixes: Int = 0,
+  log: List<Text> = [],
+  checks: List<Int> = [],
+}
+
+fn Trial.new(place: Place, outline: [(F64, F64)]) -> Trial {
+  Trial { place, watch: Watch.new([Outline { corners: place.ring(outline) }]) }
+}
+
+fn Trial.give(edit self, east: F64, north: F64, interval: Int, error: F64) {
+  @seconds += interval
+  @fixes += 1
+  Corner { latitude, longitude } = @place.corner(east, north)
+  report = @watch.observe(Fix { time_ms: @seconds * 1000, latitude, longitude, error })
+  status = @watch.status(0) else panic("there is one zone")
+  if report.is_checking { @checks.push(@fixes) }
+  if status.change != :nothing { @log.push("{status.change.name} {@fixes}") }
+
+  expect report.changes == if status.change == :nothing { 0 } else { 1 }
+  if status.change.name == "passed_through" { expect status.presence == :outside }
+}
+
+// Gives a fix at each of these meters east of the place.
+fn Trial.walk(edit self, easts: [Int], interval: Int = 600, error: F64 = 10.0) {
+  for east in easts { @give(F64(east), 0.0, interval, error) }
+}
+
+// Gives three fixes at one spot outside the zone, and forgets what they reported.
+fn found_at(east: Int, outline: [(F64, F64)], place: Place, interval: Int = 600) -> Trial {
+  var trial = Trial(place, outline)
+  trial.walk([east, east, east], interval)
+  expect trial.log == ["found_outside 3"]
+  Trial { ..trial, fixes: 0, log: [], checks: [] }
+}
+
+test "a walk straight over a narrow corridor is checked, and then told" {
+  var trial = Trial(each(Place.all), narrow)
+  trial.walk(List.filled_by(41, step => -305 + 30 * step), 30)
+
+  // The 17th fix is at 480 s.
+  expect trial.log == ["found_outside 3", "passed_through 17"]
+  expect trial.checks == [1, 2, 15, 16]
+}
+
+test "a wide corridor that's crossed between fixes is told, there and back" {
+  var trial = Trial(each(Place.all), wide)
+  trial.walk([-1900, -1300, -700, -100, 500, 1100, 1700, 1100, 500, -100, -700, -1300])
+  expect trial.log == ["found_outside 3", "passed_through 7", "passed_through 12"]
+}
+
+test "one or two wild fixes beyond a corridor are checked, and not told" {
+  var trial = found_at(-300, narrow, each(Place.all))
+  trial.walk([2000, -300, -300, -300, 2000, 2000, -300, -300, -300])
+  expect trial.log.is_empty() and trial.checks == [1, 5, 6]
+}
+
+test "a wild fix on the old side starts the count for a passage over" {
+  var trial = found_at(-300, narrow, each(Place.all))
+  trial.walk([300, 300, -2000, 300, 300, 300, 300, 300, 300])
+  expect trial.log == ["passed_through 6"]
+}
+
+test "an animal that's confirmed inside enters and leaves, with no passage" {
+  var trial = found_at(-300, wide, each(Place.all))
+  trial.walk([200, 200, 200, 700, 700, 700, 700, 700, 700])
+  expect trial.log == ["entered 3", "left 6"]
+}
+
+test "a passage near a corridor's end goes untold" {
+  (north, log) = each((640.0, "passed_through 3"), (620.0, ""))
+  var trial = found_at(-100, corridor(60.0, north), each(Place.all))
+  trial.walk([160, 160, 160])
+  expect trial.log.join(", ") == log
+}
+
+const square: List<(F64, F64)> = [
+  (1000.0, 1000.0),
+  (-1000.0, 1000.0),
+  (-1000.0, -1000.0),
+  (1000.0, -1000.0),
+]
+
+test "a passage through a compact zone goes untold" {
+  var trial = found_at(-1100, square, each(Place.all))
+  trial.walk([1100, 1100, 1100])
+  expect trial.log.is_empty()
+}
+
+test "leaving a hole is a passage, even along its seam" {
+  seam: List<(F64, F64)> = [(1000.0, 0.0), (900.0, 0.0)]
+  hole = square.reversed().map(((x, y)) => (0.9 * x, 0.9 * y))
+  var trial = found_at(0, square + seam + hole + seam.reversed(), each(Place.all))
+  trial.walk([1100, 1100, 1100])
+  expect trial.log == ["passed_through 3"]
+}
+
+test "forgetting the fixes drops the evidence for a passage, and keeps the bank" {
+  var trial = found_at(-300, narrow, each(Place.all))
+  trial.walk([300, 300])
+  trial.watch.forget_fixes()
+  trial.walk([300, 300, 300])
+  expect trial.log == ["passed_through 5"]
+}
