@@ -8,7 +8,7 @@ A library for a tracking collar's C firmware. Give it the grazing zones once, an
     cc -O2 -iquote dist/c hosts/c/herd.c hosts/c/firmware.c dist/c/libcollar.a -pthread -lm -o dist/herd
     dist/herd
 
-That tells the day of four invented reindeer, as their collars radio it. `dist/herd 500` follows 500 random ones. hosts/c/firmware.c is the small caller to start from, and dist/c/collar.h describes every type and call.
+That tells the day of five invented reindeer, as their collars radio it. `dist/herd 500` follows 500 random ones. hosts/c/firmware.c is the small caller to start from, and dist/c/collar.h describes every type and call.
 
 ## Call it
 

@@ -29,6 +29,7 @@ pub type Change =
   | left
   | found_inside  // Its presence was unknown, so it may have been there all along.
   | found_outside
+  | passed_through  // It's on the far side of the zone, and was never confirmed inside.
 
 pub type Side = inside | outside
 

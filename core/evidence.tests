@@ -16,6 +16,7 @@ fn play_at(start: Presence, fixes: Str, times: [Duration]) -> Text {
       :left => "L"
       :found_inside => "+"
       :found_outside => "-"
+      :passed_through => "P"
     })
 
     tally = next

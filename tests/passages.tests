@@ -1,5 +1,6 @@
 // Passages, through the whole watch.
 
+import random
 import ../collar { Fix, Outline, Watch }
 import ../core/boundary { Corner }
 import ../core/places { Place }
@@ -36,7 +37,7 @@ fn Trial.give(edit self, east: F64, north: F64, interval: Int, error: F64) {
   if status.change != :nothing { @log.push("{status.change.name} {@fixes}") }
 
   expect report.changes == if status.change == :nothing { 0 } else { 1 }
-  if status.change.name == "passed_through" { expect status.presence == :outside }
+  if status.change == :passed_through { expect status.presence == :outside }
 }
 
 // Gives a fix at each of these meters east of the place.
@@ -119,4 +120,62 @@ test "forgetting the fixes drops the evidence for a passage, and keeps the bank"
   trial.watch.forget_fixes()
   trial.walk([300, 300, 300])
   expect trial.log == ["passed_through 5"]
+}
+
+// One fix is up to 30 km from the animal, and gives no sign of it in its error.
+data Wild { fix: u8, east: i16, north: i16 }
+
+// A fix of an animal that's really at this spot. It's off by less than its margin, unless it's
+// wild.
+fn Trial.sight(edit self, spot: (F64, F64), interval: Int, wild: Wild?, edit rng: random.Rng) {
+  (east, north) = spot
+  error = 1.0 + 29.0 * rng.float()
+  if wild is some(off) and Int(off.fix) % 32 == @fixes {
+    @give(east + F64(off.east), north + F64(off.north), interval, error)
+  } else {
+    (meters, angle) = ((2.0 * error + 14.0) * rng.float(), 7.0 * rng.float())
+    @give(east + meters * angle.cos(), north + meters * angle.sin(), interval, error)
+  }
+}
+
+fn Trial.changes(self) -> Text { @log.map(entry => entry.cut(' ').0).join(" ") }
+
+test "any walk right through a corridor is told promptly, and once" (
+  place: Place,
+  wild: Wild?,
+  seed: u64,
+) {
+  var rng = random.new(seed)
+  width = 2.0 + 1000.0 * rng.float().powi(3)
+  interval = 30 + rng.below(600)
+  stride = F64(interval) * (0.5 + 2.0 * rng.float())
+  var trial = found_at(-300, corridor(width), place, interval), east = -300.0
+  slant = rng.float() - 0.5
+
+  // Any fix is clear once the animal is 150 m beyond. A wild one may cost the three before it.
+  var fixes_beyond = 0
+  while fixes_beyond < 10 {
+    east = min(east + stride, width + 2000.0)
+    trial.sight((east, slant * (east + 300.0)), interval, wild, edit rng)
+    if east > width + 150.0 { fixes_beyond += 1 }
+    if fixes_beyond >= if wild is none { 3 } else { 7 } {
+      expect trial.changes() is "passed_through" | "entered left"
+    }
+  }
+}
+
+test "dozing beside or within a corridor makes no passage, even with a wild fix" (
+  place: Place,
+  wild: Wild?,
+  seed: u64,
+) {
+  var rng = random.new(seed)
+  width = 2.0 + 200.0 * rng.float()
+  var trial = found_at(-300, corridor(width), place)
+  for _ in 0..40 {
+    east = rng.choice([-40.0, 0.0, width / 2.0, width]) else panic("there are spots")
+    trial.sight((east, 0.0), 30 + rng.below(600), wild, edit rng)
+  }
+
+  expect not trial.changes().contains("passed_through")
 }

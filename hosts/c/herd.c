@@ -1,7 +1,7 @@
 // Runs the firmware on invented reindeer, with a simulated receiver and radio, and judges what it
 // radios by where they really were.
 //
-//   herd      tells the day of four animals
+//   herd      tells the day of five animals
 //   herd N    follows N random wanderers for a day each, and prints only the totals
 #include "firmware.h"
 
@@ -9,13 +9,20 @@
 #include <stdio.h>
 #include <stdlib.h>
 
-enum { day = 86400, zone_count = 3, leg_count = 6 };
+enum { day = 86400, leg_count = 6 };
+enum { range, calving_ground, railway, branch_line, zone_count };
 
 // The land is drawn in meters east and north of a spot on the date line, at 71 degrees north.
-static const struct { const char *name; double west, east, south, north; } zones[zone_count] = {
-  {"spring range", -6000, 6000, -4000, 4000},
-  {"calving ground", -1500, 1500, 500, 2500},
-  {"railway corridor", 3800, 4200, -9000, 9000},
+// No animal goes as far as a corridor's end, so one that changes sides has gone through it.
+static const struct {
+  const char *name;
+  double west, east, south, north;
+  bool is_corridor;
+} zones[zone_count] = {
+  [range] = {"spring range", -6000, 6000, -4000, 4000, false},
+  [calving_ground] = {"calving ground", -1500, 1500, 500, 2500, false},
+  [railway] = {"railway corridor", 3800, 4200, -9000, 9000, true},
+  [branch_line] = {"branch line", -5000, -4940, -9000, 9000, true},
 };
 
 // The animal walks to a spot, and rests there for some hours. A speed of 0 ends its day.
@@ -28,6 +35,8 @@ static const Animal herd[] = {
   {"Mikkel", "crosses the railway, and strays", 1000, -1000,
    {{3000, -1200, 0.5, 3}, {5200, -800, 0.8, 4}, {7500, 0, 0.6, 5}, {5000, 2000, 0.5, 9}}},
   {"Sunna", "bolts from a wolverine", 0, 1800, {{100, 1900, 0.1, 6}, {-2500, 5200, 6, 9}}},
+  {"Niilas", "walks over the branch line, and later naps on it", -5305, 0,
+   {{-4105, 0, 1, 6}, {-4970, 300, 0.5, 4}, {-5600, 300, 0.5, 9}}},
 };
 
 static struct {
@@ -35,10 +44,14 @@ static struct {
   int now;
   double east, north;
   collar_Presence told[zone_count];
+  bool is_told_east[zone_count];  // Which side the animal was on at the last report.
   int seconds_untold[zone_count];
 } world;
 
-static struct { long fixes, wild_fixes, crossings, false_reports; int longest_wait; } totals;
+static struct {
+  long fixes, wild_fixes, crossings, passages, false_reports;
+  int longest_wait;
+} totals;
 
 static double uniform(double low, double high) {
   static uint64_t state = 1;
@@ -66,6 +79,16 @@ static double true_depth(int64_t zone) {
               fmin(world.north - zones[zone].south, zones[zone].north - world.north));
 }
 
+static bool is_east_of(int64_t zone) {
+  return world.east > (zones[zone].west + zones[zone].east) / 2;
+}
+
+// The herder last heard that the animal was outside this corridor, and it's now on the other side.
+static bool has_untold_passage(int64_t zone) {
+  return zones[zone].is_corridor && world.told[zone] == collar_Presence_outside &&
+         true_depth(zone) < 0 && is_east_of(zone) != world.is_told_east[zone];
+}
+
 // One fix in fifty is kilometers off, and gives no sign of it in its error.
 collar_Fix receiver_fix(void) {
   double error = uniform(5, 30);
@@ -83,13 +106,21 @@ void radio_send(int64_t zone, collar_Change change) {
   static const char *const verbs[] = {
     [collar_Change_entered] = "entered", [collar_Change_left] = "left",
     [collar_Change_found_inside] = "is in", [collar_Change_found_outside] = "is outside",
+    [collar_Change_passed_through] = "passed through",
   };
 
   bool is_inside = change == collar_Change_entered || change == collar_Change_found_inside;
   collar_Presence presence = is_inside ? collar_Presence_inside : collar_Presence_outside;
-  totals.false_reports += is_inside != (true_depth(zone) > 0) || presence == world.told[zone];
+  if (change == collar_Change_passed_through) {
+    totals.false_reports += !has_untold_passage(zone);
+    totals.passages++;
+  } else {
+    totals.false_reports += is_inside != (true_depth(zone) > 0) || presence == world.told[zone];
+  }
+
   totals.crossings += change == collar_Change_entered || change == collar_Change_left;
   world.told[zone] = presence;
+  world.is_told_east[zone] = is_east_of(zone);
   if (world.is_telling && change != collar_Change_found_outside) {
     printf("  %02d:%02d  %s the %s\n", world.now / 3600, world.now / 60 % 60, verbs[change],
            zones[zone].name);
@@ -102,7 +133,8 @@ static void time_untold_crossings(void) {
     double depth = true_depth(zone);
     collar_Presence truth = depth > 0 ? collar_Presence_inside : collar_Presence_outside;
     int *wait = &world.seconds_untold[zone];
-    *wait = fabs(depth) > 100 && world.told[zone] != truth ? *wait + 1 : 0;
+    bool is_untold = world.told[zone] != truth || has_untold_passage(zone);
+    *wait = fabs(depth) > 100 && is_untold ? *wait + 1 : 0;
     if (*wait > totals.longest_wait) totals.longest_wait = *wait;
   }
 }
@@ -154,12 +186,14 @@ static void live_a_day(const Animal *animal, bool is_telling) {
   collar_drop_Watch(&firmware.watch);
 }
 
-// A third of a wanderer's rests are right on the railway corridor's edge.
+// A third of a wanderer's rests are right on the railway corridor's edge, and one is on or beside
+// the branch line.
 static Animal wanderer(void) {
   Animal animal = {.east = uniform(-5000, 5000)};
   for (int i = 0; i < leg_count; i++) {
     Leg *leg = &animal.legs[i];
-    leg->east = i % 3 == 1 ? zones[2].west : uniform(-7000, 7000);
+    leg->east = i % 3 == 1 ? zones[railway].west : uniform(-7000, 7000);
+    if (i == 2) leg->east = uniform(zones[branch_line].west - 30, zones[branch_line].east + 30);
     leg->north = uniform(-5000, 5000);
     leg->speed = uniform(0.2, 1.5);
     leg->hours = uniform(0, 4);
@@ -181,9 +215,9 @@ int main(int argc, char **argv) {
     live_a_day(&animal, false);
   }
 
-  printf("%ld fixes (%ld wild), %ld crossings, %ld false reports, longest wait %d s\n",
-         totals.fixes, totals.wild_fixes, totals.crossings, totals.false_reports,
-         totals.longest_wait);
+  printf("%ld fixes (%ld wild), %ld crossings, %ld passages, ", totals.fixes, totals.wild_fixes,
+         totals.crossings, totals.passages);
+  printf("%ld false reports, longest wait %d s\n", totals.false_reports, totals.longest_wait);
 
   // The firmware may sleep through half an hour, and then needs a few minutes to be sure.
   return totals.false_reports == 0 && totals.longest_wait <= 35 * 60 ? 0 : 1;
