@@ -7,7 +7,8 @@ must not panic
 import ./core/boundary { Boundary, Corner, Flaw }
 import ./core/evidence { Change, Presence, Sighting, Tally }
 import ./core/gate { Gate, Position }
-import ./core/sphere
+import ./core/passage { Passage }
+import ./core/sphere { Point }
 import ./core/track { Course, Motion, Track }
 
 // A zone's corners, in order, either way round. Its edges are great circles, and its inside is the
@@ -53,22 +54,37 @@ pub type Forecast =
 pub data Report {
   // How many zones this fix changed. The status of each zone says how.
   changes: Int,
-  // No reindeer could have got here from the last fix, so this one doesn't count toward a crossing.
+  // No reindeer could have got here from the last fix, so this one doesn't count toward a crossing
+  // or a passage.
   is_jump: Bool,
-  // The fix is a jump, or there's evidence for a side that isn't confirmed. Take another one soon.
+  // The fix is a jump, or there's evidence for a side or a passage that isn't confirmed. Take
+  // another one soon.
   is_checking: Bool,
   // This is none only if there are no zones.
   nearest: Nearest?,
   forecast: Forecast,
 }
 
-type Zone { boundary: Boundary, tally: Tally = Tally {}, change: Change = :nothing }
-
-fn Zone.record(edit self, sighting: Sighting) {
-  before = @tally.presence
-  @tally = @tally.after(sighting)
-  @change = evidence.change(before, @tally.presence)
+type Zone {
+  boundary: Boundary,
+  tally: Tally = Tally {},
+  passage: Passage = Passage {},
+  change: Change = :nothing,
 }
+
+fn Zone.record(edit self, sighting: Sighting, point: Point) {
+  before = @tally.presence
+  is_across = before == :outside and sighting.side == :outside and @passage.faces(point, @boundary)
+  @tally = @tally.after(sighting)
+  @passage = @passage.after(sighting, point, is_across)
+  @change = if @passage.is_confirmed {
+    :passed_through
+  } else {
+    evidence.change(before, @tally.presence)
+  }
+}
+
+fn Zone.is_in_doubt(self) -> Bool { @tally.is_in_doubt() or @passage.tally().is_in_doubt() }
 
 // Follows one animal.
 pub type Watch { zones: List<Zone>, gate: Gate = Gate(), track: Track = Track() }
@@ -207,9 +223,9 @@ export fn Watch.observe(edit self, fix: Fix) -> Report fails BadFix {
     invariant is_checking == (is_jump or any done in 0..index { has_evidence(@zones[done]) })
 
     depth = zone.boundary.depth(point)
-    zone.record(Sighting(depth, error, time))
+    zone.record(Sighting(depth, error, time), point)
     if zone.change != :nothing { changes += 1 }
-    if zone.tally.is_in_doubt() { is_checking = true }
+    if zone.is_in_doubt() { is_checking = true }
     if depth.abs() < (nearest?.meters else F64.infinity()) {
       nearest = Nearest { zone: index, meters: depth.abs() }
     }
@@ -317,7 +333,8 @@ spec fn seconds_to_meet(zone: Zone, motion: Motion) -> F64? {
 
 // Call this after setting the collar's clock back, and whenever a few fresh fixes in a row are
 // refused as stale. Otherwise every fix is refused until the clock passes the dates that were
-// given. It forgets the fixes so far, and keeps which zones the animal is in.
+// given. It forgets the fixes so far, and keeps which zones the animal is in, and which side
+// of the others it's on.
 export fn Watch.forget_fixes(edit self) {
   claim @zones.size == old @zones.size and @gate.latest is none and @track.fixes().is_empty()
   claim every index, zone in @zones { has_dropped_run(zone, (old @zones)[index]) }
@@ -331,7 +348,10 @@ export fn Watch.forget_fixes(edit self) {
 fn drop_runs(edit zones: [Zone]) {
   claim every index, zone in zones { has_dropped_run(zone, (old zones)[index]) }
 
-  for edit zone in zones { zone.tally.run = none }
+  for edit zone in zones {
+    zone.tally.run = none
+    zone.passage.run = none
+  }
 }
 
 spec fn has_dropped_run(zone: Zone, before: Zone) -> Bool {

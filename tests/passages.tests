@@ -122,6 +122,77 @@ test "forgetting the fixes drops the evidence for a passage, and keeps the bank"
   expect trial.log == ["passed_through 5"]
 }
 
+test "a fix that's dated back drops the evidence for a passage, and keeps the bank" {
+  var trial = found_at(-300, narrow, each(Place.all))
+  trial.walk([300, 300])
+  trial.walk([300], -100)
+  trial.walk([300, 300])
+  expect trial.log == ["passed_through 5"]
+}
+
+test "the bank never grows old, and vague fixes don't replace it" {
+  var trial = found_at(-300, narrow, :kautokeino)
+  trial.walk([-20, 30, 80, 80, 80, 80], 365 * 86_400)
+  trial.walk([300, 300, 300], error: 500.0)
+  expect trial.checks.is_empty()
+  trial.walk([300, 300, 300])
+  expect trial.log == ["passed_through 12"]
+}
+
+test "one wild fix in the bank makes no passage" {
+  var trial = Trial(each(Place.all), narrow)
+  trial.walk(each([2000, -300, -300], [-300, 2000, -300], [-300, -300, 2000]))
+  trial.walk([-300, -300, -300, -300])
+  expect trial.log == ["found_outside 3"] and trial.checks == [1, 2]
+}
+
+test "the last three clear fixes of a longer passage become the bank" {
+  var trial = found_at(-100, corridor(60.0, 700.0), :kautokeino)
+  for north in [0.0, 0.0, 0.0, 0.0] { trial.give(100.0, north, 10, 10.0) }
+  for north in [20.0, 20.0, 20.0] { trial.give(160.0, north, 10, 10.0) }
+  expect trial.log == ["passed_through 7"]
+
+  // This is opposite the first four, and not the last three.
+  trial.walk([-220, -220, -220])
+  expect trial.log == ["passed_through 7"]
+}
+
+test "a jump doesn't count toward a passage" {
+  var trial = found_at(-300, narrow, :kautokeino)
+  trial.walk([2000, 2000, 2000, 2000], 30)
+  expect trial.log == ["passed_through 4"] and trial.checks == [1, 2, 3]
+}
+
+test "a passage waits for a fourth fix after a silence" {
+  var trial = found_at(-300, narrow, :kautokeino)
+  trial.walk([300, 300], 30)
+  trial.walk([300, 300], 6 * 3600)
+  expect trial.log == ["passed_through 4"]
+}
+
+test "an unclear fix that's across pauses a passage, and any other starts it over" {
+  (east, interval, told) = each((70, 60, 4), (60, 60, 4), (70, 61, 6), (50, 60, 6), (-10, 60, 6))
+  var trial = found_at(-300, narrow, each(Place.all))
+  trial.walk([100, 100, east, 100, 100, 100], interval)
+  expect trial.log == ["passed_through {told}"]
+}
+
+test "each zone has its own passage, and one fix may confirm several changes" {
+  place = Place.wrangel
+  beside = narrow.map(((east, north)) => (east + 200.0, north))
+  pasture = square.map(((east, north)) => (east + 1400.0, north))
+  rings = [narrow, pasture, beside, square].map(outline => place.ring(outline))
+  var watch = Watch.new(rings.map(corners => Outline { corners }))
+  for step, east in [-300.0, -300.0, -300.0, 500.0, 500.0, 500.0] {
+    Corner { latitude, longitude } = place.corner(east, 0.0)
+    report = watch.observe(Fix { time_ms: 600_000 * step, latitude, longitude, error: 10.0 })
+    expect report.changes == [0, 0, 4, 0, 0, 3][step]
+  }
+
+  changes = [0, 1, 2, 3].filter_map(zone => watch.status(zone)?.change)
+  expect changes == [:passed_through, :entered, :passed_through, :nothing]
+}
+
 // One fix is up to 30 km from the animal, and gives no sign of it in its error.
 data Wild { fix: u8, east: i16, north: i16 }
 

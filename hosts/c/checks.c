@@ -58,6 +58,9 @@ static void a_walk_over_the_date_line_enters_and_leaves_once(void) {
   collar_drop_Watch(&watch);
 }
 
+// Firmware radios a change by its number, so the old ones have to keep theirs.
+_Static_assert(collar_Change_found_outside == 4 && collar_Change_passed_through == 5, "renumbered");
+
 static void check_refused(collar_ReportOrBadFix outcome, collar_BadFix reason) {
   CHECK(outcome.kind == collar_ReportOrBadFix_failed && outcome.failed == reason);
 }
@@ -108,9 +111,33 @@ static void a_huge_zone_around_the_pole_works(void) {
   collar_drop_Watch(&watch);
 }
 
+// The zone is a ragged moat around the pole, 60 m wide, and the animal keeps crossing it. Each of
+// those fixes has to be compared with the bank.
+static void a_huge_corridor_works(void) {
+  enum { side_count = 10000, passage_count = 100 };
+  static collar_Corner corners[2 * side_count];
+  for (int i = 0; i < side_count; i++) {
+    corners[i] = (collar_Corner){89.5 + 0.001 * sin(i * 0.1), i * 359.0 / side_count};
+    corners[2 * side_count - 1 - i] = corners[i];
+    corners[i].latitude += 60 / 111195.08;
+  }
+
+  collar_Watch watch = watch_over(corners, 2 * side_count);
+  clock_t start = clock();
+  for (int step = 0; step < 3 * (passage_count + 1); step++) {
+    observe(&watch, step * 10, step / 3 % 2 == 0 ? 89.49 : 89.51, 180);
+    bool is_passage = collar_Watch_status(&watch, 0).value.change == collar_Change_passed_through;
+    CHECK(is_passage == (step > 2 && step % 3 == 2));
+  }
+
+  printf("%.2f ms a fix that's across\n", 1000 * seconds_since(start) / (3 * passage_count));
+  collar_drop_Watch(&watch);
+}
+
 int main(void) {
   a_walk_over_the_date_line_enters_and_leaves_once();
   bad_input_is_refused_and_does_not_abort();
   a_huge_zone_around_the_pole_works();
+  a_huge_corridor_works();
   return 0;
 }

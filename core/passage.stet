@@ -1,0 +1,42 @@
+// Decides, for one zone, when the fixes have shown that the animal has gone right through it
+// without being confirmed inside.
+//
+// The *bank* marks the side that the animal was on, and a fix is *across* if it's opposite the
+// bank. A passage is then confirmed just as a crossing is.
+
+import ./boundary { Boundary }
+import ./evidence { Run, Sighting, Tally }
+import ./sphere { Point }
+
+// Where the last three fixes of some kind were, newest first.
+pub type Spots = [Point?; 3]
+
+fn with_newest(spots: Spots, point: Point) -> Spots { [point, spots[0], spots[1]] }
+
+pub data Passage {
+  bank: Spots = [none; 3],      // The last clear fixes outside the zone that weren't across.
+  far_bank: Spots = [none; 3],  // The last clear fixes that were across.
+  run: Run? = none,
+  is_confirmed: Bool = false,  // The last fix completed a passage.
+}
+
+// It takes two of the bank's fixes, since any one of them may be wild.
+pub fn Passage.faces(self, point: Point, boundary: Boundary) -> Bool {
+  @bank.count(fix => fix is some(spot) and boundary.are_opposite(spot, point)) >= 2
+}
+
+// The evidence is counted as that for entering a zone, which is all the ground that's across.
+pub fn Passage.tally(self) -> Tally { Tally { presence: :outside, run: @run } }
+
+// Returns the passage with one more fix taken into account. `sighting` is that of the real zone.
+pub fn Passage.after(self, sighting: Sighting, point: Point, is_across: Bool) -> Passage {
+  tally = @tally().after(Sighting { ..sighting, side: if is_across { :inside } else { :outside } })
+  var next = Passage { bank: @bank, far_bank: @far_bank, run: tally.run }
+  if sighting.is_clear and is_across {
+    next.far_bank = with_newest(@far_bank, point)
+  } else if sighting.is_clear and sighting.side == :outside {
+    next.bank = with_newest(@bank, point)
+  }
+
+  if tally.presence == :inside { Passage { bank: next.far_bank, is_confirmed: true } } else { next }
+}
