@@ -73,6 +73,16 @@ type Zone {
 }
 
 fn Zone.record(edit self, sighting: Sighting, point: Point) {
+  claim has_recorded(self, old self, sighting, point)
+
+  // A passage is told only of an animal that was outside and still is, by a clear fix out there.
+  claim if @change == :passed_through {
+    old @tally.presence == :outside
+      and @tally.presence == :outside
+      and sighting.is_clear
+      and sighting.side == :outside
+  }
+
   before = @tally.presence
   is_across = before == :outside and sighting.side == :outside and @passage.faces(point, @boundary)
   @tally = @tally.after(sighting)
@@ -93,6 +103,15 @@ pub type Watch { zones: List<Zone>, gate: Gate = Gate(), track: Track = Track() 
     if zone.tally.run is some(run) { @gate.latest is some(latest) and run.since <= latest }
   }
 
+  claim every zone in @zones {
+    if zone.passage.run is some(run) { @gate.latest is some(latest) and run.since <= latest }
+  }
+
+  // No evidence for a passage outlasts a stay inside, to tell of the same crossing again.
+  claim every zone in @zones {
+    if has_evidence_of_passage(zone) { zone.tally.presence == :outside }
+  }
+
   claim every time in @track.given { @gate.latest is some(latest) and time <= latest }
 
 // Begins a watch, with its own copy of the boundaries. A zone is known by its position here.
@@ -100,6 +119,10 @@ export fn Watch.new(outlines: [Outline]) -> Watch fails BadZone {
   claim if succeeds { result.gate.latest is none and result.track.given.is_empty() }
   claim if succeeds {
     result.zones.size == outlines.size and every zone in result.zones { zone.tally == Tally {} }
+  }
+
+  claim if succeeds {
+    every zone in result.zones { identical(zone.passage, Passage {}) }
   }
 
   // Each zone has the boundary of its own outline.
@@ -141,7 +164,7 @@ export fn Watch.observe(edit self, fix: Fix) -> Report fails BadFix {
   }
 
   // The collar is asked for another fix just if this one is a jump, or any zone holds evidence of a
-  // crossing, which would lapse while it slept.
+  // crossing or a passage, which would lapse while it slept.
   claim if succeeds {
     result.is_checking == (result.is_jump or any zone in @zones { has_evidence(zone) })
   }
@@ -254,7 +277,12 @@ spec fn depth_of(zone: Zone, fix: Fix) -> F64 {
 }
 
 spec fn has_evidence(zone: Zone) -> Bool {
-  zone.tally.run is some(run) and run.side.presence() != zone.tally.presence
+  has_evidence_of_passage(zone)
+    or (zone.tally.run is some(run) and run.side.presence() != zone.tally.presence)
+}
+
+spec fn has_evidence_of_passage(zone: Zone) -> Bool {
+  zone.passage.run is some(run) and run.side == :inside
 }
 
 // The fix is clearly on a side that the zone hasn't confirmed.
@@ -267,12 +295,23 @@ spec fn is_clearly_across(zone: Zone, fix: Fix) -> Bool {
 spec fn has_counted(zone: Zone, before: Zone, fix: Fix, is_jump: Bool, old_gate: Gate) -> Bool {
   time = Moment.checked_from_ms(fix.time_ms) else return false
   is_rewound = old_gate.latest is some(latest) and time < latest
-  start = if is_rewound { Tally { presence: before.tally.presence } } else { before.tally }
-  depth = depth_of(before, fix)
+  start = if is_rewound { without_runs(before) } else { before }
+  sighting = Sighting(depth_of(before, fix), if is_jump { F64.infinity() } else { fix.error }, time)
+  has_recorded(zone, start, sighting, sphere.point_at(fix.latitude, fix.longitude))
+}
+
+spec fn has_recorded(zone: Zone, before: Zone, sighting: Sighting, point: Point) -> Bool {
+  opaque
+
+  is_across = before.tally.presence == :outside
+    and sighting.side == :outside
+    and before.passage.faces(point, before.boundary)
+  crossing = evidence.change(before.tally.presence, zone.tally.presence)
   identical(zone.boundary, before.boundary)
-    and zone.tally
-      == start.after(Sighting(depth, if is_jump { F64.infinity() } else { fix.error }, time))
-    and zone.change == evidence.change(before.tally.presence, zone.tally.presence)
+    and zone.tally == before.tally.after(sighting)
+    and identical(zone.passage, before.passage.after(sighting, point, is_across))
+    and (zone.change == :passed_through) == zone.passage.is_confirmed
+    and (zone.change == crossing or (zone.change == :passed_through and crossing == :nothing))
 }
 
 // No reindeer holds a course for longer than a day.
@@ -337,7 +376,7 @@ spec fn seconds_to_meet(zone: Zone, motion: Motion) -> F64? {
 // of the others it's on.
 export fn Watch.forget_fixes(edit self) {
   claim @zones.size == old @zones.size and @gate.latest is none and @track.fixes().is_empty()
-  claim every index, zone in @zones { has_dropped_run(zone, (old @zones)[index]) }
+  claim every index, zone in @zones { identical(zone, without_runs((old @zones)[index])) }
 
   drop_runs(edit @zones)
   @gate = Gate()
@@ -346,7 +385,7 @@ export fn Watch.forget_fixes(edit self) {
 
 // A run is timed from its first fix, so it means nothing once the clock has gone back.
 fn drop_runs(edit zones: [Zone]) {
-  claim every index, zone in zones { has_dropped_run(zone, (old zones)[index]) }
+  claim every index, zone in zones { identical(zone, without_runs((old zones)[index])) }
 
   for edit zone in zones {
     zone.tally.run = none
@@ -354,8 +393,9 @@ fn drop_runs(edit zones: [Zone]) {
   }
 }
 
-spec fn has_dropped_run(zone: Zone, before: Zone) -> Bool {
-  identical(zone, Zone { ..before, tally: Tally { presence: before.tally.presence } })
+spec fn without_runs(zone: Zone) -> Zone {
+  tally = Tally { presence: zone.tally.presence }
+  Zone { ..zone, tally, passage: Passage { ..zone.passage, run: none } }
 }
 
 // Returns none if there is no such zone.

@@ -1,8 +1,11 @@
-// The rules in NOTES.md that span several fixes, proved for one zone's tally and for the gate. The
-// claims on `Watch.observe` say that the tallies and the gate move in just this way.
+// The rules in NOTES.md that span several fixes, proved for one zone's tally and passage, and for
+// the gate. The claims on `Watch.observe` say that those move in just this way.
 
+import ./core/boundary { Boundary }
 import ./core/evidence { Presence, Side, Sighting, Tally }
 import ./core/gate { Gate, Position }
+import ./core/passage { Passage, is_opposite }
+import ./core/sphere { Point }
 
 // The tally after all of these fixes, oldest first.
 spec fn replay(start: Tally, sightings: [Sighting]) -> Tally {
@@ -267,4 +270,88 @@ pub proof fn zones_stay_nested_without_runs(inner: Tally, outer: Tally, then: Mo
 // A jump is given an infinite error, so it's never clear.
 pub proof fn jumps_are_never_clear(depth: F64, time: Moment) {
   claim not Sighting(depth, F64.infinity(), time).is_clear
+}
+
+// One fix, as a zone's passage is given it.
+pub data Step { sighting: Sighting, point: Point, is_across: Bool }
+
+spec fn step(start: Passage, next: Step) -> Passage {
+  start.after(next.sighting, next.point, next.is_across)
+}
+
+spec fn walk(start: Passage, steps: [Step]) -> Passage {
+  last = steps.last() else return start
+  step(walk(start, steps[..steps.size - 1]), last)
+}
+
+spec fn is_clearly_across(next: Step) -> Bool { next.is_across and next.sighting.is_clear }
+
+// Rule 9. However long the animal dozes where no fix is clear, there's no passage, and the bank
+// still says which side it came from.
+pub proof fn dozing_makes_no_passage(start: Passage, steps: [Step]) {
+  require every next in steps { not next.sighting.is_clear }
+
+  claim steps.is_empty() or not walk(start, steps).is_confirmed
+  claim identical(walk(start, steps).bank, start.bank)
+
+  if steps.size > 0 { dozing_makes_no_passage(start, steps[..steps.size - 1]) }
+}
+
+// Rule 9 again. One wild fix that's across, or even two, can't make a passage.
+pub proof fn wild_fixes_make_no_passage(start: Passage, steps: [Step]) {
+  require counted(start.tally(), :inside) == 0
+  require steps.count(next => is_clearly_across(next)) <= 2
+
+  claim steps.is_empty() or not walk(start, steps).is_confirmed
+  claim counted(walk(start, steps).tally(), :inside) <= steps.count(next => is_clearly_across(next))
+
+  if steps.size > 0 { wild_fixes_make_no_passage(start, steps[..steps.size - 1]) }
+}
+
+// That holds afresh after any fix that isn't across, and after a passage, so none is told twice on
+// the same evidence.
+pub proof fn passage_count_starts_over(start: Passage, next: Step) {
+  require not next.is_across or step(start, next).is_confirmed
+
+  claim counted(step(start, next).tally(), :inside) == 0
+}
+
+// Rules 8 and 9. If the bank's fixes agree about a spot, one wild fix among them changes nothing.
+pub proof fn wild_fix_turns_no_bank(
+  start: Passage,
+  wild: Step,
+  boundary: Boundary,
+  spot: Point,
+  is_across: Bool,
+) {
+  require every index in 0..3 { is_opposite(start.bank[index], spot, boundary) == is_across }
+  require not step(start, wild).is_confirmed
+
+  claim step(start, wild).faces(spot, boundary) == is_across
+}
+
+// Rule 8. Whatever came before, three clear fixes that are across and span a minute make a passage,
+// or four do if a silence came before the third.
+pub proof fn passage_is_prompt(start: Passage, steps: [Step; 4]) {
+  spec first = steps[0].sighting
+  spec second = steps[1].sighting
+  spec third = steps[2].sighting
+
+  require if start.run is some(run) { run.since <= first.time }
+  require every index in 0..3 { is_clearly_across(steps[index]) }
+  require first.time <= second.time <= third.time and third.time - first.time >= 1m
+
+  spec after_one = step(start, steps[0])
+  spec after_two = step(after_one, steps[1])
+  spec after_three = step(after_two, steps[2])
+  spec is_told = after_one.is_confirmed or after_two.is_confirmed or after_three.is_confirmed
+  claim if third.time - second.time <= (second.time - first.time) + 2m { is_told }
+  claim if is_clearly_across(steps[3]) and steps[3].sighting.time >= third.time {
+    is_told or step(after_three, steps[3]).is_confirmed
+  }
+
+  // If the third is the one that tells of it, those three become the bank.
+  claim if after_three.is_confirmed {
+    every index in 0..3 { identical(after_three.bank[index], steps[2 - index].point) }
+  }
 }

@@ -5,7 +5,7 @@
 // bank. A passage is then confirmed just as a crossing is.
 
 import ./boundary { Boundary }
-import ./evidence { Run, Sighting, Tally }
+import ./evidence { Run, Side, Sighting, Tally }
 import ./sphere { Point }
 
 // Where the last three fixes of some kind were, newest first.
@@ -22,7 +22,16 @@ pub data Passage {
 
 // It takes two of the bank's fixes, since any one of them may be wild.
 pub fn Passage.faces(self, point: Point, boundary: Boundary) -> Bool {
+  claim result == any second in 0..3 {
+    is_opposite(@bank[second], point, boundary)
+      and any first in 0..second { is_opposite(@bank[first], point, boundary) }
+  }
+
   @bank.count(fix => fix is some(spot) and boundary.are_opposite(spot, point)) >= 2
+}
+
+pub spec fn is_opposite(fix: Point?, point: Point, boundary: Boundary) -> Bool {
+  fix is some(spot) and boundary.are_opposite(spot, point)
 }
 
 // The evidence is counted as that for entering a zone, which is all the ground that's across.
@@ -30,6 +39,22 @@ pub fn Passage.tally(self) -> Tally { Tally { presence: :outside, run: @run } }
 
 // Returns the passage with one more fix taken into account. `sighting` is that of the real zone.
 pub fn Passage.after(self, sighting: Sighting, point: Point, is_across: Bool) -> Passage {
+  // It's confirmed just when a crossing would be, with across as the new side. The count then
+  // starts from nothing.
+  spec side = if is_across { Side.inside } else { Side.outside }
+  spec crossing = Tally { presence: :outside, run: @run }.after(Sighting { ..sighting, side })
+  claim result.is_confirmed == (crossing.presence == :inside)
+  claim result.run == if result.is_confirmed { none } else { crossing.run }
+
+  // Only a passage, or a clear fix outside the zone that isn't across, changes the bank.
+  claim if result.is_confirmed {
+    identical(result.bank, [point, @far_bank[0], @far_bank[1]])
+  } else if sighting.is_clear and sighting.side == :outside and not is_across {
+    identical(result.bank, [point, @bank[0], @bank[1]])
+  } else {
+    identical(result.bank, @bank)
+  }
+
   tally = @tally().after(Sighting { ..sighting, side: if is_across { :inside } else { :outside } })
   var next = Passage { bank: @bank, far_bank: @far_bank, run: tally.run }
   if sighting.is_clear and is_across {

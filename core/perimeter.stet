@@ -29,12 +29,25 @@ pub fn Perimeter.new(edges: [Arc], forks: [Point]) -> Perimeter {
   var is_walked = List.filled(edges.size, false), stretches = List<Stretch>()
 
   // Walks set out from the forks first, so the edges that they leave over are in rings without any.
-  for needs_fork in [true, false] {
+  for round, needs_fork in [true, false] {
+    invariant every edge, post in posts { not is_walked[edge] or post.stretch < stretches.size }
+    invariant round < 2 or every edge in 0..edges.size { is_walked[edge] }
+
     for first, start in starts {
+      invariant every edge, post in posts { not is_walked[edge] or post.stretch < stretches.size }
+      invariant needs_fork or every edge in 0..first { is_walked[edge] }
+
       if is_walked[first] or (needs_fork and start is none) { continue }
 
       var at = first, meters = 0.0
       loop {
+        invariant every edge, post in posts {
+          not is_walked[edge] or post.stretch <= stretches.size
+        }
+
+        invariant needs_fork or every edge in 0..first { is_walked[edge] }
+        invariant at == first or is_walked[first]
+
         posts[at] = Post { stretch: stretches.size, meters }
         is_walked[at] = true
         meters += edges[at].meters()
@@ -62,27 +75,44 @@ fn edge_after(edges: [Arc], index: Size) -> Size {
   edges.find_min_by(edge => (edge.from - end).length_squared()) else next
 }
 
-// Runs Dijkstra's search from each fork.
 fn ways_between_forks(count: Size, stretches: [Stretch]) -> List<List<F64>> {
   var neighbors = List.filled(count, List<(F64, Size)>())
   for Stretch { start, end, meters } in stretches {
+    invariant every steps in neighbors {
+      every step in steps { step.1 < count }
+    }
+
     if start < count and end < count {
       neighbors[start].push((meters, end))
       neighbors[end].push((meters, start))
     }
   }
 
-  List.filled_by(count, start => {
-    var ways = List.filled(count, F64.infinity()), queue = Heap<(F64, Size)>()
-    queue.push((0.0, start), is_nearer)
-    while queue.pop(is_nearer) is some((meters, fork)) {
-      if not meters < ways[fork] { continue }
-      ways[fork] = meters
-      for (step, next) in neighbors[fork] { queue.push((meters + step, next), is_nearer) }
-    }
+  List.filled_by(count, start => ways_from(start, neighbors))
+}
 
-    ways
-  })
+// This is Dijkstra's search.
+fn ways_from(start: Size, neighbors: [List<(F64, Size)>]) -> List<F64> {
+  proved require start < neighbors.size
+  proved require every steps in neighbors {
+    every step in steps { step.1 < neighbors.size }
+  }
+
+  var ways = List.filled(neighbors.size, F64.infinity()), queue = Heap<(F64, Size)>()
+  queue.push((0.0, start), is_nearer)
+  while queue.pop(is_nearer) is some((meters, fork)) {
+    invariant every waiting in queue.unordered() { waiting.1 < neighbors.size }
+
+    if not meters < ways[fork] { continue }
+    ways[fork] = meters
+    for (step, next) in neighbors[fork] {
+      invariant every waiting in queue.unordered() { waiting.1 < neighbors.size }
+
+      queue.push((meters + step, next), is_nearer)
+    }
+  }
+
+  ways
 }
 
 fn is_nearer(a: (F64, Size), b: (F64, Size)) -> Bool { a.0 < b.0 }
