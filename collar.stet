@@ -347,6 +347,8 @@ fn predict(zones: [Zone], motion: Motion) -> Forecast {
   var forecast = Forecast.nothing_ahead, soonest = horizon_seconds
   for index, zone in zones {
     invariant soonest == if forecast is :arrival(first) { first.seconds } else { horizon_seconds }
+
+    // The arrival so far is a true one, for a zone that has been looked at.
     invariant if forecast is :arrival(first) {
       soonest < horizon_seconds
         and first.zone < index

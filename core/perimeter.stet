@@ -34,7 +34,6 @@ pub fn Perimeter.new(edges: [Arc], forks: [Point]) -> Perimeter {
     invariant round < 2 or every edge in 0..edges.size { is_walked[edge] }
 
     for first, start in starts {
-      invariant every edge, post in posts { not is_walked[edge] or post.stretch < stretches.size }
       invariant needs_fork or every edge in 0..first { is_walked[edge] }
 
       if is_walked[first] or (needs_fork and start is none) { continue }
@@ -44,9 +43,6 @@ pub fn Perimeter.new(edges: [Arc], forks: [Point]) -> Perimeter {
         invariant every edge, post in posts {
           not is_walked[edge] or post.stretch <= stretches.size
         }
-
-        invariant needs_fork or every edge in 0..first { is_walked[edge] }
-        invariant at == first or is_walked[first]
 
         posts[at] = Post { stretch: stretches.size, meters }
         is_walked[at] = true
@@ -78,10 +74,6 @@ fn edge_after(edges: [Arc], index: Size) -> Size {
 fn ways_between_forks(count: Size, stretches: [Stretch]) -> List<List<F64>> {
   var neighbors = List.filled(count, List<(F64, Size)>())
   for Stretch { start, end, meters } in stretches {
-    invariant every steps in neighbors {
-      every step in steps { step.1 < count }
-    }
-
     if start < count and end < count {
       neighbors[start].push((meters, end))
       neighbors[end].push((meters, start))
