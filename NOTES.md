@@ -1,6 +1,7 @@
 # Notes
 
 ## Open questions
+- **Should a bank count if its own fixes are on both sides?** Today it does, by the ticket's rule. If two of the three fixes that confirm `left` or `found_outside` are on one side of a corridor, and the animal stays on the other, a passage follows. That's right if it backed out and then crossed, though the herder hears of `entered`, `left` and a passage on one trip. It's false if both fixes were wild, as happened five times in 30,000 simulated days. Waiting for a bank that agrees would stop those, and would lose the real ones.
 - **May the way round go through a corner where a boundary touches itself?** Today it may, as the way round is the shortest one along the boundary. So a hole that touches the outer edge is joined to it there. If a corridor is drawn as two strips that meet only at a corner, a passage near that corner goes untold, as one near an end does.
 
 ## Rules that must always hold

@@ -146,6 +146,21 @@ test "one wild fix in the bank makes no passage" {
   expect trial.log == ["found_outside 3"] and trial.checks == [1, 2]
 }
 
+test "one wild fix among those that confirm leaving makes no passage" {
+  var trial = found_at(-300, wide, each(Place.all))
+  trial.walk([200, 200, 200])
+  trial.walk(each([-2000, 700, 700], [700, -2000, 700], [700, 700, -2000]))
+  trial.walk([700, 700, 700, 700])
+  expect trial.log == ["entered 3", "left 6"]
+}
+
+// Two wild fixes look just the same, which is an open question in NOTES.md.
+test "an animal that backs out of a corridor, and then crosses it, has left and then passed" {
+  var trial = found_at(-300, wide, each(Place.all))
+  trial.walk([200, 200, 200, -300, -300, 700, 700, 700, 700])
+  expect trial.log == ["entered 3", "left 6", "passed_through 9"]
+}
+
 test "the last three clear fixes of a longer passage become the bank" {
   var trial = found_at(-100, corridor(60.0, 700.0), :kautokeino)
   for north in [0.0, 0.0, 0.0, 0.0] { trial.give(100.0, north, 10, 10.0) }
