@@ -1,6 +1,6 @@
 # Reindeer Collar Boundary Watch
 
-A library for a tracking collar's C firmware. Give it the grazing zones once, and then every position fix. It says which zones the animal is in, what it has entered or left, and roughly how soon it will reach a boundary. Zones may nest, overlap, span the date line or surround a pole.
+A library for a tracking collar's C firmware. Give it the grazing zones once, and then every position fix. It says which zones the animal is in, what it has entered, left or passed through, and roughly how soon it will reach a boundary. Zones may nest, overlap, span the date line or surround a pole.
 
 ## Build it, and run the demo
 
@@ -48,16 +48,33 @@ It prints `on the range`, `a boundary in 14 minutes`, `a boundary in 4 minutes` 
 - **Crossings.** A fix is *clear* if it's farther from the boundary than twice its error plus 15 m. A crossing takes three clear fixes on the new side, over a minute or more. While the report says `is_checking`, take another fix in 30 s.
 - **After a silence,** it takes one more clear fix. A *silence* is a wait that's over two minutes longer than the clear fixes before it spanned, so fixes at a steady pace have none, however slow.
 - **The first side** to be confirmed is reported as found, and not as a crossing. Until then the animal's presence is `unknown`.
+- **Passages.** An animal that goes right through a zone, and is never confirmed inside, gets `passed_through`. The next section has the rule and its limits.
 - **Forecasts** take three fixes from the last three hours that span a minute. Otherwise the forecast is `too_sparse`. It may also be `resting`, `erratic` or `nothing_ahead`. The distance to the nearest boundary comes with every report.
 - **Holes and poles.** An outline may run in to a hole or a pole and back the same way, as map tools draw them. That seam is no boundary. A hole has to run the other way round from its zone.
 - **Edges are great circles,** so a long one bows toward the pole, by about 300 m over two degrees of longitude in Sápmi. Add corners to follow a parallel. Where an inner zone shares a stretch of the outer one's edge, give both the same corners along it, or the inner one may stick out.
 - **If fresh fixes keep being refused as `stale`,** call `collar_Watch_forget_fixes`, or the watch may never take another. That happens when the clock is set back, or was ahead for two fixes or more. The watch can't tell honest fixes from old ones given again, so recovery is up to the firmware. The demo firmware calls it after three in a row.
 - **Nothing is kept across a restart.** The collar finds the animal anew, and reports where it was found, not a crossing.
-- **Cost.** Only `collar_Watch_new` allocates, and it keeps 72 bytes for each corner. On a desktop processor, a zone of 20,000 corners loads in about two seconds, and a fix then takes under half a millisecond. Loading grows with the square of a zone's corners.
+- **Cost.** Only `collar_Watch_new` allocates, and it keeps 88 bytes for each corner. On a desktop processor, a zone of 20,000 corners loads in about two seconds. A fix then takes about half a millisecond, or three if it's across. Loading grows with the square of a zone's corners. A boundary that touches itself at n corners, other than along a seam, keeps 8n² bytes more, which is 80 KB for a hundred and 200 MB for 5,000.
+
+## Passages
+
+`passed_through` counts in the report's `changes`, and the presence stays `outside`. Nobody knows the path between two fixes, so each zone keeps to this rule:
+
+- Two spots outside the zone are *opposite* if the great-circle line between them runs through it, and the way round is longer than twice that line plus 1 km. The way round follows the line to where it first meets the boundary, then the boundary, the shorter way, to where the line last leaves it, and then the line again. If the boundary doesn't join those points, as from a hole, the spots are opposite.
+- A fix is *across* if the presence was already `outside`, and the fix is outside the zone and opposite at least two of the bank's three fixes.
+- The *bank* is the last three clear fixes outside the zone that weren't across. When a passage is reported, its last three clear fixes become the bank. The bank never grows old, and is kept when the clock goes back or fixes are forgotten.
+- A passage is confirmed just as a crossing is, with across as the new side and everything else as the old.
+
+It has these limits:
+
+- A passage near a corridor's end, or through a compact zone, goes untold. The farther apart the fixes are, the farther from the end that reaches.
+- An animal that went round may be told as through.
+- One that rests within a narrow zone, where no fix is clear, isn't told until it's over.
+- Two wild fixes in the bank can make a false passage, or hide a real one.
 
 ## What's proved
 
-These take as given how deep each fix lies in each zone, and how far it is from the last. Working those out is only tested. The rules about several fixes are in proved.stet, for one step or one zone at a time, and the claims on `Watch.observe` say that the watch takes just those steps.
+These take as given how deep each fix lies in each zone, how far it is from the last, and which spots are opposite. Working those out is only tested. The rules about several fixes are in proved.stet, for one step or one zone at a time, and the claims on `Watch.observe` say that the watch takes just those steps.
 
 - Fixes that aren't clear never make a report, however many there are.
 - After a fix on one side, one or two clear fixes on the other never put the animal there, and nor do any number that span less than a minute. A fix after a silence can't complete them. The fix that makes a report is the next after a clear one on that side, or is within two minutes of one.
@@ -65,7 +82,11 @@ These take as given how deep each fix lies in each zone, and how far it is from 
 - A fix is a jump just as NOTES.md says, by its own error and the last fix's. Two fixes in a row are never both jumps.
 - After one fix with a wild date, the honest ones are still taken, unless one has that very date.
 - Each change of side is reported by the fix that confirms it, and more fixes on that side report nothing.
-- A report says `is_checking` just if its fix is a jump, or any zone is counting clear fixes on a side that isn't confirmed. One such fix starts the count. No boundary is closer than the one that it calls nearest.
+- Fixes that aren't clear never make a passage, or change the bank. After a passage, or any fix that isn't across, one or two clear fixes that are across never make one.
+- Three clear fixes in a row that are across and span a minute always make a passage, on the same terms as a crossing.
+- A passage is told only by a clear fix outside the zone, of an animal whose presence was `outside` and still is. No count toward one outlasts a confirmed stay inside.
+- If the bank's three fixes agree on whether a spot is opposite, one wild fix that joins them doesn't change whether it's across.
+- A report says `is_checking` just if its fix is a jump, or any zone is counting clear fixes for a side or a passage that isn't confirmed. One such fix starts the count. No boundary is closer than the one that it calls nearest.
 - If every fix is at least as deep in one zone as in another, the animal is never in the second alone.
 - A refused fix changes nothing, and the same fix can't count twice in a row. A fix whose numbers are in range is refused only if it's stale.
 - The forecast is `too_sparse` just if there aren't three fixes from the last three hours that span a minute, except that a jump is always `erratic`. That counts every fix that was taken since the clock last went back, other than jumps, although the watch keeps only eight.
@@ -76,8 +97,10 @@ These take as given how deep each fix lies in each zone, and how far it is from 
 ## What's only tested
 
 - The geometry, and so that a zone works the same anywhere. It's compared with a flat map laid on the date line, both poles and elsewhere.
+- Which spots are opposite. That's compared with a flat grid that has holes, seams and corners that touch, laid in the same places.
+- That a whole walk through a corridor is told promptly and once, as a passage or as entered and left, and that dozing at one makes no passage. The walks are drawn at random, with up to one wild fix.
 - That bad zones are refused, good ones accepted, and seams left out of their boundaries.
 - That a fix is at least as deep in a zone as in one that it surrounds, with zones that share edges and corners. Depths are rounded to the millimeter so that such zones agree. They could still disagree about a fix that's within nanometers of halfway between two millimeters.
 - The forecast's starting point, course, speed and distances, and whether the animal is `resting` or `erratic`.
 - The C interface, the firmware's sleeps, and that it still tells of a crossing when the receiver's clock goes wrong or most of its fixes are vague.
-- The firmware on a simulated herd with one wild fix in fifty. In 30,000 simulated days it reported 239,986 crossings, none was wrong, and the longest wait was 30 minutes. That doesn't count an animal that was through a narrow zone before it could be confirmed there. Other runs of that size had up to four wrong reports, and about one on average. In each, the animal really crossed and stepped back just as a wild fix came (see NOTES.md), or three wild fixes came within two minutes. No real receiver's data has been tried, and real errors are less independent than the simulated ones.
+- The firmware on a simulated herd with one wild fix in fifty. The herd meets corridors of 400 m and 60 m, and its score fails on an untold passage or a false one. In 30,000 simulated days it reported 210,759 crossings and 22,314 passages, and the longest wait was 31 minutes. Eight reports were wrong, so a run that long fails the score. Five were passages after two wild fixes in the bank (see NOTES.md), and the others came of three or more wild fixes within two minutes. No real receiver's data has been tried, and real errors are less independent than the simulated ones.
