@@ -1,8 +1,7 @@
 # Notes
 
 ## Open questions
-- **Should a bank count if its own fixes are on both sides?** Today it does, by the ticket's rule. If two of the three fixes that confirm `left` or `found_outside` are on one side of a corridor, and the animal stays on the other, a passage follows. That's right if it backed out and then crossed, though the herder hears of `entered`, `left` and a passage on one trip. It's false if both fixes were wild, as happened five times in 30,000 simulated days. Waiting for a bank that agrees would stop those, and would lose the real ones.
-- **May the way round go through a corner where a boundary touches itself?** Today it may, as the way round is the shortest one along the boundary. So a hole that touches the outer edge is joined to it there. If a corridor is drawn as two strips that meet only at a corner, a passage near that corner goes untold, as one near an end does.
+- **May a wild fix be the third mark of an animal that has just stopped?** Today it may, by the ticket's rule. An animal that makes two marks and lies down can be warned of by one wild fix, until the first mark is older than the notice. That fix looks just like the animal walking on. So "stays put" in rule 11 is read as staying put for the whole notice. Waiting for a fourth mark would stop it, and would delay every real warning.
 
 ## Rules that must always hold
 1. Nobody is sent out for an animal that is dozing beside a boundary.
@@ -15,6 +14,9 @@
 8. An animal that goes right through a corridor is reported promptly, and once: as a passage, or as entered and left, never both.
 9. Neither dozing beside or within a corridor, nor one wild fix, makes a passage.
 10. Passages work the same anywhere on the globe.
+11. An animal that stays put gets no warning, even with one wild fix.
+12. No second warning comes for a zone while its first stands.
+13. A guard never changes which crossings and passages the same fixes give.
 
 ## Other rules
 - A fix dated the same as the last one, or no later than the one before that, is refused as stale.
@@ -29,3 +31,6 @@
 - A zone of less than a square meter is refused as having no inside.
 - A forecast runs from the latest fix along a great circle, to the boundary itself. The crossing is confirmed later than that. If that fix is vaguer than those before it, it's first moved toward their line, by up to the difference in their margins.
 - A forecast trusts a lone fix after a long wait. So a resting animal's wild fix, after a wait that's twice the one before or more, can read as a walk and give an arrival.
+- A zone's own arrival, like its change, is that of the last fix that wasn't refused. It stays until the next one, even if the fixes are forgotten or the guard is changed.
+- A guard that's set on an animal's way counts from the next fix, which may be closing by the track from before.
+- The demo firmware wakes for a guarded zone's own arrival on either side of the boundary, and whether or not a warning stands.

@@ -70,7 +70,8 @@ It has these limits:
 - A passage near a corridor's end, or through a compact zone, goes untold. The farther apart the fixes are, the farther from the end that reaches.
 - An animal that went round may be told as through.
 - One that rests within a narrow zone, where no fix is clear, isn't told until it's over.
-- Two wild fixes in the bank can make a false passage, or hide a real one.
+- A bank counts even if its own fixes are on both sides. So two wild fixes in it can make a false passage, or hide a real one. An animal that backs out of a corridor and then crosses it may get `entered`, `left` and a passage on one trip.
+- The way round may go through a corner where a boundary touches itself. So a hole that touches the outer edge is joined to it there, and a passage goes untold near a corner where two strips of a corridor meet, as it does near an end.
 
 ## What's proved
 
@@ -103,4 +104,4 @@ These take as given how deep each fix lies in each zone, how far it is from the 
 - That a fix is at least as deep in a zone as in one that it surrounds, with zones that share edges and corners. Depths are rounded to the millimeter so that such zones agree. They could still disagree about a fix that's within nanometers of halfway between two millimeters.
 - The forecast's starting point, course, speed and distances, and whether the animal is `resting` or `erratic`.
 - The C interface, the firmware's sleeps, and that it still tells of a crossing when the receiver's clock goes wrong or most of its fixes are vague.
-- The firmware on a simulated herd with one wild fix in fifty. The herd meets corridors of 400 m and 60 m, and its score fails on an untold passage or a false one. In 30,000 simulated days it reported 210,759 crossings and 22,314 passages, and the longest wait was 31 minutes. Eight reports were wrong, so a run that long fails the score. Five were passages after two wild fixes in the bank (see NOTES.md), and the others came of three or more wild fixes within two minutes. No real receiver's data has been tried, and real errors are less independent than the simulated ones.
+- The firmware on a simulated herd with one wild fix in fifty. The herd meets corridors of 400 m and 60 m, and its score fails on an untold passage or a false one. In 30,000 simulated days it reported 210,759 crossings and 22,314 passages, and the longest wait was 31 minutes. Eight reports were wrong, so a run that long fails the score. Five were passages after two wild fixes in the bank, and the others came of three or more wild fixes within two minutes. No real receiver's data has been tried, and real errors are less independent than the simulated ones.

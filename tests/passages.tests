@@ -154,7 +154,7 @@ test "one wild fix among those that confirm leaving makes no passage" {
   expect trial.log == ["entered 3", "left 6"]
 }
 
-// Two wild fixes look just the same, which is an open question in NOTES.md.
+// Two wild fixes look just the same, which is a limit in README.md.
 test "an animal that backs out of a corridor, and then crosses it, has left and then passed" {
   var trial = found_at(-300, wide, each(Place.all))
   trial.walk([200, 200, 200, -300, -300, 700, 700, 700, 700])
