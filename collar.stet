@@ -34,7 +34,12 @@ pub type BadFix =
   | stale         // The time has been covered already, so the fix would count twice.
 
 // Where the animal stands with one zone, and what the last fix that wasn't refused changed.
-pub data Status { presence: Presence, change: Change }
+pub data Status {
+  presence: Presence,
+  change: Change,
+  // The arrival that the fix's forecast would have given if this were the only zone.
+  arrival: Arrival?,
+}
 
 // The boundary that is closest to the fix, in any direction.
 pub data Nearest { zone: Size, meters: F64 }
@@ -70,6 +75,7 @@ type Zone {
   tally: Tally = Tally {},
   passage: Passage = Passage {},
   change: Change = :nothing,
+  arrival: Arrival? = none,
 }
 
 fn Zone.record(edit self, sighting: Sighting, point: Point) {
@@ -200,6 +206,11 @@ export fn Watch.observe(edit self, fix: Fix) -> Report fails BadFix {
       and (result.is_jump or identical(@track.fixes().first(), given))
   }
 
+  // Each zone's own arrival is from the track that ends with this fix, and a jump has none.
+  claim if succeeds {
+    have_own_arrivals(@zones, if result.is_jump { Motion.erratic } else { @track.motion() })
+  }
+
   // The forecast is from the track that ends with this fix, and looks at every zone.
   claim if succeeds and not result.is_jump {
     identical(result.forecast, predict(@zones, @track.motion()))
@@ -236,6 +247,7 @@ export fn Watch.observe(edit self, fix: Fix) -> Report fails BadFix {
 
   is_jump = verdict == :jump
   if not is_jump { @track.add(position) }
+  motion = if is_jump { Motion.erratic } else { @track.motion() }
 
   // A jump can't be clear, but it can still break a run. It may be the one honest fix among wild
   // ones.
@@ -246,6 +258,7 @@ export fn Watch.observe(edit self, fix: Fix) -> Report fails BadFix {
     invariant is_checking == (is_jump or any done in 0..index { has_evidence(@zones[done]) })
 
     depth = zone.boundary.depth(point)
+    zone.arrival = own_arrival(index, zone.boundary, motion)
     zone.record(Sighting(depth, error, time), point)
     if zone.change != :nothing { changes += 1 }
     if zone.is_in_doubt() { is_checking = true }
@@ -254,8 +267,7 @@ export fn Watch.observe(edit self, fix: Fix) -> Report fails BadFix {
     }
   }
 
-  forecast = if is_jump { Forecast.erratic } else { predict(@zones, @track.motion()) }
-  Report { changes, is_jump, is_checking, nearest, forecast }
+  Report { changes, is_jump, is_checking, nearest, forecast: predict(@zones, motion) }
 }
 
 spec fn is_acceptable(fix: Fix, before: Gate) -> Bool {
@@ -317,7 +329,23 @@ spec fn has_recorded(zone: Zone, before: Zone, sighting: Sighting, point: Point)
 // No reindeer holds a course for longer than a day.
 const horizon_seconds = 86_400.0
 
+fn own_arrival(zone: Size, boundary: Boundary, motion: Motion) -> Arrival? {
+  :moving(Course { start, velocity }) = motion else return none
+  meters = try boundary.distance_ahead(start, velocity.normalize_or_zero())
+  seconds = meters / velocity.length()
+  if seconds < horizon_seconds { Arrival { zone, meters, seconds } } else { none }
+}
+
+spec fn have_own_arrivals(zones: [Zone], motion: Motion) -> Bool {
+  every index, zone in zones {
+    identical(zone.arrival, own_arrival(index, zone.boundary, motion))
+  }
+}
+
+// The forecast is the soonest of the zones' own arrivals.
 fn predict(zones: [Zone], motion: Motion) -> Forecast {
+  proved require have_own_arrivals(zones, motion)
+
   claim (result is :too_sparse) == (motion is :too_sparse)
   claim (result is :erratic) == (motion is :erratic)
   claim (result is :resting) == (motion is :resting)
@@ -336,14 +364,13 @@ fn predict(zones: [Zone], motion: Motion) -> Forecast {
     }
   }
 
-  Course { start, velocity } = match motion {
+  match motion {
     :too_sparse => return :too_sparse
     :erratic => return :erratic
     :resting => return :resting
-    :moving(course) => course
+    :moving(_) => {}
   }
 
-  heading = velocity.normalize_or_zero()
   var forecast = Forecast.nothing_ahead, soonest = horizon_seconds
   for index, zone in zones {
     invariant soonest == if forecast is :arrival(first) { first.seconds } else { horizon_seconds }
@@ -355,11 +382,9 @@ fn predict(zones: [Zone], motion: Motion) -> Forecast {
         and seconds_to_meet(zones[first.zone], motion) == soonest
     }
 
-    meters = zone.boundary.distance_ahead(start, heading) else continue
-    seconds = meters / velocity.length()
-    if seconds < soonest {
-      soonest = seconds
-      forecast = :arrival(Arrival { zone: index, meters, seconds })
+    if zone.arrival is some(own) and own.seconds < soonest {
+      soonest = own.seconds
+      forecast = :arrival(own)
     }
   }
 
@@ -404,9 +429,11 @@ spec fn without_runs(zone: Zone) -> Zone {
 export fn Watch.status(self, zone: Int) -> Status? {
   claim (result is not none) == (0 <= zone < @zones.size)
   claim if result is some(status) {
-    status.presence == @zones[zone].tally.presence and status.change == @zones[zone].change
+    status.presence == @zones[zone].tally.presence
+      and status.change == @zones[zone].change
+      and identical(status.arrival, @zones[zone].arrival)
   }
 
   found = try @zones.get(zone)
-  Status { presence: found.tally.presence, change: found.change }
+  Status { presence: found.tally.presence, change: found.change, arrival: found.arrival }
 }
