@@ -10,6 +10,7 @@ import ./core/gate { Gate, Position }
 import ./core/passage { Passage }
 import ./core/sphere { Point }
 import ./core/track { Course, Motion, Track }
+import ./core/warning { Guard, Lookout, Reading }
 
 // A zone's corners, in order, either way round. Its edges are great circles, and its inside is the
 // smaller part of the globe. Zones may nest and overlap.
@@ -33,12 +34,17 @@ pub type BadFix =
   | bad_time      // The time is more than 18,000 years from its starting point.
   | stale         // The time has been covered already, so the fix would count twice.
 
+// Why a guard was refused. A refused guard changes nothing.
+pub type BadGuard = unknown_zone | bad_notice
+
 // Where the animal stands with one zone, and what the last fix that wasn't refused changed.
 pub data Status {
   presence: Presence,
   change: Change,
   // The arrival that the fix's forecast would have given if this were the only zone.
   arrival: Arrival?,
+  guard: Guard?,
+  is_warned: Bool,  // A warning stands.
 }
 
 // The boundary that is closest to the fix, in any direction.
@@ -62,8 +68,8 @@ pub data Report {
   // No reindeer could have got here from the last fix, so this one doesn't count toward a crossing
   // or a passage.
   is_jump: Bool,
-  // The fix is a jump, or there's evidence for a side or a passage that isn't confirmed. Take
-  // another one soon.
+  // The fix is a jump, or there's evidence for a side, a passage or a warning that isn't
+  // confirmed. Take another one soon.
   is_checking: Bool,
   // This is none only if there are no zones.
   nearest: Nearest?,
@@ -76,10 +82,11 @@ type Zone {
   passage: Passage = Passage {},
   change: Change = :nothing,
   arrival: Arrival? = none,
+  lookout: Lookout? = none,
 }
 
-fn Zone.record(edit self, sighting: Sighting, point: Point) {
-  claim has_recorded(self, old self, sighting, point)
+fn Zone.record(edit self, sighting: Sighting, position: Position) {
+  claim has_recorded(self, old self, sighting, position.point)
 
   // A passage is told only of an animal that was outside and still is, by a clear fix out there.
   claim if @change == :passed_through {
@@ -90,6 +97,7 @@ fn Zone.record(edit self, sighting: Sighting, point: Point) {
   }
 
   before = @tally.presence
+  point = position.point
   is_across = before == :outside and sighting.side == :outside and @passage.faces(point, @boundary)
   @tally = @tally.after(sighting)
   @passage = @passage.after(sighting, point, is_across)
@@ -98,9 +106,30 @@ fn Zone.record(edit self, sighting: Sighting, point: Point) {
   } else {
     evidence.change(before, @tally.presence)
   }
+
+  lookout = @lookout else return
+  if @change != :nothing {
+    @lookout = Lookout { guard: lookout.guard }
+    return
+  }
+
+  is_settled = before == sighting.side.presence() and not is_across
+  next = lookout.after(Reading {
+    position,
+    settled_on: if is_settled { sighting.side } else { none },
+    is_clear: sighting.is_clear,
+    arrival_seconds: @arrival?.seconds,
+  })
+
+  @lookout = next
+  @change = warning.change(lookout.is_warned(), next.is_warned())
 }
 
-fn Zone.is_in_doubt(self) -> Bool { @tally.is_in_doubt() or @passage.tally().is_in_doubt() }
+fn Zone.is_in_doubt(self) -> Bool {
+  @tally.is_in_doubt() or @passage.tally().is_in_doubt() or @lookout?.is_checking == true
+}
+
+fn Zone.is_warned(self) -> Bool { @lookout is some(lookout) and lookout.is_warned() }
 
 // Follows one animal.
 pub type Watch { zones: List<Zone>, gate: Gate = Gate(), track: Track = Track() }
@@ -146,6 +175,21 @@ export fn Watch.new(outlines: [Outline]) -> Watch fails BadZone {
   }
 
   Watch { zones }
+}
+
+// Sets or changes a zone's guard, or removes it if `guard` is none. Unless the guard is the one
+// that the zone had, that drops any warning, and the evidence for one, with no change reported.
+export fn Watch.set_guard(edit self, zone: Int, guard: Guard?) fails BadGuard {
+  claim never allocates
+
+  if not 0 <= zone < @zones.size { fail :unknown_zone }
+  if guard?.notice_seconds is some(notice) {
+    if not warning.shortest_notice <= notice <= warning.longest_notice { fail :bad_notice }
+  }
+
+  if guard != @zones[zone].lookout?.guard {
+    @zones[zone].lookout = guard.map(given => Lookout { guard: given })
+  }
 }
 
 // Half of the way round the globe, in meters, rounded up.
@@ -259,7 +303,7 @@ export fn Watch.observe(edit self, fix: Fix) -> Report fails BadFix {
 
     depth = zone.boundary.depth(point)
     zone.arrival = own_arrival(index, zone.boundary, motion)
-    zone.record(Sighting(depth, error, time), point)
+    zone.record(Sighting(depth, error, time), position)
     if zone.change != :nothing { changes += 1 }
     if zone.is_in_doubt() { is_checking = true }
     if depth.abs() < (nearest?.meters else F64.infinity()) {
@@ -399,8 +443,8 @@ spec fn seconds_to_meet(zone: Zone, motion: Motion) -> F64? {
 
 // Call this after setting the collar's clock back, and whenever a few fresh fixes in a row are
 // refused as stale. Otherwise every fix is refused until the clock passes the dates that were
-// given. It forgets the fixes so far, and keeps which zones the animal is in, and which side
-// of the others it's on.
+// given. It forgets the fixes so far, and keeps which zones the animal is in, which side of the
+// others it's on, the guards and any warning that stands.
 export fn Watch.forget_fixes(edit self) {
   claim @zones.size == old @zones.size and @gate.latest is none and @track.fixes().is_empty()
   claim every index, zone in @zones { identical(zone, without_runs((old @zones)[index])) }
@@ -410,19 +454,21 @@ export fn Watch.forget_fixes(edit self) {
   @track = Track()
 }
 
-// A run is timed from its first fix, so it means nothing once the clock has gone back.
+// Runs and marks are timed by their fixes, so they mean nothing once the clock has gone back.
 fn drop_runs(edit zones: [Zone]) {
   claim every index, zone in zones { identical(zone, without_runs((old zones)[index])) }
 
   for edit zone in zones {
     zone.tally.run = none
     zone.passage.run = none
+    zone.lookout = zone.lookout.map(lookout => lookout.without_dates())
   }
 }
 
 spec fn without_runs(zone: Zone) -> Zone {
   tally = Tally { presence: zone.tally.presence }
-  Zone { ..zone, tally, passage: Passage { ..zone.passage, run: none } }
+  lookout = zone.lookout.map(lookout => lookout.without_dates())
+  Zone { ..zone, tally, passage: Passage { ..zone.passage, run: none }, lookout }
 }
 
 // Returns none if there is no such zone.
@@ -435,5 +481,11 @@ export fn Watch.status(self, zone: Int) -> Status? {
   }
 
   found = try @zones.get(zone)
-  Status { presence: found.tally.presence, change: found.change, arrival: found.arrival }
+  Status {
+    presence: found.tally.presence,
+    change: found.change,
+    arrival: found.arrival,
+    guard: found.lookout?.guard,
+    is_warned: found.is_warned(),
+  }
 }

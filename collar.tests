@@ -50,8 +50,9 @@ test "a walk through the calving ground and off the range is told the same way a
   var trial = settled(each(Place.all))
   trial.walk([1010.0, 900.0, 500.0, 0.0, -900.0, -1100.0, -3000.0, -5100.0, -5200.0, -5300.0])
   expect trial.log == ["entered 1 at 0", "left 1 at -5100", "left 0 at -5300"]
-  expect trial.watch.status(0) == Status { presence: :outside, change: :left, arrival: none }
-  expect trial.watch.status(1) == Status { presence: :outside, change: :nothing, arrival: none }
+  left = Status { presence: :outside, change: :left, arrival: none, guard: none, is_warned: false }
+  expect trial.watch.status(0) == left
+  expect trial.watch.status(1) == Status { ..left, change: :nothing }
 }
 
 test "dozing on a boundary reports nothing" (place: Place, jitters: List<i8>) {

@@ -30,6 +30,7 @@ pub type Change =
   | found_inside  // Its presence was unknown, so it may have been there all along.
   | found_outside
   | passed_through  // It's on the far side of the zone, and was never confirmed inside.
+  | approaching     // It may leave a guarded zone's safe side within the notice.
 
 pub type Side = inside | outside
 

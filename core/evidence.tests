@@ -17,6 +17,7 @@ fn play_at(start: Presence, fixes: Str, times: [Duration]) -> Text {
       :found_inside => "+"
       :found_outside => "-"
       :passed_through => "P"
+      :approaching => "A"
     })
 
     tally = next

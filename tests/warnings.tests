@@ -4,6 +4,7 @@ import random
 import ../collar { Fix, Outline, Report, Status, Watch }
 import ../core/boundary { Corner }
 import ../core/places { Place }
+import ../core/warning { Guard }
 
 type Shape = [(F64, F64); 4]
 
@@ -15,12 +16,29 @@ const corridor = rectangle(0.0, 60.0, -9000.0, 9000.0)
 const pasture = rectangle(-5000.0, -1000.0, -4000.0, 4000.0)
 const square = rectangle(-9000.0, -8000.0, -500.0, 500.0)
 
-// The first fix is at 0 s.
-type Trial { place: Place, watch: Watch, seconds: Int? = none, report: Report? = none }
+const keep_out = Guard { kind: :keep_out, notice_seconds: 1800 }
+const keep_in = Guard { kind: :keep_in, notice_seconds: 1800 }
+
+// The first fix is at 0 s. `log` has the first zone's changes, and `checks` has the seconds of the
+// fixes that were `is_checking`. Both begin once the animal has been found.
+type Trial {
+  place: Place,
+  watch: Watch,
+  seconds: Int? = none,
+  report: Report? = none,
+  log: List<Text> = [],
+  checks: List<Int> = [],
+}
 
 fn Trial.new(place: Place, shapes: [Shape]) -> Trial {
   rings = shapes.map(shape => place.ring(shape))
   Trial { place, watch: Watch.new(rings.map(corners => Outline { corners })) }
+}
+
+fn guarded(place: Place, shape: Shape = corridor, guard: Guard = keep_out) -> Trial {
+  var trial = Trial(place, [shape])
+  trial.watch.set_guard(0, guard)
+  trial
 }
 
 fn Trial.status(self, zone: Int = 0) -> Status { @watch.status(zone) else panic("no such zone") }
@@ -29,12 +47,26 @@ fn Trial.give(edit self, east: F64, north: F64, interval: Int, error: F64) {
   seconds = @seconds.map(last => last + interval) else 0
   @seconds = seconds
   Corner { latitude, longitude } = @place.corner(east, north)
-  @report = @watch.observe(Fix { time_ms: seconds * 1000, latitude, longitude, error })
+  report = @watch.observe(Fix { time_ms: seconds * 1000, latitude, longitude, error })
+  @report = report
+
+  changes = [0, 1, 2].filter_map(zone => @watch.status(zone)?.change)
+  expect report.changes == changes.count(change => change != :nothing)
+
+  Status { presence, change, .. } = @status()
+  if presence != :unknown and report.is_checking { @checks.push(seconds) }
+  if change is not :nothing | :found_inside | :found_outside {
+    @log.push("{change.name} {seconds}")
+  }
 }
 
 // Gives a fix at each of these meters east of the place.
 fn Trial.walk(edit self, easts: [Int], interval: Int, error: F64 = 10.0) {
   for east in easts { @give(F64(east), 0.0, interval, error) }
+}
+
+fn steps(from: Int, stride: Int, count: Int) -> List<Int> {
+  List.filled_by(count, step => from + stride * step)
 }
 
 fn Trial.arrives(self, zone: Int, meters: F64, seconds: F64) -> Bool {
@@ -108,4 +140,166 @@ test "a zone's own arrival is what a watch over that zone alone forecasts" (
       expect trial.status(zone).arrival is none
     }
   }
+}
+
+test "a steady walk is warned of half an hour ahead, and its passage ends the warning" {
+  var trial = guarded(each(Place.all))
+  for seconds in 0..=7200 by 30 {
+    trial.walk([seconds - 3015], 30)
+    expect trial.status().is_warned == (1410 <= seconds < 3180)
+    expect (trial.status().change == :found_outside) == (seconds == 60)
+  }
+
+  expect trial.log == ["approaching 1410", "passed_through 3180"]
+  expect trial.checks == [1230, 1260, 1290, 1320, 1350, 1380, 3120, 3150]
+}
+
+test "a mark has to be beyond both margins from the others" {
+  (stride, told) = each((71, 300), (69, 420))
+  var trial = guarded(each(Place.all))
+  trial.walk(steps(-1500, stride, 10), 60)
+  expect trial.log == ["approaching {told}"]
+}
+
+test "a fix that's back at the older mark isn't a third" {
+  var trial = guarded(each(Place.all))
+  trial.walk([-1300, -1200, -1100, -1000, -900, -1200, -1100, -1000], 60)
+  expect trial.log.is_empty() and trial.checks == [180, 240, 420]
+}
+
+test "each mark has its own fix's margin" {
+  (error, told) = each((20.0, 300), (30.0, 360))
+  var trial = guarded(each(Place.all))
+  trial.walk([-1500, -1400, -1300, -1200], 60)
+  trial.walk([-1100], 60, error)
+  trial.walk([-1000, -900, -800], 60)
+  expect trial.log == ["approaching {told}"]
+}
+
+test "marks that have grown too old don't count" {
+  var trial = guarded(each(Place.all))
+  trial.walk(steps(-1500, 100, 4) + List.filled(41, -1100) + [-1000, -900, -800], 60)
+  expect trial.log == ["approaching 2820"]
+}
+
+test "a mark that's just as old as the notice still counts" {
+  (interval, log) = each((60, "approaching 1980"), (61, ""))
+  var trial = guarded(each(Place.all))
+
+  // The first two marks are at 180 and 240 s.
+  trial.walk(steps(-1500, 100, 4) + List.filled(29, -1100), 60)
+  trial.walk([-1000], interval)
+  expect trial.log.join(", ") == log
+}
+
+test "one wild fix makes a dozing animal seem to close in, and gives no warning" {
+  var trial = guarded(each(Place.all))
+  trial.walk([-400, -400, -400, -700, -400], 600)
+  trial.walk(List.filled(7, -400), 30)
+  expect trial.log.is_empty() and trial.checks == [2430, 2460, 2490, 2520, 2550]
+}
+
+test "an animal that's kept in is warned of, even beside another edge, until it has left" {
+  south = each(-4000.0, -100.0)
+  var trial = guarded(each(Place.all), rectangle(-5000.0, -1000.0, south, 4000.0), keep_in)
+  trial.walk(steps(-2500, 200, 12), 120)
+
+  // Those are the fixes at -1500 and -500.
+  expect trial.log == ["approaching 600", "left 1200"] and not trial.status().is_warned
+}
+
+test "an animal that's coming back to the safe side gets no warning" {
+  var trial = guarded(each(Place.all), pasture, keep_in)
+  trial.walk(steps(500, -200, 12), 120)
+  expect trial.log == ["entered 1200"]
+}
+
+test "a vague fix isn't closing" {
+  var trial = guarded(each(Place.all))
+  trial.walk([-1500, -1400, -1300], 60)
+  trial.walk([-1200], 60, error: 600.0)
+  expect trial.status().arrival is not none and trial.checks.is_empty()
+}
+
+test "a fix that's across is no mark, even as it heads for the zone" {
+  var trial = guarded(each(Place.all))
+  trial.walk([-300, -300, -300], 600)
+
+  // These span less than a minute, so they make no passage.
+  trial.walk([1500], 14_400, error: 800.0)
+  trial.walk([1100], 60, error: 600.0)
+  trial.walk([900, 800, 700], 20)
+  expect trial.status().arrival is not none and trial.log.is_empty()
+}
+
+test "a passage drops the marks" {
+  var trial = guarded(each(Place.all))
+  trial.walk([-1000, -800, -600, -400, -200, 400, 1000, 800, 600, 400, 200], 120)
+  expect trial.log == ["passed_through 840", "approaching 1200"]
+}
+
+// The first of three marks has been made, and the third is due at 300 s.
+fn marked_once(place: Place) -> Trial {
+  var trial = guarded(place)
+  trial.walk(steps(-1500, 71, 4), 60)
+  trial
+}
+
+fn Trial.walk_on(edit self) { @walk(steps(-1500, 71, 10)[4..], 60) }
+
+test "setting the same guard again keeps the marks, and then the warning" {
+  var trial = marked_once(each(Place.all))
+  trial.watch.set_guard(0, keep_out)
+  trial.walk_on()
+  trial.watch.set_guard(0, keep_out)
+  expect trial.log == ["approaching 300"] and trial.status().is_warned
+}
+
+test "a refused guard changes nothing" {
+  var trial = marked_once(each(Place.all))
+  bad = Guard { ..keep_out, notice_seconds: each(59, 86_401, Int.min_value()) }
+  expect trial.watch.set_guard(0, bad) fails :bad_notice
+  expect trial.watch.set_guard(each(1, -1), each<Guard?>(keep_out, none)) fails :unknown_zone
+  trial.walk_on()
+  expect trial.log == ["approaching 300"] and trial.status().guard == keep_out
+}
+
+test "a zone starts with no guard, and takes a notice from a minute to a day" {
+  var trial = Trial(:kautokeino, [pasture, corridor])
+  guard = Guard { ..keep_out, notice_seconds: each(60, 86_400) }
+  trial.watch.set_guard(1, guard)
+  expect trial.status(0).guard is none and trial.status(1).guard == guard
+}
+
+const longer = Guard { ..keep_out, notice_seconds: 3600 }
+
+test "any other guard, or none, drops the marks" {
+  (guard, log) = each<(Guard?, Str)>((longer, "approaching 360"), (keep_in, ""), (none, ""))
+  var trial = marked_once(each(Place.all))
+  trial.watch.set_guard(0, guard)
+  trial.walk_on()
+  expect trial.log.join(", ") == log
+}
+
+test "any other guard, or none, silently drops the warning" {
+  var trial = marked_once(:kautokeino)
+  trial.walk_on()
+  trial.watch.set_guard(0, each<Guard?>(longer, keep_in, none))
+  expect not trial.status().is_warned
+  trial.walk([-790], 60)
+  expect trial.log == ["approaching 300"]
+}
+
+test "forgetting the fixes drops the marks" {
+  var trial = marked_once(each(Place.all))
+  trial.watch.forget_fixes()
+  trial.walk_on()
+  expect trial.log == ["approaching 480"]
+}
+
+test "a fix that's dated back drops the marks" {
+  var trial = marked_once(each(Place.all))
+  trial.walk([-1216], -10)
+  trial.walk(steps(-1145, 71, 5), 60)
+  expect trial.log == ["approaching 410"]
 }

@@ -1,0 +1,92 @@
+// Decides, for one guarded zone, when to warn that the animal is approaching its boundary.
+//
+// One wild fix can make a dozing animal seem to walk, for several fixes after it. So a warning
+// takes three *marks*: closing fixes that are too far apart to be of one spot.
+
+import ./evidence { Change, Side }
+import ./gate { Position }
+import ./sphere
+
+pub table GuardKind | safe_side: Side {
+  keep_out          | :outside
+  keep_in           | :inside
+}
+
+// Asks for a warning when the animal is within `notice_seconds` of leaving the zone's safe side.
+pub data Guard { kind: GuardKind, notice_seconds: Int }
+
+export const shortest_notice = 60
+export const longest_notice = 86_400
+
+// What one fix says to one zone's guard.
+pub data Reading {
+  position: Position,
+  // The side that the animal was known to be on, if this fix is there too and isn't across.
+  settled_on: Side?,
+  is_clear: Bool,
+  arrival_seconds: F64?,  // The zone's own arrival.
+}
+
+fn Guard.notice(self) -> Duration { @notice_seconds * 1s }
+
+fn Guard.is_safe(self, reading: Reading) -> Bool { reading.settled_on == @kind.safe_side }
+
+fn Guard.is_closing(self, reading: Reading) -> Bool {
+  @is_safe(reading)
+    and reading.is_clear
+    and reading.arrival_seconds is some(seconds)
+    and seconds <= F64(@notice_seconds)
+}
+
+// No one spot is within the margins of both.
+pub fn are_apart(a: Position, b: Position) -> Bool {
+  sphere.distance(a.point, b.point) > a.margin + b.margin
+}
+
+// A third mark is never held, since it gives the warning.
+pub type Marks = [Position?; 2]
+
+pub type Stage = watching(Marks) | warned
+
+// A guard, and what it has seen.
+pub data Lookout {
+  guard: Guard,
+  stage: Stage = :watching([none; 2]),
+  is_checking: Bool = false,  // The last fix asks for another soon.
+}
+
+pub fn Lookout.is_warned(self) -> Bool { @stage is :warned }
+
+// Returns the lookout with one more fix taken into account.
+pub fn Lookout.after(self, reading: Reading) -> Lookout {
+  match @stage {
+    :watching(marks) => watch(@guard, marks, reading)
+    :warned => self
+  }
+}
+
+fn watch(guard: Guard, marks: Marks, reading: Reading) -> Lookout {
+  fix = reading.position
+  held = [if_fresh(marks[0], fix.time, guard), if_fresh(marks[1], fix.time, guard)]
+  is_closing = guard.is_closing(reading)
+  if not is_closing or held.any(slot => slot is some(mark) and not are_apart(mark, fix)) {
+    return Lookout { guard, stage: :watching(held), is_checking: is_closing }
+  }
+
+  if held[0] is not none and held[1] is not none { return Lookout { guard, stage: :warned } }
+  Lookout { guard, stage: :watching([fix, held[0] else held[1]]), is_checking: true }
+}
+
+fn if_fresh(slot: Position?, now: Moment, guard: Guard) -> Position? {
+  if slot is some(mark) and now - mark.time <= guard.notice() { mark } else { none }
+}
+
+// Returns the lookout without what it has dated, for when the clock goes back.
+pub fn Lookout.without_dates(self) -> Lookout {
+  if @is_warned() { self } else { Lookout { guard: @guard } }
+}
+
+pub table change(was_warned: Bool, is_warned: Bool) -> Change {
+  false | true => :approaching
+  _     | _    => :nothing
+}
