@@ -68,8 +68,8 @@ pub data Report {
   // No reindeer could have got here from the last fix, so this one doesn't count toward a crossing
   // or a passage.
   is_jump: Bool,
-  // The fix is a jump, or there's evidence for a side, a passage or a warning that isn't
-  // confirmed. Take another one soon.
+  // The fix is a jump, or there's evidence for a side, a passage, a warning or calling one off
+  // that isn't confirmed. Take another one soon.
   is_checking: Bool,
   // This is none only if there are no zones.
   nearest: Nearest?,

@@ -31,6 +31,7 @@ pub type Change =
   | found_outside
   | passed_through  // It's on the far side of the zone, and was never confirmed inside.
   | approaching     // It may leave a guarded zone's safe side within the notice.
+  | called_off      // It's no longer approaching, though it may still be close.
 
 pub type Side = inside | outside
 

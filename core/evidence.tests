@@ -18,6 +18,7 @@ fn play_at(start: Presence, fixes: Str, times: [Duration]) -> Text {
       :found_outside => "-"
       :passed_through => "P"
       :approaching => "A"
+      :called_off => "C"
     })
 
     tally = next

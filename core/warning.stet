@@ -1,9 +1,10 @@
 // Decides, for one guarded zone, when to warn that the animal is approaching its boundary.
 //
 // One wild fix can make a dozing animal seem to walk, for several fixes after it. So a warning
-// takes three *marks*: closing fixes that are too far apart to be of one spot.
+// takes three *marks*: closing fixes that are too far apart to be of one spot. It's called off
+// just as a crossing is confirmed, by *calm* fixes.
 
-import ./evidence { Change, Side }
+import ./evidence { Change, Run, Side, Sighting, Tally }
 import ./gate { Position }
 import ./sphere
 
@@ -46,7 +47,13 @@ pub fn are_apart(a: Position, b: Position) -> Bool {
 // A third mark is never held, since it gives the warning.
 pub type Marks = [Position?; 2]
 
-pub type Stage = watching(Marks) | warned
+// The wait for calm, while a warning stands.
+pub data Wait {
+  since: Moment? = none,  // The last closing fix. If it's none, the wait runs from the next fix.
+  run: Run? = none,
+}
+
+pub type Stage = watching(Marks) | warned(Wait)
 
 // A guard, and what it has seen.
 pub data Lookout {
@@ -55,13 +62,13 @@ pub data Lookout {
   is_checking: Bool = false,  // The last fix asks for another soon.
 }
 
-pub fn Lookout.is_warned(self) -> Bool { @stage is :warned }
+pub fn Lookout.is_warned(self) -> Bool { @stage is :warned(_) }
 
 // Returns the lookout with one more fix taken into account.
 pub fn Lookout.after(self, reading: Reading) -> Lookout {
   match @stage {
     :watching(marks) => watch(@guard, marks, reading)
-    :warned => self
+    :warned(wait) => await_calm(@guard, wait, reading)
   }
 }
 
@@ -73,7 +80,10 @@ fn watch(guard: Guard, marks: Marks, reading: Reading) -> Lookout {
     return Lookout { guard, stage: :watching(held), is_checking: is_closing }
   }
 
-  if held[0] is not none and held[1] is not none { return Lookout { guard, stage: :warned } }
+  if held[0] is not none and held[1] is not none {
+    return Lookout { guard, stage: :warned(Wait { since: fix.time }) }
+  }
+
   Lookout { guard, stage: :watching([fix, held[0] else held[1]]), is_checking: true }
 }
 
@@ -81,12 +91,33 @@ fn if_fresh(slot: Position?, now: Moment, guard: Guard) -> Position? {
   if slot is some(mark) and now - mark.time <= guard.notice() { mark } else { none }
 }
 
+// The evidence is counted as that for entering a zone, which is all that's calm.
+fn await_calm(guard: Guard, wait: Wait, reading: Reading) -> Lookout {
+  time = reading.position.time
+  since = if guard.is_closing(reading) { time } else { wait.since else time }
+  is_calm = guard.is_safe(reading) and time - since > guard.notice()
+  side: Side = if is_calm { :inside } else { :outside }
+  before = Tally { presence: :outside, run: wait.run }
+  tally = before.after(Sighting { side, is_clear: reading.is_clear, time })
+  if tally.presence == :inside { return Lookout { guard } }
+  Lookout {
+    guard,
+    stage: :warned(Wait { since, run: tally.run }),
+    is_checking: tally.is_in_doubt(),
+  }
+}
+
 // Returns the lookout without what it has dated, for when the clock goes back.
 pub fn Lookout.without_dates(self) -> Lookout {
-  if @is_warned() { self } else { Lookout { guard: @guard } }
+  if @is_warned() {
+    Lookout { guard: @guard, stage: :warned(Wait {}) }
+  } else {
+    Lookout { guard: @guard }
+  }
 }
 
 pub table change(was_warned: Bool, is_warned: Bool) -> Change {
-  false | true => :approaching
-  _     | _    => :nothing
+  false | true  => :approaching
+  true  | false => :called_off
+  _     | _     => :nothing
 }

@@ -303,3 +303,100 @@ test "a fix that's dated back drops the marks" {
   trial.walk(steps(-1145, 71, 5), 60)
   expect trial.log == ["approaching 410"]
 }
+
+// The animal was warned of at 3,000 s, and has stopped 250 m short of the corridor by 3,600 s.
+fn stopped_short(place: Place) -> Trial {
+  var trial = guarded(place)
+  trial.walk(steps(-1750, 300, 6) + [-250], 600)
+  expect trial.log == ["approaching 3000"] and trial.checks == [1800, 2400]
+  Trial { ..trial, log: [], checks: [] }
+}
+
+fn Trial.rest(edit self, fixes: Int, interval: Int = 600) {
+  @walk(List.filled(fixes, -250), interval)
+}
+
+test "a warning is called off by three fixes, once the notice has passed since it was closing" {
+  var trial = stopped_short(each(Place.all))
+  trial.rest(7)
+  expect trial.log == ["called_off 6600"] and trial.checks == [5400, 6000]
+  expect not trial.status().is_warned
+}
+
+test "a warning outlasts forgetting, and its wait runs from the next fix" {
+  var trial = stopped_short(each(Place.all))
+  trial.watch.forget_fixes()
+  expect trial.status().is_warned
+  trial.rest(7)
+  expect trial.log == ["called_off 7800"]
+}
+
+test "forgetting drops the calm fixes, and the wait runs from the next even if it isn't safe" {
+  var trial = stopped_short(each(Place.all))
+  trial.rest(4)
+  trial.watch.forget_fixes()
+  trial.walk([30], 600)
+  trial.rest(7)
+  expect trial.log == ["called_off 10200"] and trial.checks == [5400, 6000, 9000, 9600]
+}
+
+test "a fix that's dated back drops the calm fixes, and the wait runs from it" {
+  var trial = stopped_short(each(Place.all))
+  trial.rest(4)
+  trial.rest(1, -100)
+  expect trial.status().is_warned
+  trial.rest(7)
+  expect trial.log == ["called_off 9500"] and trial.checks == [5400, 6000, 8300, 8900]
+}
+
+test "a closing fix starts the wait over, and gives no second warning" {
+  var trial = stopped_short(each(Place.all))
+  trial.rest(3)
+  trial.walk([-140, -50, -50], 600)
+
+  // The first fix at rest, at 7,200 s, still reads as a walk. It's the last that's closing.
+  expect trial.arrives(0, 50.0, 666.67)
+  trial.walk(List.filled(6, -50), 600)
+  expect trial.log == ["called_off 10800"] and trial.checks == [5400, 9600, 10_200]
+}
+
+test "an unclear calm fix pauses the count, and a fix that isn't safe starts it over" {
+  (east, error, interval, fixes) =
+    each((-250, 500.0, 60, 1), (-250, 500.0, 61, 3), (30, 10.0, 60, 3), (300, 500.0, 60, 3))
+  var trial = stopped_short(each(Place.all))
+  trial.rest(3)
+  trial.rest(1, 60)
+  trial.walk([east], interval, error)
+  trial.rest(3, interval)
+  expect trial.log == ["called_off {5460 + interval * (1 + fixes)}"]
+}
+
+test "calling off takes a minute, and one more fix after a silence" {
+  (waits, told) = each<(List<Int>, Int)>(([20, 20, 20], 5460), ([30, 3600, 30], 9060))
+  var trial = stopped_short(:kautokeino)
+  trial.rest(3)
+  for wait in waits { trial.rest(1, wait) }
+  expect trial.log == ["called_off {told}"]
+}
+
+test "a warning stands for as long as the animal dozes where no fix is clear" {
+  var trial = stopped_short(:kautokeino)
+  trial.walk(List.filled(50, -20), 600)
+  expect trial.log.is_empty() and trial.checks.is_empty() and trial.status().is_warned
+}
+
+test "entering ends a warning, which is then never called off" {
+  var trial = stopped_short(each(Place.all))
+  trial.walk([30, 30, 30], 600, error: 1.0)
+  expect not trial.status().is_warned
+  trial.rest(12)
+  expect trial.log == ["entered 5400", "left 7200"]
+}
+
+test "an animal that sets off again after a warning is called off takes three new marks" {
+  var trial = stopped_short(each(Place.all))
+  trial.rest(5)
+  trial.walk([-900, -900, -900], 600)
+  trial.walk([-900, -900, -800, -700, -600], 60)
+  expect trial.log == ["called_off 6600", "approaching 8700"]
+}
