@@ -3,8 +3,9 @@
 import random
 import ../collar { Fix, Outline, Report, Status, Watch }
 import ../core/boundary { Corner }
+import ../core/evidence { Change }
 import ../core/places { Place }
-import ../core/warning { Guard }
+import ../core/warning { Guard, GuardKind }
 
 type Shape = [(F64, F64); 4]
 
@@ -399,4 +400,85 @@ test "an animal that sets off again after a warning is called off takes three ne
   trial.walk([-900, -900, -900], 600)
   trial.walk([-900, -900, -800, -700, -600], 60)
   expect trial.log == ["called_off 6600", "approaching 8700"]
+}
+
+fn any_guard(edit rng: random.Rng) -> Guard {
+  kind: GuardKind = if rng.below(2) == 0 { :keep_out } else { :keep_in }
+  Guard { kind, notice_seconds: 60 + rng.below(if rng.below(4) == 0 { 86_341 } else { 3600 }) }
+}
+
+fn is_about_a_warning(change: Change) -> Bool { change is :approaching | :called_off }
+
+test "guards change nothing else, and no warning comes while one stands" (place: Place, seed: u64) {
+  var rng = random.new(seed)
+  shapes = [pasture, corridor, square]
+  var trial = Trial(place, shapes), plain = Trial(place, shapes)
+  for zone in 0..3 { trial.watch.set_guard(zone, any_guard(edit rng)) }
+  for Stride { east, north, interval, error } in wander(edit rng) {
+    match rng.below(60) {
+      0 => trial.watch.set_guard(rng.below(3), any_guard(edit rng))
+      1 => trial.watch.set_guard(rng.below(3), none)
+      2 => {
+        trial.watch.forget_fixes()
+        plain.watch.forget_fixes()
+      }
+      else => {}
+    }
+
+    were_warned = [0, 1, 2].map(zone => trial.status(zone).is_warned)
+    trial.give(east, north, interval, error)
+    plain.give(east, north, interval, error)
+    expect trial.report?.nearest == plain.report?.nearest
+    expect trial.report?.forecast == plain.report?.forecast
+    if plain.report?.is_checking == true { expect trial.report?.is_checking == true }
+    for zone, was_warned in were_warned {
+      Status { presence, change, arrival, is_warned, .. } = trial.status(zone)
+      expect presence == plain.status(zone).presence and arrival == plain.status(zone).arrival
+      expect plain.status(zone).change == if is_about_a_warning(change) { :nothing } else { change }
+      if is_about_a_warning(change) { expect was_warned == (change == :called_off) }
+      expect is_warned == if change == :nothing { was_warned } else { change == :approaching }
+    }
+  }
+}
+
+// A fix of an animal that's really at this spot, and is off by less than its margin.
+fn Trial.sight(edit self, east: F64, interval: Int, edit rng: random.Rng) {
+  error = 30.0 * rng.float()
+  (meters, angle) = ((2.0 * error + 14.9) * rng.float().sqrt(), 7.0 * rng.float())
+  @give(east + meters * angle.cos(), meters * angle.sin(), interval, error)
+}
+
+test "an animal that stays put gets no warning, even with a wild fix" (place: Place, seed: u64) {
+  var rng = random.new(seed)
+  guard = any_guard(edit rng)
+  (shape, edge) = if guard.kind == :keep_out { (corridor, 0.0) } else { (pasture, -1000.0) }
+  var trial = guarded(place, shape, guard)
+  spot = edge - 1000.0 * rng.float().powi(2)
+  wild = rng.below(40)
+  for fix in 0..60 {
+    interval = 1 + rng.below(if rng.below(2) == 0 { 60 } else { 1800 })
+    if fix == wild {
+      trial.give(spot + 2000.0 * (rng.float() - 0.5), 400.0 * (rng.float() - 0.5), interval, 5.0)
+    } else {
+      trial.sight(spot, interval, edit rng)
+    }
+  }
+
+  expect trial.log.is_empty()
+}
+
+test "a steady walk from afar is warned of once, while at least half the notice is left" (
+  place: Place,
+  seed: u64,
+) {
+  var rng = random.new(seed)
+  speed = 0.5 + 2.0 * rng.float()
+  interval = 30 + rng.below(240)
+  var trial = guarded(place), seconds_left = 3000 + rng.below(600)
+  while seconds_left > 0 {
+    trial.give(-speed * F64(seconds_left), 0.0, interval, 10.0)
+    if seconds_left > 1801 { expect trial.log.is_empty() }
+    if seconds_left < 900 { expect trial.log.size == 1 and trial.status().is_warned }
+    seconds_left -= interval
+  }
 }
