@@ -60,9 +60,19 @@ static void a_walk_over_the_date_line_enters_and_leaves_once(void) {
 
 // Firmware radios a change by its number, so the old ones have to keep theirs.
 _Static_assert(collar_Change_found_outside == 4 && collar_Change_passed_through == 5, "renumbered");
+_Static_assert(collar_Change_approaching == 6 && collar_Change_called_off == 7, "renumbered");
 
 static void check_refused(collar_ReportOrBadFix outcome, collar_BadFix reason) {
   CHECK(outcome.kind == collar_ReportOrBadFix_failed && outcome.failed == reason);
+}
+
+static collar_NothingOrBadGuard keep_out(collar_Watch *watch, int64_t zone, int64_t notice) {
+  collar_GuardOrNone guard = {true, {collar_GuardKind_keep_out, notice}};
+  return collar_Watch_set_guard(watch, zone, guard);
+}
+
+static void check_guard_refused(collar_NothingOrBadGuard outcome, collar_BadGuard reason) {
+  CHECK(outcome.kind == collar_NothingOrBadGuard_failed && outcome.failed == reason);
 }
 
 static void bad_input_is_refused_and_does_not_abort(void) {
@@ -79,6 +89,9 @@ static void bad_input_is_refused_and_does_not_abort(void) {
   check_refused(collar_Watch_observe(&watch, &(collar_Fix){.error = NAN}), collar_BadFix_bad_error);
   check_refused(collar_Watch_observe(&watch, &(collar_Fix){.time_ms = INT64_MAX}),
                 collar_BadFix_bad_time);
+  check_guard_refused(keep_out(&watch, 0, collar_shortest_notice - 1), collar_BadGuard_bad_notice);
+  check_guard_refused(keep_out(&watch, 0, INT64_MAX), collar_BadGuard_bad_notice);
+  check_guard_refused(keep_out(&watch, -1, 1800), collar_BadGuard_unknown_zone);
   collar_drop_Watch(&watch);
 }
 
@@ -111,6 +124,24 @@ static void a_huge_zone_around_the_pole_works(void) {
   collar_drop_Watch(&watch);
 }
 
+// A fix a second, with the longest notice, is the most that a guard could be asked to remember.
+static void a_slow_walk_is_warned_of_a_day_ahead(void) {
+  collar_Watch watch = watch_over(wrangel, 4);
+  CHECK(keep_out(&watch, 0, collar_longest_notice).kind == collar_NothingOrBadGuard_ok);
+  int warnings = 0;
+  for (int64_t left = 100000; left > 0; left--) {
+    collar_Fix fix = {.time_ms = -1000 * left, .latitude = 71 - left * 0.5 / 111195.08,
+                      .longitude = 180, .error = 10};
+    CHECK(collar_Watch_observe(&watch, &fix).kind == collar_ReportOrBadFix_ok);
+    collar_Status status = collar_Watch_status(&watch, 0).value;
+    warnings += status.change == collar_Change_approaching;
+    if (left > 86400 || left < 86000) CHECK(status.is_warned == (left < 86000));
+  }
+
+  CHECK(warnings == 1);
+  collar_drop_Watch(&watch);
+}
+
 // The zone is a ragged moat around the pole, 60 m wide, and the animal keeps crossing it. Each of
 // those fixes has to be compared with the bank.
 static void a_huge_corridor_works(void) {
@@ -138,6 +169,7 @@ int main(void) {
   a_walk_over_the_date_line_enters_and_leaves_once();
   bad_input_is_refused_and_does_not_abort();
   a_huge_zone_around_the_pole_works();
+  a_slow_walk_is_warned_of_a_day_ahead();
   a_huge_corridor_works();
   return 0;
 }

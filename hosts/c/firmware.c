@@ -25,6 +25,13 @@ static int choose_sleep(const collar_Report *report, double error) {
   return (int)fmax(least, fmin(seconds, longest_sleep));
 }
 
+// Cuts a sleep short, to wake by the time that a guarded zone's arrival comes within its notice.
+static int sleep_for_guard(const collar_Status *status, int sleep) {
+  if (!status->guard.is_some || !status->arrival.is_some) return sleep;
+  double seconds = status->arrival.value.seconds - status->guard.value.notice_seconds;
+  return (int)fmin(sleep, fmax(walking_sleep, seconds));
+}
+
 // This firmware never gives an old fix again. So if fixes keep looking stale, the clock has gone
 // back or was wrong before, and the watch would refuse every fix until it caught up.
 static void count_stale_fix(Firmware *firmware) {
@@ -42,10 +49,12 @@ int firmware_wake(Firmware *firmware) {
   }
 
   firmware->stale_fixes = 0;
-  for (int64_t zone = 0; outcome.ok.changes > 0 && zone < firmware->zone_count; zone++) {
-    collar_Change change = collar_Watch_status(&firmware->watch, zone).value.change;
-    if (change != collar_Change_nothing) radio_send(zone, change);
+  int sleep = choose_sleep(&outcome.ok, fix.error);
+  for (int64_t zone = 0; zone < firmware->zone_count; zone++) {
+    collar_Status status = collar_Watch_status(&firmware->watch, zone).value;
+    if (status.change != collar_Change_nothing) radio_send(zone, status.change);
+    sleep = sleep_for_guard(&status, sleep);
   }
 
-  return choose_sleep(&outcome.ok, fix.error);
+  return sleep;
 }

@@ -52,16 +52,43 @@ static const Wake script[] = {
   {95000, -4000, 3000, 60, collar_Change_nothing},  // A vague fix can't show that the edge is far.
 };
 
-int main(void) {
+// The animal is kept in the range, with half an hour's notice. It walks north at 1 m/s.
+static const Wake guarded_script[] = {
+  {0, 6200, 10, 30, collar_Change_nothing},
+  {600, 5600, 10, 30, collar_Change_nothing},
+  {1200, 5000, 10, 1800, collar_Change_found_inside},  // A guard never makes a sleep longer.
+  {3000, 3200, 10, 1400, collar_Change_nothing},  // It wakes as the notice is reached.
+  {4370, 1830, 10, 60, collar_Change_nothing},  // It sleeps a minute, unless it's checking.
+  {4430, 1770, 10, 30, collar_Change_nothing},
+  {4520, 1680, 10, 30, collar_Change_nothing},
+  {4610, 1590, 10, 60, collar_Change_approaching},
+  {4670, 1530, 10, 60, collar_Change_nothing},
+  {20000, 1530, 10, 30, collar_Change_nothing},  // It has stopped, and that's checked too.
+  {20030, 1530, 10, 30, collar_Change_nothing},
+  {20060, 1530, 10, 1006, collar_Change_called_off},
+};
+
+// A second zone begins 8 km short of the range's edge, and the forecast names that one.
+static const Wake hidden_script[] = {
+  {0, 13200, 10, 30, collar_Change_nothing},
+  {600, 12600, 10, 30, collar_Change_nothing},
+  {1200, 12000, 10, 1200, collar_Change_found_inside},  // The range's notice is 10,800 s.
+};
+
+// The range is guarded if there's a notice. Returns how many wakes went wrong.
+static int play(const Wake *wakes, size_t wake_count, size_t zone_count, int notice) {
   const collar_Corner range[] = {{0, 179}, {0, -179}, {-1, -179}, {-1, 179}};
-  collar_Outline outline = {.corners = {range, 4}};
-  collar_WatchOrBadZone made = collar_Watch_new((collar_OutlineSlice){&outline, 1});
+  const collar_Corner bog[] = {{-0.07, 179.9}, {-0.07, -179.9}, {-0.072, -179.9}, {-0.072, 179.9}};
+  collar_Outline outlines[] = {{.corners = {range, 4}}, {.corners = {bog, 4}}};
+  collar_WatchOrBadZone made = collar_Watch_new((collar_OutlineSlice){outlines, zone_count});
   if (made.kind != collar_WatchOrBadZone_ok) return 1;
 
-  Firmware firmware = {.watch = made.ok, .zone_count = 1};
-  int failures = 0;
-  for (size_t i = 0; i < sizeof script / sizeof *script; i++) {
-    current = script[i];
+  Firmware firmware = {.watch = made.ok, .zone_count = zone_count};
+  collar_GuardOrNone guard = {notice > 0, {collar_GuardKind_keep_in, notice}};
+  collar_NothingOrBadGuard outcome = collar_Watch_set_guard(&firmware.watch, 0, guard);
+  int failures = outcome.kind != collar_NothingOrBadGuard_ok;
+  for (size_t i = 0; i < wake_count; i++) {
+    current = wakes[i];
     sent = collar_Change_nothing;
     int sleep = firmware_wake(&firmware);
 
@@ -73,5 +100,14 @@ int main(void) {
   }
 
   collar_drop_Watch(&firmware.watch);
+  return failures;
+}
+
+#define COUNT(array) (sizeof array / sizeof *array)
+
+int main(void) {
+  int failures = play(script, COUNT(script), 1, 0);
+  failures += play(guarded_script, COUNT(guarded_script), 1, 1800);
+  failures += play(hidden_script, COUNT(hidden_script), 2, 10800);
   return failures > 0;
 }

@@ -1,5 +1,6 @@
 // Tests that the herder is told of a crossing, promptly and once, whatever goes wrong with the
-// receiver on the way. Each trial draws a walk off the range, and a mishap.
+// receiver on the way. Each trial draws a walk off the range and a mishap, and is run with a guard
+// and without one.
 #include "firmware.h"
 
 #include <math.h>
@@ -26,6 +27,7 @@ static struct {
   int64_t shift_ms;
   int sharp_every;
   double vague_error;
+  bool is_guarded;
   int now, fixes, reports, reported_at;
 } trial;
 
@@ -69,6 +71,8 @@ collar_Fix receiver_fix(void) {
 
 void radio_send(int64_t zone, collar_Change change) {
   if (zone == 0 && change == collar_Change_found_inside) return;
+  bool is_warning = change == collar_Change_approaching || change == collar_Change_called_off;
+  if (is_warning && trial.is_guarded) return;
   trial.reports++;
   if (change == collar_Change_left && meters_beyond() > 0) trial.reported_at = trial.now;
 }
@@ -88,13 +92,20 @@ static void draw_trial(Mishap mishap) {
 // The wait begins when the animal is 100 m beyond the line, and any spell is over.
 static int deadline(void) { return (int)fmax(trial.sets_off + 1100, trial.ends) + 35 * minute; }
 
-static bool is_told_promptly_and_once(void) {
+static bool is_told_promptly_and_once(bool is_guarded) {
   const collar_Corner range[] = {{0, 179}, {0, -179}, {-1, -179}, {-1, 179}};
   collar_Outline outline = {.corners = {range, 4}};
   collar_WatchOrBadZone made = collar_Watch_new((collar_OutlineSlice){&outline, 1});
   if (made.kind != collar_WatchOrBadZone_ok) return false;
 
   Firmware firmware = {.watch = made.ok, .zone_count = 1};
+  collar_GuardOrNone guard = {is_guarded, {collar_GuardKind_keep_in, 30 * minute}};
+  if (collar_Watch_set_guard(&firmware.watch, 0, guard).kind != collar_NothingOrBadGuard_ok) {
+    return false;
+  }
+
+  trial.is_guarded = is_guarded;
+  trial.now = trial.fixes = trial.reports = trial.reported_at = 0;
   while (trial.now < 12 * hour) trial.now += firmware_wake(&firmware);
   collar_drop_Watch(&firmware.watch);
   return trial.reports == 1 && trial.reported_at > 0 && trial.reported_at <= deadline();
@@ -106,7 +117,7 @@ int main(void) {
     int failures = 0;
     for (int i = 0; i < trials; i++) {
       draw_trial(mishap);
-      failures += !is_told_promptly_and_once();
+      failures += !is_told_promptly_and_once(false) || !is_told_promptly_and_once(true);
     }
 
     if (failures > 0) {
