@@ -21,14 +21,26 @@ compile hosts/c/herd.c hosts/c/firmware.c -o dist/herd
 dist/herd
 dist/herd 500
 
-# The score has to catch firmware that never radios a passage, or radios one that didn't happen.
 cc -c -iquote dist/c -Dradio_send=faulty_radio_send hosts/c/firmware.c -o dist/faulty_firmware.o
-for copies in 0 1 2; do
-  compile -DCOPIES=$copies hosts/c/herd.c hosts/c/faulty_radio.c dist/faulty_firmware.o -o dist/faulty
+
+# Takes the status that the herd has to exit with, and then the settings for faulty_radio.c.
+check_score() {
+  expected=$1
+  shift
+  compile "$@" hosts/c/herd.c hosts/c/faulty_radio.c dist/faulty_firmware.o -o dist/faulty
   status=0
   dist/faulty > /dev/null || status=$?
-  if [ $status -ne $((copies != 1)) ]; then
-    echo "with each passage radioed $copies times, the herd exited with $status" >&2
+  if [ $status -ne "$expected" ]; then
+    echo "with $*, the herd exited with $status" >&2
     exit 1
   fi
+}
+
+# The score has to catch firmware that never radios a change, or radios one that didn't happen.
+for change in passed_through approaching called_off; do
+  for copies in 0 1 2; do
+    check_score $((copies != 1)) -DCHANGE=collar_Change_$change -DCOPIES=$copies
+  done
 done
+
+check_score 1 -DCHANGE=collar_Change_called_off -DCOPIES=1 -DWARNS_AT_REST

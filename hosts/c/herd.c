@@ -9,7 +9,7 @@
 #include <stdio.h>
 #include <stdlib.h>
 
-enum { day = 86400, leg_count = 6 };
+enum { day = 86400, leg_count = 6, notice = 30 * 60 };
 enum { range, calving_ground, railway, branch_line, zone_count };
 
 // The land is drawn in meters east and north of a spot on the date line, at 71 degrees north.
@@ -18,11 +18,15 @@ static const struct {
   const char *name;
   double west, east, south, north;
   bool is_corridor;
+  collar_GuardOrNone guard;
 } zones[zone_count] = {
-  [range] = {"spring range", -6000, 6000, -4000, 4000, false},
-  [calving_ground] = {"calving ground", -1500, 1500, 500, 2500, false},
-  [railway] = {"railway corridor", 3800, 4200, -9000, 9000, true},
-  [branch_line] = {"branch line", -5000, -4940, -9000, 9000, true},
+  [range] = {"spring range", -6000, 6000, -4000, 4000, false,
+             {true, {collar_GuardKind_keep_in, notice}}},
+  [calving_ground] = {"calving ground", -1500, 1500, 500, 2500, false, {.is_some = false}},
+  [railway] = {"railway corridor", 3800, 4200, -9000, 9000, true,
+               {true, {collar_GuardKind_keep_out, notice}}},
+  [branch_line] = {"branch line", -5000, -4940, -9000, 9000, true,
+                   {true, {collar_GuardKind_keep_out, notice}}},
 };
 
 // The animal walks to a spot, and rests there for some hours. A speed of 0 ends its day.
@@ -41,15 +45,16 @@ static const Animal herd[] = {
 
 static struct {
   bool is_telling;
-  int now;
+  int now, last_moved;
   double east, north;
   collar_Presence told[zone_count];
   bool is_told_east[zone_count];  // Which side the animal was on at the last report.
+  bool is_told_warning[zone_count];  // The herder has heard a warning, and not that it's over.
   int seconds_untold[zone_count];
 } world;
 
 static struct {
-  long fixes, wild_fixes, crossings, passages, false_reports;
+  long fixes, wild_fixes, crossings, passages, warnings, false_reports, untold_warnings;
   int longest_wait;
 } totals;
 
@@ -102,13 +107,7 @@ collar_Fix receiver_fix(void) {
                       .longitude = seen.longitude, .error = error};
 }
 
-void radio_send(int64_t zone, collar_Change change) {
-  static const char *const verbs[] = {
-    [collar_Change_entered] = "entered", [collar_Change_left] = "left",
-    [collar_Change_found_inside] = "is in", [collar_Change_found_outside] = "is outside",
-    [collar_Change_passed_through] = "passed through",
-  };
-
+static void judge_crossing(int64_t zone, collar_Change change) {
   bool is_inside = change == collar_Change_entered || change == collar_Change_found_inside;
   collar_Presence presence = is_inside ? collar_Presence_inside : collar_Presence_outside;
   if (change == collar_Change_passed_through) {
@@ -121,6 +120,29 @@ void radio_send(int64_t zone, collar_Change change) {
   totals.crossings += change == collar_Change_entered || change == collar_Change_left;
   world.told[zone] = presence;
   world.is_told_east[zone] = is_east_of(zone);
+}
+
+void radio_send(int64_t zone, collar_Change change) {
+  static const char *const verbs[] = {
+    [collar_Change_entered] = "entered", [collar_Change_left] = "left",
+    [collar_Change_found_inside] = "is in", [collar_Change_found_outside] = "is outside",
+    [collar_Change_passed_through] = "passed through",
+    [collar_Change_approaching] = "is approaching the edge of",
+    [collar_Change_called_off] = "is no longer approaching the edge of",
+  };
+
+  // An animal may turn away or lie down, so a warning is false only if it hasn't moved at all.
+  if (change == collar_Change_approaching) {
+    bool has_stayed_put = world.now - world.last_moved >= notice;
+    totals.false_reports += has_stayed_put || world.is_told_warning[zone];
+    totals.warnings++;
+  } else if (change == collar_Change_called_off) {
+    totals.false_reports += !world.is_told_warning[zone];
+  } else {
+    judge_crossing(zone, change);
+  }
+
+  world.is_told_warning[zone] = change == collar_Change_approaching;
   if (world.is_telling && change != collar_Change_found_outside) {
     printf("  %02d:%02d  %s the %s\n", world.now / 3600, world.now / 60 % 60, verbs[change],
            zones[zone].name);
@@ -136,6 +158,16 @@ static void time_untold_crossings(void) {
     bool is_untold = world.told[zone] != truth || has_untold_passage(zone);
     *wait = fabs(depth) > 100 && is_untold ? *wait + 1 : 0;
     if (*wait > totals.longest_wait) totals.longest_wait = *wait;
+  }
+}
+
+// No walk is owed a warning, so this asks only that the herder hears of each that the watch gives,
+// and of its end.
+static void count_untold_warnings(const collar_Watch *watch) {
+  for (int zone = 0; zone < zone_count; zone++) {
+    bool is_warned = collar_Watch_status(watch, zone).value.is_warned;
+    totals.untold_warnings += is_warned != world.is_told_warning[zone];
+    world.is_told_warning[zone] = is_warned;
   }
 }
 
@@ -156,6 +188,14 @@ static collar_Watch load_zones(void) {
     exit(1);
   }
 
+  for (int zone = 0; zone < zone_count; zone++) {
+    collar_NothingOrBadGuard outcome = collar_Watch_set_guard(&made.ok, zone, zones[zone].guard);
+    if (outcome.kind != collar_NothingOrBadGuard_ok) {
+      fprintf(stderr, "the guard on the %s was refused\n", zones[zone].name);
+      exit(1);
+    }
+  }
+
   return made.ok;
 }
 
@@ -173,13 +213,18 @@ static void live_a_day(const Animal *animal, bool is_telling) {
       veer = 0.998 * veer + 0.03 * gaussian();
       world.east += leg->speed * cos(atan2(north, east) + veer);
       world.north += leg->speed * sin(atan2(north, east) + veer);
+      world.last_moved = world.now;
       if (hypot(east, north) < 2 * leg->speed) {
         rests_until = world.now + (int)(leg->hours * 3600);
         next_leg++;
       }
     }
 
-    if (world.now == wakes_at) wakes_at += firmware_wake(&firmware);
+    if (world.now == wakes_at) {
+      wakes_at += firmware_wake(&firmware);
+      count_untold_warnings(&firmware.watch);
+    }
+
     time_untold_crossings();
   }
 
@@ -217,7 +262,10 @@ int main(int argc, char **argv) {
 
   printf("%ld fixes (%ld wild), %ld crossings, %ld passages, ", totals.fixes, totals.wild_fixes,
          totals.crossings, totals.passages);
+  printf("%ld warnings (%ld untold), ", totals.warnings, totals.untold_warnings);
   printf("%ld false reports, longest wait %d s\n", totals.false_reports, totals.longest_wait);
+
+  if (totals.warnings == 0 || totals.untold_warnings > 0) return 1;
 
   // The firmware may sleep through half an hour, and then needs a few minutes to be sure.
   return totals.false_reports == 0 && totals.longest_wait <= 35 * 60 ? 0 : 1;
