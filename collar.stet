@@ -5,7 +5,7 @@
 must not panic
 
 import ./core/boundary { Boundary, Corner, Flaw }
-import ./core/evidence { Change, Presence, Sighting, Tally }
+import ./core/evidence { Change, Presence, Side, Sighting, Tally }
 import ./core/gate { Gate, Position }
 import ./core/passage { Passage }
 import ./core/sphere { Point }
@@ -87,6 +87,16 @@ type Zone {
 
 fn Zone.record(edit self, sighting: Sighting, position: Position) {
   claim has_recorded(self, old self, sighting, position.point)
+  claim has_looked_out(self, old self, sighting, position)
+  claim identical(@arrival, old @arrival)
+
+  // A warning comes only while none stands, and is called off only while one does. Nothing else
+  // starts one, and only a crossing or a passage ends one otherwise.
+  claim (@change == :approaching) == (@is_warned() and not (old self).is_warned())
+  claim if @change == :called_off { (old self).is_warned() }
+  claim if @change != :approaching {
+    @is_warned() == ((old self).is_warned() and @change == :nothing)
+  }
 
   // A passage is told only of an animal that was outside and still is, by a clear fix out there.
   claim if @change == :passed_through {
@@ -160,6 +170,10 @@ export fn Watch.new(outlines: [Outline]) -> Watch fails BadZone {
     every zone in result.zones { identical(zone.passage, Passage {}) }
   }
 
+  claim if succeeds {
+    every zone in result.zones { zone.lookout is none and zone.arrival is none }
+  }
+
   // Each zone has the boundary of its own outline.
   claim if succeeds {
     every index, zone in result.zones {
@@ -181,6 +195,21 @@ export fn Watch.new(outlines: [Outline]) -> Watch fails BadZone {
 // that the zone had, that drops any warning, and the evidence for one, with no change reported.
 export fn Watch.set_guard(edit self, zone: Int, guard: Guard?) fails BadGuard {
   claim never allocates
+  claim if fails { identical(self, old self) }
+  claim succeeds
+    == (0 <= zone < old @zones.size and 60 <= (guard?.notice_seconds else 60) <= 86_400)
+
+  // A guard changes nothing that crossings, passages or forecasts depend on, and no other zone.
+  claim identical(@gate, old @gate) and identical(@track, old @track)
+  claim @zones.size == old @zones.size
+  claim every index, now in @zones {
+    before = (old @zones)[index]
+    if succeeds and index == zone and guard != before.lookout?.guard {
+      identical(now, Zone { ..before, lookout: guard.map(given => Lookout { guard: given }) })
+    } else {
+      identical(now, before)
+    }
+  }
 
   if not 0 <= zone < @zones.size { fail :unknown_zone }
   if guard?.notice_seconds is some(notice) {
@@ -214,7 +243,7 @@ export fn Watch.observe(edit self, fix: Fix) -> Report fails BadFix {
   }
 
   // The collar is asked for another fix just if this one is a jump, or any zone holds evidence of a
-  // crossing or a passage, which would lapse while it slept.
+  // crossing or a passage, which would lapse while it slept, or its guard asks for one.
   claim if succeeds {
     result.is_checking == (result.is_jump or any zone in @zones { has_evidence(zone) })
   }
@@ -302,7 +331,7 @@ export fn Watch.observe(edit self, fix: Fix) -> Report fails BadFix {
     invariant is_checking == (is_jump or any done in 0..index { has_evidence(@zones[done]) })
 
     depth = zone.boundary.depth(point)
-    zone.arrival = own_arrival(index, zone.boundary, motion)
+    zone.arrival = own_arrival(index, zone, motion)
     zone.record(Sighting(depth, error, time), position)
     if zone.change != :nothing { changes += 1 }
     if zone.is_in_doubt() { is_checking = true }
@@ -334,6 +363,7 @@ spec fn depth_of(zone: Zone, fix: Fix) -> F64 {
 
 spec fn has_evidence(zone: Zone) -> Bool {
   has_evidence_of_passage(zone)
+    or (zone.lookout is some(lookout) and lookout.is_checking)
     or (zone.tally.run is some(run) and run.side.presence() != zone.tally.presence)
 }
 
@@ -353,9 +383,12 @@ spec fn has_counted(zone: Zone, before: Zone, fix: Fix, is_jump: Bool, old_gate:
   is_rewound = old_gate.latest is some(latest) and time < latest
   start = if is_rewound { without_runs(before) } else { before }
   sighting = Sighting(depth_of(before, fix), if is_jump { F64.infinity() } else { fix.error }, time)
-  has_recorded(zone, start, sighting, sphere.point_at(fix.latitude, fix.longitude))
+  position = position_of(fix) else return false
+  has_recorded(zone, start, sighting, position.point)
+    and has_looked_out(zone, start, sighting, position)
 }
 
+// The guard has no part in this, and its changes come only of fixes that make no other.
 spec fn has_recorded(zone: Zone, before: Zone, sighting: Sighting, point: Point) -> Bool {
   opaque
 
@@ -367,23 +400,50 @@ spec fn has_recorded(zone: Zone, before: Zone, sighting: Sighting, point: Point)
     and zone.tally == before.tally.after(sighting)
     and identical(zone.passage, before.passage.after(sighting, point, is_across))
     and (zone.change == :passed_through) == zone.passage.is_confirmed
-    and (zone.change == crossing or (zone.change == :passed_through and crossing == :nothing))
+    and (zone.change == crossing
+      or (zone.change is :passed_through | :approaching | :called_off and crossing == :nothing))
+}
+
+// A crossing or a passage starts the guard's lookout afresh, and it's given any other fix.
+spec fn has_looked_out(zone: Zone, before: Zone, sighting: Sighting, position: Position) -> Bool {
+  opaque
+
+  is_news = zone.change is :approaching | :called_off
+  earlier = before.lookout else return zone.lookout is none and not is_news
+  lookout = zone.lookout else return false
+  if zone.tally.presence != before.tally.presence or zone.passage.is_confirmed {
+    return identical(lookout, Lookout { guard: earlier.guard }) and not is_news
+  }
+
+  settled_on: Side? = match (before.tally.presence, sighting.side) {
+    (:inside, :inside) => :inside
+    (:outside, :outside) if not before.passage.faces(position.point, before.boundary) => :outside
+    else => none
+  }
+
+  arrival_seconds = zone.arrival?.seconds
+  reading = Reading { position, settled_on, is_clear: sighting.is_clear, arrival_seconds }
+  identical(lookout, earlier.after(reading))
+    and (zone.change == :approaching) == (lookout.is_warned() and not earlier.is_warned())
+    and (zone.change == :called_off) == (earlier.is_warned() and not lookout.is_warned())
 }
 
 // No reindeer holds a course for longer than a day.
 const horizon_seconds = 86_400.0
 
-fn own_arrival(zone: Size, boundary: Boundary, motion: Motion) -> Arrival? {
+fn own_arrival(index: Size, zone: Zone, motion: Motion) -> Arrival? {
+  spec meeting = seconds_to_meet(zone, motion)
+  claim (result is not none) == (meeting is some(seconds) and seconds < 24.0 * 3600.0)
+  claim if result is some(own) { own.zone == index and meeting == own.seconds }
+
   :moving(Course { start, velocity }) = motion else return none
-  meters = try boundary.distance_ahead(start, velocity.normalize_or_zero())
+  meters = try zone.boundary.distance_ahead(start, velocity.normalize_or_zero())
   seconds = meters / velocity.length()
-  if seconds < horizon_seconds { Arrival { zone, meters, seconds } } else { none }
+  if seconds < horizon_seconds { Arrival { zone: index, meters, seconds } } else { none }
 }
 
 spec fn have_own_arrivals(zones: [Zone], motion: Motion) -> Bool {
-  every index, zone in zones {
-    identical(zone.arrival, own_arrival(index, zone.boundary, motion))
-  }
+  every index, zone in zones { identical(zone.arrival, own_arrival(index, zone, motion)) }
 }
 
 // The forecast is the soonest of the zones' own arrivals.
@@ -478,6 +538,8 @@ export fn Watch.status(self, zone: Int) -> Status? {
     status.presence == @zones[zone].tally.presence
       and status.change == @zones[zone].change
       and identical(status.arrival, @zones[zone].arrival)
+      and status.guard == @zones[zone].lookout?.guard
+      and status.is_warned == (@zones[zone].lookout?.stage is some(:warned(_)))
   }
 
   found = try @zones.get(zone)

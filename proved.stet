@@ -1,11 +1,12 @@
-// The rules in NOTES.md that span several fixes, proved for one zone's tally and passage, and for
-// the gate. The claims on `Watch.observe` say that those move in just this way.
+// The rules in NOTES.md that span several fixes, proved for one zone's tally, passage and lookout,
+// and for the gate. The claims on `Watch.observe` say that those move in just this way.
 
 import ./core/boundary { Boundary }
 import ./core/evidence { Presence, Side, Sighting, Tally }
 import ./core/gate { Gate, Position }
 import ./core/passage { Passage, is_opposite }
 import ./core/sphere { Point }
+import ./core/warning { Guard, Lookout, Reading, closes_in, is_apart_from, is_held }
 
 // The tally after all of these fixes, oldest first.
 spec fn replay(start: Tally, sightings: [Sighting]) -> Tally {
@@ -354,4 +355,71 @@ pub proof fn passage_is_prompt(start: Passage, steps: [Step; 4]) {
   claim if after_three.is_confirmed {
     every index in 0..3 { identical(after_three.bank[index], steps[2 - index].point) }
   }
+}
+
+// The lookout after the first `count` of these fixes.
+spec fn look_out(start: Lookout, readings: [Reading], count: Int) -> Lookout {
+  if not 0 < count <= readings.size { return start }
+  look_out(start, readings, count - 1).after(readings[count - 1])
+}
+
+// This isn't apart from any of the fixes, other than the wild one.
+spec fn is_at_the_spot(slot: Position?, readings: [Reading], wild: Int) -> Bool {
+  slot is not none and every index, reading in readings {
+    index == wild or not is_apart_from(slot, reading.position)
+  }
+}
+
+// Rule 11. The honest fixes of an animal that stays put are all within their margins of one spot,
+// so no two are apart. Then no warning comes, wherever one wild fix lands, and whatever arrivals
+// the fixes seem to show.
+pub proof fn staying_put_gives_no_warning(
+  guard: Guard,
+  readings: [Reading],
+  wild: Int,
+  count: Int,
+) {
+  require 0 <= count <= readings.size
+  require every index, reading in readings {
+    index == wild or is_at_the_spot(reading.position, readings, wild)
+  }
+
+  spec lookout = look_out(Lookout { guard }, readings, count)
+  claim not lookout.is_warned()
+
+  // There's at most one mark at the spot, and one for the wild fix.
+  claim lookout.stage is :watching([first, second])
+    and Int(first is not none) + Int(second is not none)
+      <= Int(is_at_the_spot(first, readings, wild) or is_at_the_spot(second, readings, wild))
+        + Int(0 <= wild < count)
+
+  if count > 0 {
+    staying_put_gives_no_warning(guard, readings, wild, count - 1)
+  }
+}
+
+// Marks that are older than the notice are as good as none, so rule 11 holds afresh from then on.
+pub proof fn old_marks_count_for_nothing(start: Lookout, reading: Reading) {
+  require start.stage is :watching(marks)
+    and every slot in marks { not is_held(slot, reading.position.time, start.guard) }
+
+  claim identical(start.after(reading), Lookout { guard: start.guard }.after(reading))
+}
+
+// Whatever came before, a warning stands after the third of three closing fixes that come within
+// the notice, if each is apart from the others and from any marks that were held.
+pub proof fn warning_is_prompt(start: Lookout, readings: [Reading; 3]) {
+  require every later in 0..3 {
+    fix = readings[later].position
+    closes_in(readings[later], start.guard)
+      and every earlier in 0..later {
+        mark = readings[earlier].position
+        is_held(mark, fix.time, start.guard) and is_apart_from(mark, fix)
+      }
+      and if start.stage is :watching(marks) {
+        every slot in marks { slot is none or is_apart_from(slot, fix) }
+      }
+  }
+
+  claim start.after(readings[0]).after(readings[1]).after(readings[2]).is_warned()
 }

@@ -40,7 +40,7 @@ fn Guard.is_closing(self, reading: Reading) -> Bool {
 }
 
 // No one spot is within the margins of both.
-pub fn are_apart(a: Position, b: Position) -> Bool {
+fn are_apart(a: Position, b: Position) -> Bool {
   sphere.distance(a.point, b.point) > a.margin + b.margin
 }
 
@@ -66,10 +66,77 @@ pub fn Lookout.is_warned(self) -> Bool { @stage is :warned(_) }
 
 // Returns the lookout with one more fix taken into account.
 pub fn Lookout.after(self, reading: Reading) -> Lookout {
+  spec fix = reading.position
+  spec is_closing = closes_in(reading, @guard)
+
+  claim result.guard == @guard
+
+  // While no warning stands, a closing fix is a mark if it's apart from all that aren't too old.
+  // The third gives the warning.
+  claim if @stage is :watching(marks) {
+    has_first = is_held(marks[0], fix.time, @guard)
+    has_second = is_held(marks[1], fix.time, @guard)
+    is_mark = is_closing
+      and (not has_first or is_apart_from(marks[0], fix))
+      and (not has_second or is_apart_from(marks[1], fix))
+    first = if has_first { marks[0] } else { none }
+    second = if has_second { marks[1] } else { none }
+    match result.stage {
+      :warned(wait) => is_mark and has_first and has_second and wait == Wait { since: fix.time }
+      :watching(kept) => if is_mark {
+        not (has_first and has_second) and identical(kept, [fix, first else second])
+      } else {
+        identical(kept, [first, second])
+      }
+    }
+  }
+
+  claim if not @is_warned() {
+    result.is_checking == (is_closing and not result.is_warned())
+  }
+
+  // A warning is called off just when a crossing would be confirmed, with calm as the new side.
+  claim if @stage is :warned(wait) {
+    last_closing = wait.since else fix.time
+    is_calm = is_on_safe_side(reading, @guard)
+      and not is_closing
+      and fix.time - last_closing > Duration.from_seconds(@guard.notice_seconds)
+    side = if is_calm { Side.inside } else { Side.outside }
+    sighting = Sighting { side, is_clear: reading.is_clear, time: fix.time }
+    crossing = Tally { presence: :outside, run: wait.run }.after(sighting)
+    if crossing.presence == :inside {
+      identical(result, Lookout { guard: @guard })
+    } else {
+      result.stage is :warned(next)
+        and next.run == crossing.run
+        and next.since == (if is_closing { fix.time } else { last_closing })
+        and result.is_checking == (crossing.run?.side == :inside)
+    }
+  }
+
   match @stage {
     :watching(marks) => watch(@guard, marks, reading)
     :warned(wait) => await_calm(@guard, wait, reading)
   }
+}
+
+pub spec fn is_on_safe_side(reading: Reading, guard: Guard) -> Bool {
+  reading.settled_on == if guard.kind == :keep_out { Side.outside } else { Side.inside }
+}
+
+pub spec fn closes_in(reading: Reading, guard: Guard) -> Bool {
+  is_on_safe_side(reading, guard)
+    and reading.is_clear
+    and reading.arrival_seconds is some(seconds)
+    and seconds <= F64(guard.notice_seconds)
+}
+
+pub spec fn is_held(slot: Position?, now: Moment, guard: Guard) -> Bool {
+  slot is some(mark) and not now - mark.time > Duration.from_seconds(guard.notice_seconds)
+}
+
+pub spec fn is_apart_from(slot: Position?, fix: Position) -> Bool {
+  slot is some(mark) and sphere.distance(mark.point, fix.point) > mark.margin + fix.margin
 }
 
 fn watch(guard: Guard, marks: Marks, reading: Reading) -> Lookout {
@@ -94,8 +161,9 @@ fn if_fresh(slot: Position?, now: Moment, guard: Guard) -> Position? {
 // The evidence is counted as that for entering a zone, which is all that's calm.
 fn await_calm(guard: Guard, wait: Wait, reading: Reading) -> Lookout {
   time = reading.position.time
-  since = if guard.is_closing(reading) { time } else { wait.since else time }
-  is_calm = guard.is_safe(reading) and time - since > guard.notice()
+  is_closing = guard.is_closing(reading)
+  since = if is_closing { time } else { wait.since else time }
+  is_calm = guard.is_safe(reading) and not is_closing and time - since > guard.notice()
   side: Side = if is_calm { :inside } else { :outside }
   before = Tally { presence: :outside, run: wait.run }
   tally = before.after(Sighting { side, is_clear: reading.is_clear, time })
@@ -109,6 +177,12 @@ fn await_calm(guard: Guard, wait: Wait, reading: Reading) -> Lookout {
 
 // Returns the lookout without what it has dated, for when the clock goes back.
 pub fn Lookout.without_dates(self) -> Lookout {
+  claim result.guard == @guard and result.is_warned() == @is_warned()
+  claim match result.stage {
+    :watching(marks) => marks[0] is none and marks[1] is none
+    :warned(wait) => wait.since is none and wait.run is none
+  }
+
   if @is_warned() {
     Lookout { guard: @guard, stage: :warned(Wait {}) }
   } else {
