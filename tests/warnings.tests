@@ -200,6 +200,14 @@ test "one wild fix makes a dozing animal seem to close in, and gives no warning"
   expect trial.log.is_empty() and trial.checks == [2430, 2460, 2490, 2520, 2550]
 }
 
+// The wild fix looks just like the animal walking on, which is an open question in NOTES.md.
+test "a wild fix can be the third mark of an animal that has stopped, until the others are old" {
+  (rest, log) = each((10, "approaching 840"), (30, ""))
+  var trial = guarded(each(Place.all))
+  trial.walk(steps(-1500, 100, 4) + List.filled(rest, -1100) + [-900, -1100, -1100], 60)
+  expect trial.log.join(", ") == log
+}
+
 test "an animal that's kept in is warned of, even beside another edge, until it has left" {
   south = each(-4000.0, -100.0)
   var trial = guarded(each(Place.all), rectangle(-5000.0, -1000.0, south, 4000.0), keep_in)
