@@ -1,6 +1,6 @@
 # Reindeer Collar Boundary Watch
 
-A library for a tracking collar's C firmware. Give it the grazing zones once, and then every position fix. It says which zones the animal is in, what it has entered, left or passed through, and roughly how soon it will reach a boundary. Zones may nest, overlap, span the date line or surround a pole.
+A library for a tracking collar's C firmware. Give it the grazing zones once, and then every position fix. It says which zones the animal is in, what it has entered, left or passed through, and roughly how soon it will reach a boundary. It can also warn before the animal gets to one. Zones may nest, overlap, span the date line or surround a pole.
 
 ## Build it, and run the demo
 
@@ -8,7 +8,7 @@ A library for a tracking collar's C firmware. Give it the grazing zones once, an
     cc -O2 -iquote dist/c hosts/c/herd.c hosts/c/firmware.c dist/c/libcollar.a -pthread -lm -o dist/herd
     dist/herd
 
-That tells the day of five invented reindeer, as their collars radio it. `dist/herd 500` follows 500 random ones. hosts/c/firmware.c is the small caller to start from, and dist/c/collar.h describes every type and call.
+That tells the day of five invented reindeer, as their collars radio it. They're kept out of two corridors and in their range, with 30 minutes' notice. `dist/herd 500` follows 500 random ones. hosts/c/firmware.c is the small caller to start from, and dist/c/collar.h describes every type and call.
 
 ## Call it
 
@@ -49,7 +49,9 @@ It prints `on the range`, `a boundary in 14 minutes`, `a boundary in 4 minutes` 
 - **After a silence,** it takes one more clear fix. A *silence* is a wait that's over two minutes longer than the clear fixes before it spanned, so fixes at a steady pace have none, however slow.
 - **The first side** to be confirmed is reported as found, and not as a crossing. Until then the animal's presence is `unknown`.
 - **Passages.** An animal that goes right through a zone, and is never confirmed inside, gets `passed_through`. The next section has the rule and its limits.
+- **Warnings.** A zone with a guard gives `approaching` and `called_off`. The section on warnings has the rule and its limits.
 - **Forecasts** take three fixes from the last three hours that span a minute. Otherwise the forecast is `too_sparse`. It may also be `resting`, `erratic` or `nothing_ahead`. The distance to the nearest boundary comes with every report.
+- **Own arrivals.** The forecast names only the first boundary. Each zone's status has the `arrival` that it would have given if that were the only zone, or none.
 - **Holes and poles.** An outline may run in to a hole or a pole and back the same way, as map tools draw them. That seam is no boundary. A hole has to run the other way round from its zone.
 - **Edges are great circles,** so a long one bows toward the pole, by about 300 m over two degrees of longitude in Sápmi. Add corners to follow a parallel. Where an inner zone shares a stretch of the outer one's edge, give both the same corners along it, or the inner one may stick out.
 - **If fresh fixes keep being refused as `stale`,** call `collar_Watch_forget_fixes`, or the watch may never take another. That happens when the clock is set back, or was ahead for two fixes or more. The watch can't tell honest fixes from old ones given again, so recovery is up to the firmware. The demo firmware calls it after three in a row.
@@ -73,6 +75,34 @@ It has these limits:
 - A bank counts even if its own fixes are on both sides. So two wild fixes in it can make a false passage, or hide a real one. An animal that backs out of a corridor and then crosses it may get `entered`, `left` and a passage on one trip.
 - The way round may go through a corner where a boundary touches itself. So a hole that touches the outer edge is joined to it there, and a passage goes untold near a corner where two strips of a corridor meet, as it does near an end.
 
+## Warnings
+
+```c
+collar_GuardOrNone guard = {true, {collar_GuardKind_keep_out, .notice_seconds = 1800}};
+collar_NothingOrBadGuard outcome = collar_Watch_set_guard(watch, zone, guard);
+if (outcome.kind != collar_NothingOrBadGuard_ok) return 1;  // outcome.failed says why.
+```
+
+A guard is `keep_out`, whose *safe side* is outside, or `keep_in`, whose safe side is inside. Its *notice* is from 60 to 86,400 s. Zones start with none, and `(collar_GuardOrNone){.is_some = false}` removes one. A refused guard changes nothing, and nor does setting the same one again. Any other change silently drops the zone's marks and warning. The zone's status gives its `guard`, and says `is_warned` while a warning stands.
+
+`approaching` and `called_off` count in the report's `changes`. Each guarded zone keeps to this rule:
+
+- A fix is *safe* if the presence was already the safe side, and the fix is on that side and isn't across. It's *closing* if it's also clear, and the zone's own arrival is no longer than the notice.
+- While no warning stands, a closing fix becomes a *mark* if it's farther from every mark that's held than their two margins together. A margin is twice the error plus 15 m. A mark is dropped once it's older than the notice.
+- The third mark gives `approaching`. The marks are then dropped, and the warning stands. A closing fix that leaves no warning standing turns `is_checking` on.
+- While a warning stands, a safe fix is *calm* if it isn't closing, and comes more than the notice after the last that was. `called_off` is confirmed just as a crossing is, with calm as the new side and everything else as the old.
+- A crossing or a passage drops the marks and ends the warning, with no `called_off`.
+- When the clock goes back or fixes are forgotten, marks and calm fixes are dropped. A warning still stands, and its wait for calm runs from the fix that went back, or the first after forgetting.
+
+The demo firmware wakes by the time that a guarded zone's own arrival would come within the notice, but sleeps at least a minute unless it's checking.
+
+It has these limits:
+
+- A warning takes three fixes within the notice, so slow fixes or a start near the boundary can mean none. So can a walk that's too slow to put three marks apart in that time. One that does come gives less than the full notice.
+- A warned animal may turn away.
+- `called_off` doesn't mean that it's far off. It may be resting just short of the boundary. If it rests so close that no fix is clear, the warning stands until it moves.
+- An animal that has made two marks and stopped can be warned of by one wild fix, until the first mark is older than the notice. Two wild fixes within the notice can give a warning about one that stayed put.
+
 ## What's proved
 
 These take as given how deep each fix lies in each zone, how far it is from the last, and which spots are opposite. Working those out is only tested. The rules about several fixes are in proved.stet, for one step or one zone at a time, and the claims on `Watch.observe` say that the watch takes just those steps.
@@ -87,21 +117,27 @@ These take as given how deep each fix lies in each zone, how far it is from the 
 - Three clear fixes in a row that are across and span a minute always make a passage, on the same terms as a crossing.
 - A passage is told only by a clear fix outside the zone, of an animal whose presence was `outside` and still is. No count toward one outlasts a confirmed stay inside.
 - If the bank's three fixes agree on whether a spot is opposite, one wild fix that joins them doesn't change whether it's across.
-- A report says `is_checking` just if its fix is a jump, or any zone is counting clear fixes for a side or a passage that isn't confirmed. One such fix starts the count. No boundary is closer than the one that it calls nearest.
+- Marks, `approaching` and `called_off` follow the rule above, fix by fix. Three closing fixes in a row within the notice always leave a warning standing, if the clock didn't go back among them, and they're apart from each other and from any marks that were held.
+- If no two fixes are farther apart than their margins together, leaving out one wild fix, no warning comes, whatever arrivals they seem to show. That holds from when the guard is set, or any earlier marks have grown too old.
+- `approaching` never comes while the zone's warning stands, and `called_off` comes only while it does. No fix ends a warning without reporting a change.
+- Presences, crossings, passages and forecasts are worked out without regard to the guards, and a warning never takes the place of a crossing or a passage.
+- A guard is refused just if its zone is unknown or its notice is out of range. Setting one changes only that zone's guard, marks and warning, and nothing if it's refused or the same.
+- A report says `is_checking` just if its fix is a jump, or is closing and leaves no warning standing, or any zone is counting clear fixes for a side, a passage or `called_off` that isn't confirmed. One such fix starts the count. No boundary is closer than the one that it calls nearest.
 - If every fix is at least as deep in one zone as in another, the animal is never in the second alone.
 - A refused fix changes nothing, and the same fix can't count twice in a row. A fix whose numbers are in range is refused only if it's stale.
 - The forecast is `too_sparse` just if there aren't three fixes from the last three hours that span a minute, except that a jump is always `erratic`. That counts every fix that was taken since the clock last went back, other than jumps, although the watch keeps only eight.
-- Given the animal's course and how far ahead each boundary lies, an arrival is the soonest one within a day, and `nothing_ahead` means that there is none.
+- Given the animal's course and how far ahead each boundary lies, an arrival is the soonest one within a day, and `nothing_ahead` means that there is none. A zone has an own arrival just if the course meets it within a day, and its seconds are that time.
 - A zone is accepted only after each edge that was drawn has been tried against all the others. Telling whether two edges cross is only tested.
-- No call panics, and taking a fix never allocates. Running out of memory while loading zones aborts the program.
+- No call panics, and neither taking a fix nor setting a guard allocates. Running out of memory while loading zones aborts the program.
 
 ## What's only tested
 
 - The geometry, and so that a zone works the same anywhere. It's compared with a flat map laid on the date line, both poles and elsewhere.
 - Which spots are opposite. That's compared with a flat grid that has holes, seams and corners that touch, laid in the same places.
 - That a whole walk through a corridor is told promptly and once, as a passage or as entered and left, and that dozing at one makes no passage. The walks are drawn at random, with up to one wild fix.
+- That a steady walk from afar is warned of in good time, and that the fixes of an animal that stays put are never too far apart. The walks and the rests are drawn at random.
 - That bad zones are refused, good ones accepted, and seams left out of their boundaries.
 - That a fix is at least as deep in a zone as in one that it surrounds, with zones that share edges and corners. Depths are rounded to the millimeter so that such zones agree. They could still disagree about a fix that's within nanometers of halfway between two millimeters.
 - The forecast's starting point, course, speed and distances, and whether the animal is `resting` or `erratic`.
 - The C interface, the firmware's sleeps, and that it still tells of a crossing when the receiver's clock goes wrong or most of its fixes are vague.
-- The firmware on a simulated herd with one wild fix in fifty. The herd meets corridors of 400 m and 60 m, and its score fails on an untold passage or a false one. In 30,000 simulated days it reported 210,759 crossings and 22,314 passages, and the longest wait was 31 minutes. Eight reports were wrong, so a run that long fails the score. Five were passages after two wild fixes in the bank, and the others came of three or more wild fixes within two minutes. No real receiver's data has been tried, and real errors are less independent than the simulated ones.
+- The firmware on a simulated herd with one wild fix in fifty. The herd meets corridors of 400 m and 60 m, and its score fails on an untold passage or a false one. It also fails on a warning about an animal that didn't move during the notice, on a warning or `called_off` that isn't radioed just once, and on a run with no warnings. In 30,000 simulated days it reported 209,652 crossings, 22,099 passages and 188,241 warnings, and the longest wait was 29 minutes. A warning stood for 89% of the crossings and passages that left a safe side. Five reports were wrong, so a run that long fails the score. Four were passages after two or more wild fixes, and one was a warning after three in a row. No real receiver's data has been tried, and real errors are less independent than the simulated ones.
