@@ -1,7 +1,7 @@
 # Notes
 
 ## Open questions
-- **May a wild fix be the third mark of an animal that has just stopped?** Today it may, by the ticket's rule. An animal that makes two marks and lies down can be warned of by one wild fix, until the first mark is older than the notice. That fix looks just like the animal walking on. So "stays put" in rule 11 is read as staying put for the whole notice. Waiting for a fourth mark would stop it, and would delay every real warning.
+- **May a still count toward a crossing or a passage?** Today it doesn't, although the ticket takes a still as the fix that it repeats. That fix may be wild, and with two stills it would send someone out, against rules 2 and 9. The watch can't tell that from an animal that crossed and lay down. So `is_checking` stays on, and such a crossing is reported only once the collar takes real fixes.
 
 ## Rules that must always hold
 1. Nobody is sent out for an animal that is dozing beside a boundary.
@@ -14,9 +14,11 @@
 8. An animal that goes right through a corridor is reported promptly, and once: as a passage, or as entered and left, never both.
 9. Neither dozing beside or within a corridor, nor one wild fix, makes a passage.
 10. Passages work the same anywhere on the globe.
-11. An animal that stays put gets no warning, even with one wild fix.
+11. An animal that stays put for the whole notice gets no warning, even with one wild fix.
 12. No second warning comes for a zone while its first stands.
 13. A guard never changes which crossings and passages the same fixes give.
+14. A refused still changes nothing.
+15. A collar that never gives a still gets the answers that it would if there were no stills.
 
 ## Other rules
 - A fix dated the same as the last one, or no later than the one before that, is refused as stale.
@@ -33,4 +35,7 @@
 - A forecast trusts a lone fix after a long wait. So a resting animal's wild fix, after a wait that's twice the one before or more, can read as a walk and give an arrival.
 - A zone's own arrival, like its change, is that of the last fix that wasn't refused. It stays until the next one, even if the fixes are forgotten or the guard is changed.
 - A guard that's set on an animal's way counts from the next fix, which may be closing by the track from before.
+- A still is taken as the last fix that wasn't refused, at a new time. But it isn't one of the three clear fixes for a first side, a crossing or a passage, never completes them, and doesn't join the bank.
+- A clear still starts or keeps up the check for a crossing or a passage. Its time counts toward the minute, and a silence is measured from it. An unclear still is like any unclear fix.
+- A still after a jump repeats the jump's position, and isn't a jump itself.
 - The demo firmware wakes for a guarded zone's own arrival on either side of the boundary, and whether or not a warning stands.

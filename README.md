@@ -101,7 +101,7 @@ It has these limits:
 - A warning takes three fixes within the notice, so slow fixes or a start near the boundary can mean none. So can a walk that's too slow to put three marks apart in that time. One that does come gives less than the full notice.
 - A warned animal may turn away.
 - `called_off` doesn't mean that it's far off. It may be resting just short of the boundary. If it rests so close that no fix is clear, the warning stands until it moves.
-- An animal that has made two marks and stopped can be warned of by one wild fix, until the first mark is older than the notice. Two wild fixes within the notice can give a warning about one that stayed put.
+- An animal that has made two marks and stopped can be warned of by one wild fix, until the first mark is older than the notice. A warning doesn't wait for a fourth mark, so only an animal that stays put for the whole notice is safe from that. Two wild fixes within the notice can give a warning about one that stayed put.
 
 ## What's proved
 

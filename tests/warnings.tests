@@ -200,7 +200,7 @@ test "one wild fix makes a dozing animal seem to close in, and gives no warning"
   expect trial.log.is_empty() and trial.checks == [2430, 2460, 2490, 2520, 2550]
 }
 
-// The wild fix looks just like the animal walking on, which is an open question in NOTES.md.
+// The wild fix looks just like the animal walking on, which README.md gives as a limit.
 test "a wild fix can be the third mark of an animal that has stopped, until the others are old" {
   (rest, log) = each((10, "approaching 840"), (30, ""))
   var trial = guarded(each(Place.all))
