@@ -3,6 +3,9 @@
 // A crossing takes three clear fixes beyond the boundary, spread over a minute or more, with no fix
 // back on the old side between them, and no long spell of unclear ones. If the fix that
 // completes them comes after a silence, the crossing waits for one more.
+//
+// A still repeats a fix that may have been wild. So it shows how long the animal has stayed, but
+// isn't one of the three, and can't complete them.
 
 export const fixes_to_confirm = 3
 
@@ -40,26 +43,28 @@ pub table Side.presence(self) -> Presence {
   :outside => :outside
 }
 
-// What one fix says about one zone. It's clear if the boundary is beyond the fix's margin.
-pub data Sighting { side: Side, is_clear: Bool, time: Moment }
+// What one fix or still says about one zone. It's clear if the boundary is beyond the fix's margin.
+pub data Sighting { side: Side, is_clear: Bool, time: Moment, is_still: Bool = false }
 
 // `depth` is the meters from the fix to the boundary, positive inside.
-pub fn Sighting.new(depth: F64, error: F64, time: Moment) -> Sighting {
+pub fn Sighting.new(depth: F64, error: F64, time: Moment, is_still: Bool = false) -> Sighting {
   claim (result.side == :inside) == (depth > 0.0) and result.time == time
   claim result.is_clear == (depth.abs() > 2.0 * error + 15.0)
+  claim result.is_still == is_still
 
   side: Side = if depth > 0.0 { :inside } else { :outside }
-  Sighting { side, is_clear: depth.abs() > margin(error), time }
+  Sighting { side, is_clear: depth.abs() > margin(error), time, is_still }
 }
 
-// The clear fixes that back one side. Counting stops when there are enough.
+// The clear fixes that back one side. Counting stops when there are enough. A run that a still
+// began has none yet.
 pub data Run {
   side: Side,
   fixes: Int,
   since: Moment,
   latest: Moment,
   is_paused: Bool = false,  // An unclear fix has come since the latest clear one.
-} where 1 <= fixes <= fixes_to_confirm
+} where 0 <= fixes <= fixes_to_confirm
 
 fn Run.is_broken_by(self, sighting: Sighting) -> Bool {
   sighting.side != @side or (@is_paused and sighting.time - @latest > longest_pause)
@@ -83,16 +88,18 @@ pub fn Tally.is_in_doubt(self) -> Bool { @run is some(run) and run.side.presence
 // Returns the tally with one more fix taken into account.
 pub fn Tally.after(self, sighting: Sighting) -> Tally {
   claim result.presence == @presence
-    or (sighting.is_clear and result.presence == sighting.side.presence())
+    or (sighting.is_clear and not sighting.is_still and result.presence == sighting.side.presence())
 
-  Sighting { side, is_clear, time } = sighting
+  Sighting { side, is_clear, time, is_still } = sighting
   unbroken = if @run is some(run) and not run.is_broken_by(sighting) { @run } else { none }
   if not is_clear {
     return Tally { presence: @presence, run: unbroken.map(run => Run { ..run, is_paused: true }) }
   }
 
-  fixes = min((unbroken?.fixes else 0) + 1, fixes_to_confirm)
+  fixes = min((unbroken?.fixes else 0) + Int(not is_still), fixes_to_confirm)
   run = Run { side, fixes, since: unbroken?.since else time, latest: time }
+  if is_still { return Tally { presence: @presence, run } }
+
   is_backed =
     unbroken is some(earlier) and (earlier.is_enough() or not earlier.was_silent_until(time))
   Tally { presence: if run.is_enough() and is_backed { side.presence() } else { @presence }, run }

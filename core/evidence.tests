@@ -1,5 +1,6 @@
 // Plays one fix for each letter, and returns a letter for each change. `I` and `O` are clear fixes
-// inside and outside, and `i` and `o` are too close to the boundary to be clear.
+// inside and outside, and `i` and `o` are too close to the boundary to be clear. `S` is a clear
+// still inside.
 fn play(start: Presence, fixes: Str, interval: Duration = 1m) -> Text {
   play_at(start, fixes, List.filled_by(fixes.size, index => interval * index))
 }
@@ -7,9 +8,10 @@ fn play(start: Presence, fixes: Str, interval: Duration = 1m) -> Text {
 fn play_at(start: Presence, fixes: Str, times: [Duration]) -> Text {
   var tally = Tally { presence: start }, changes = ""
   for index, letter in fixes.bytes {
-    side: Side = if letter is 'I' | 'i' { :inside } else { :outside }
+    side: Side = if letter is 'I' | 'i' | 'S' { :inside } else { :outside }
     time = Moment.epoch() + times[index]
-    next = tally.after(Sighting { side, is_clear: letter is 'I' | 'O', time })
+    is_clear = letter is 'I' | 'O' | 'S'
+    next = tally.after(Sighting { side, is_clear, time, is_still: letter == 'S' })
     changes.add(match change(tally.presence, next.presence) {
       :nothing => "."
       :entered => "E"
@@ -65,6 +67,22 @@ test "dozing and wild fixes report nothing" {
 test "a burst of fixes has to last a minute" {
   expect play(:outside, "IIIIIIO", 10s) == "......."
   expect play(:outside, "IIIIIII", 10s) == "......E"
+}
+
+test "a still isn't one of the three fixes, and doesn't start their count over" {
+  expect play(each(:outside, :unknown), "ISSSISSSO") == "........."
+  expect play(:outside, "ISISI") == "....E"
+  expect play(:outside, "iSSIII") == ".....E"
+}
+
+test "a still can't complete a burst of fixes, or be the fourth after a silence" {
+  expect play_at(:outside, "IIISSI", [0s, 1s, 2s, 1m, 2m, 3m]) == ".....E"
+  expect play_at(:outside, "IIISSI", [0s, 30s, 6h, 7h, 8h, 9h]) == ".....E"
+}
+
+test "a silence is measured from the last still" {
+  expect play_at(:outside, "IISI", [0s, 30s, 6h, 6h + 30s]) == "...E"
+  expect play_at(:outside, "IISII", [0s, 30s, 1m, 6h, 7h]) == "....E"
 }
 
 test "a fix is clear beyond twice its error and 15 meters" {

@@ -46,8 +46,11 @@ pub fn Passage.after(self, sighting: Sighting, point: Point, is_across: Bool) ->
   claim result.is_confirmed == (crossing.presence == :inside)
   claim result.run == if result.is_confirmed { none } else { crossing.run }
 
-  // Only a passage, or a clear fix outside the zone that isn't across, changes the bank.
-  claim if result.is_confirmed {
+  // Only a passage, or a clear fix outside the zone that isn't across, changes the bank. A still
+  // never does, or one wild fix could fill it.
+  claim if sighting.is_still {
+    identical(result.bank, @bank) and identical(result.far_bank, @far_bank)
+  } else if result.is_confirmed {
     identical(result.bank, [point, @far_bank[0], @far_bank[1]])
   } else if sighting.is_clear and sighting.side == :outside and not is_across {
     identical(result.bank, [point, @bank[0], @bank[1]])
@@ -57,6 +60,8 @@ pub fn Passage.after(self, sighting: Sighting, point: Point, is_across: Bool) ->
 
   tally = @tally().after(Sighting { ..sighting, side: if is_across { :inside } else { :outside } })
   var next = Passage { bank: @bank, far_bank: @far_bank, run: tally.run }
+  if sighting.is_still { return next }
+
   if sighting.is_clear and is_across {
     next.far_bank = with_newest(@far_bank, point)
   } else if sighting.is_clear and sighting.side == :outside {
