@@ -27,17 +27,18 @@ pub data Fix {
   error: F64,      // The radius in meters that holds the true position about two times in three.
 }
 
-// Why a fix was refused. A refused fix changes nothing.
+// Why a fix or a still was refused. A refused one changes nothing.
 pub type BadFix =
   | bad_position  // The latitude or the longitude is out of range, or isn't a number.
   | bad_error     // The error is negative, is larger than the globe, or isn't a number.
   | bad_time      // The time is more than 18,000 years from its starting point.
   | stale         // The time has been covered already, so the fix would count twice.
+  | no_fix        // The still has no fix to repeat, since there's been none or they were forgotten.
 
 // Why a guard was refused. A refused guard changes nothing.
 pub type BadGuard = unknown_zone | bad_notice
 
-// Where the animal stands with one zone, and what the last fix that wasn't refused changed.
+// Where the animal stands with one zone, and what the last fix or still that was taken changed.
 pub data Status {
   presence: Presence,
   change: Change,
@@ -69,7 +70,7 @@ pub data Report {
   // or a passage.
   is_jump: Bool,
   // The fix is a jump, or there's evidence for a side, a passage, a warning or calling one off
-  // that isn't confirmed. Take another one soon.
+  // that isn't confirmed. Take another fix soon, since a still can't confirm a side or a passage.
   is_checking: Bool,
   // This is none only if there are no zones.
   nearest: Nearest?,
@@ -142,7 +143,15 @@ fn Zone.is_in_doubt(self) -> Bool {
 fn Zone.is_warned(self) -> Bool { @lookout is some(lookout) and lookout.is_warned() }
 
 // Follows one animal.
-pub type Watch { zones: List<Zone>, gate: Gate = Gate(), track: Track = Track() }
+pub type Watch {
+  zones: List<Zone>,
+  gate: Gate = Gate(),
+  track: Track = Track(),
+  last_fix: Fix? = none,  // What a still repeats. It may be a jump, which nothing else keeps.
+}
+  claim (@last_fix is none) == (@gate.latest is none)
+  claim if @last_fix is some(fix) { is_in_range(fix) }
+
   // No run is dated in the future, which would hold up a crossing.
   claim every zone in @zones {
     if zone.tally.run is some(run) { @gate.latest is some(latest) and run.since <= latest }
@@ -230,11 +239,68 @@ export fn Watch.observe(edit self, fix: Fix) -> Report fails BadFix {
   claim if fails { identical(self, old self) }
   claim succeeds == is_acceptable(fix, old @gate)
   claim @zones.size == old @zones.size
+  claim if succeeds { identical(@last_fix, fix) }
+  claim if succeeds {
+    every index, zone in @zones {
+      has_counted(zone, (old @zones)[index], fix, result.is_jump, old @gate, is_still: false)
+    }
+  }
+
+  @consider(fix, is_still: false)
+}
+
+// Takes a *still*, which says that the animal hasn't moved since the last fix that wasn't refused.
+// It's taken as that fix at the new time. But that fix may have been wild, so only real fixes
+// confirm a side or a passage.
+export fn Watch.observe_still(edit self, time_ms: Int) -> Report fails BadFix {
+  claim never allocates
+  claim if fails { identical(self, old self) }
+  claim match Moment.checked_from_ms(time_ms) {
+    none => fails :bad_time
+    some(time) if (old @gate).is_stale(time) => fails :stale
+    else => if old @gate.latest is none { fails :no_fix } else { succeeds }
+  }
+
+  claim @zones.size == old @zones.size
+
+  // The gate and every zone are given the last fix at the new time, and it stays the last fix.
+  claim if succeeds and old @last_fix is some(last) {
+    fix = Fix { ..last, time_ms }
+    identical(@last_fix, fix)
+      and position_of(fix) is some(given)
+      and @gate.has_admitted(given, old @gate)
+      and every index, zone in @zones {
+        has_counted(zone, (old @zones)[index], fix, result.is_jump, old @gate, is_still: true)
+      }
+  }
+
+  // However wild that fix was, repeating it makes no crossing or passage, and turns no bank.
+  claim if succeeds {
+    every index, zone in @zones {
+      zone.change is :nothing | :approaching | :called_off
+        and zone.tally.presence == (old @zones)[index].tally.presence
+        and identical(zone.passage.bank, (old @zones)[index].passage.bank)
+    }
+  }
+
+  // With no fix, there's no date to be stale against.
+  if Moment.checked_from_ms(time_ms) is none { fail :bad_time }
+  last = @last_fix else fail :no_fix
+  @consider(Fix { ..last, time_ms }, is_still: true)
+}
+
+// Takes a fix from the receiver, or the one that a still stands for.
+fn Watch.consider(edit self, fix: Fix, is_still: Bool) -> Report fails BadFix {
+  claim never allocates
+  claim if fails { identical(self, old self) }
+  claim succeeds == is_acceptable(fix, old @gate)
+  claim @zones.size == old @zones.size
+  claim if succeeds { identical(@last_fix, fix) }
 
   // Every zone counts the fix once, and its status tells just what that changed.
   claim if succeeds {
     every index, zone in @zones {
-      has_counted(zone, (old @zones)[index], fix, result.is_jump, old @gate)
+      has_counted(zone, (old @zones)[index], fix, result.is_jump, old @gate, is_still)
     }
   }
 
@@ -310,6 +376,7 @@ export fn Watch.observe(edit self, fix: Fix) -> Report fails BadFix {
   time = Moment.checked_from_ms(fix.time_ms) else fail :bad_time
   if @gate.is_stale(time) { fail :stale }
 
+  @last_fix = fix
   point = sphere.point_at(fix.latitude, fix.longitude)
   position = Position { time, point, margin: evidence.margin(fix.error) }
   verdict = @gate.admit(position)
@@ -332,7 +399,7 @@ export fn Watch.observe(edit self, fix: Fix) -> Report fails BadFix {
 
     depth = zone.boundary.depth(point)
     zone.arrival = own_arrival(index, zone, motion)
-    zone.record(Sighting(depth, error, time), position)
+    zone.record(Sighting(depth, error, time, is_still), position)
     if zone.change != :nothing { changes += 1 }
     if zone.is_in_doubt() { is_checking = true }
     if depth.abs() < (nearest?.meters else F64.infinity()) {
@@ -343,10 +410,14 @@ export fn Watch.observe(edit self, fix: Fix) -> Report fails BadFix {
   Report { changes, is_jump, is_checking, nearest, forecast: predict(@zones, motion) }
 }
 
-spec fn is_acceptable(fix: Fix, before: Gate) -> Bool {
+spec fn is_in_range(fix: Fix) -> Bool {
   -90.0 <= fix.latitude <= 90.0
     and -180.0 <= fix.longitude <= 360.0
     and 0.0 <= fix.error <= 20_016_000.0
+}
+
+spec fn is_acceptable(fix: Fix, before: Gate) -> Bool {
+  is_in_range(fix)
     and Moment.checked_from_ms(fix.time_ms) is some(time)
     and not before.is_stale(time)
 }
@@ -378,11 +449,19 @@ spec fn is_clearly_across(zone: Zone, fix: Fix) -> Bool {
   depth.abs() > 2.0 * fix.error + 15.0 and zone.tally.presence != side
 }
 
-spec fn has_counted(zone: Zone, before: Zone, fix: Fix, is_jump: Bool, old_gate: Gate) -> Bool {
+spec fn has_counted(
+  zone: Zone,
+  before: Zone,
+  fix: Fix,
+  is_jump: Bool,
+  old_gate: Gate,
+  is_still: Bool,
+) -> Bool {
   time = Moment.checked_from_ms(fix.time_ms) else return false
   is_rewound = old_gate.latest is some(latest) and time < latest
   start = if is_rewound { without_runs(before) } else { before }
-  sighting = Sighting(depth_of(before, fix), if is_jump { F64.infinity() } else { fix.error }, time)
+  error = if is_jump { F64.infinity() } else { fix.error }
+  sighting = Sighting(depth_of(before, fix), error, time, is_still)
   position = position_of(fix) else return false
   has_recorded(zone, start, sighting, position.point)
     and has_looked_out(zone, start, sighting, position)
@@ -512,6 +591,7 @@ export fn Watch.forget_fixes(edit self) {
   drop_runs(edit @zones)
   @gate = Gate()
   @track = Track()
+  @last_fix = none
 }
 
 // Runs and marks are timed by their fixes, so they mean nothing once the clock has gone back.

@@ -1,0 +1,164 @@
+// Stills, through the whole watch.
+
+import ../collar { Fix, Outline, Report, Status, Watch }
+import ../core/boundary { Corner }
+import ../core/places { Place }
+import ../core/warning { Guard }
+
+const corridor = [(0.0, -9000.0), (60.0, -9000.0), (60.0, 9000.0), (0.0, 9000.0)]
+const keep_out = Guard { kind: :keep_out, notice_seconds: 1800 }
+
+// A watch over the corridor. `log` has its changes, and `checks` has the seconds of the fixes and
+// stills that were `is_checking`.
+type Trial {
+  place: Place,
+  watch: Watch,
+  report: Report? = none,
+  log: List<Text> = [],
+  checks: List<Int> = [],
+}
+
+fn Trial.new(place: Place) -> Trial {
+  Trial { place, watch: Watch.new([Outline { corners: place.ring(corridor) }]) }
+}
+
+fn Trial.status(self) -> Status { @watch.status(0) else panic("there is one zone") }
+
+fn Trial.note(edit self, report: Report, seconds: Int) {
+  change = @status().change
+  expect report.changes == Int(change != :nothing)
+
+  @report = report
+  if report.is_checking { @checks.push(seconds) }
+  if change != :nothing { @log.push("{change.name} {seconds}") }
+}
+
+// Gives a fix at each of these seconds, all at the same meters east of the place.
+fn Trial.fixes(edit self, east: Int, times: [Int], error: F64 = 10.0) {
+  Corner { latitude, longitude } = @place.corner(F64(east), 0.0)
+  for seconds in times {
+    report = @watch.observe(Fix { time_ms: seconds * 1000, latitude, longitude, error })
+    @note(report, seconds)
+  }
+}
+
+fn Trial.stills(edit self, times: [Int]) {
+  for seconds in times {
+    report = @watch.observe_still(seconds * 1000)
+    @note(report, seconds)
+  }
+}
+
+fn Trial.is_near(self, meters: F64) -> Bool {
+  @report?.nearest is some(nearest) and nearest.meters.is_near(meters, 0.01)
+}
+
+fn Trial.rests_at(self, meters: F64) -> Bool {
+  @report?.forecast is some(:resting) and @is_near(meters)
+}
+
+fn Trial.lie_down(edit self) {
+  @fixes(-400, [0, 600, 1200])
+  expect @log == ["found_outside 1200"]
+  @log.clear()
+  @checks.clear()
+}
+
+fn lying_down(place: Place) -> Trial {
+  var trial = Trial(place)
+  trial.lie_down()
+  trial
+}
+
+test "stills keep a resting animal's track from going sparse" {
+  var trial = lying_down(each(Place.all))
+  for seconds in 3000..=21_000 by 1800 {
+    trial.stills([seconds])
+    expect trial.rests_at(400.0)
+  }
+
+  trial.fixes(-400, [22_800])
+  expect trial.rests_at(400.0) and trial.log.is_empty() and trial.checks.is_empty()
+
+  var silent = lying_down(trial.place)
+  silent.fixes(-400, [22_800])
+  expect silent.report?.forecast is some(:too_sparse) and silent.log.is_empty()
+}
+
+test "stills call a warning off" {
+  var trial = Trial(each(Place.all))
+  trial.watch.set_guard(0, keep_out)
+  for step in 0..6 { trial.fixes(-1750 + 300 * step, [600 * step]) }
+  trial.checks.clear()
+
+  trial.stills([3600])
+  expect trial.status().change == :nothing and trial.status().is_warned
+  for seconds in 4200..=7800 by 600 { trial.stills([seconds]) }
+  expect trial.log == ["found_outside 1200", "approaching 3000", "called_off 6600"]
+  expect trial.checks == [5400, 6000]
+  expect trial.status().arrival is none and not trial.status().is_warned
+}
+
+test "a still needs a good time, and then a fix that hasn't been forgotten" {
+  var trial = Trial(each(Place.all))
+  expect trial.stills([0]) fails :no_fix
+  expect trial.watch.observe_still(Int.max_value()) fails :bad_time
+  trial.lie_down()
+  expect trial.watch.observe_still(Int.min_value()) fails :bad_time
+  trial.watch.forget_fixes()
+  expect trial.stills([2400]) fails :no_fix
+  expect trial.status().presence == :outside
+}
+
+test "a still may be stale, and may make what comes next stale" {
+  var trial = lying_down(each(Place.all))
+  for seconds in [1200, 600] { expect trial.stills([seconds]) fails :stale }
+  expect trial.status().change == :found_outside
+  trial.stills([1800])
+  expect trial.stills([1800]) fails :stale
+  expect trial.fixes(-400, [1800]) fails :stale
+  expect trial.log.is_empty()
+}
+
+test "a still doesn't repeat a refused fix" {
+  var trial = lying_down(each(Place.all))
+  expect trial.fixes(-900, [1800], error: -1.0) fails :bad_error
+  trial.stills([2400])
+  expect trial.rests_at(400.0) and trial.log.is_empty()
+}
+
+test "a jump is judged from the time of the last still" {
+  var trial = lying_down(each(Place.all))
+  has_still = each(true, false)
+  if has_still { trial.stills([3000]) }
+  trial.fixes(-2400, [3030])
+  expect trial.report?.is_jump == has_still and trial.log.is_empty()
+}
+
+test "a passage between two rests is told once" {
+  var trial = lying_down(each(Place.all))
+  trial.stills([2400, 3600])
+  trial.fixes(200, [4200, 4230, 4260])
+  for seconds in [4800, 5400, 6000] {
+    trial.stills([seconds])
+    expect trial.is_near(140.0)
+  }
+
+  expect trial.log == ["passed_through 4260"] and trial.checks == [4200, 4230]
+}
+
+test "a still that's dated back starts the track over, and keeps its fix" {
+  var trial = lying_down(each(Place.all))
+  trial.stills([9_000_000, 1800, 2400])
+  expect trial.report?.forecast is some(:too_sparse)
+  trial.stills([3000])
+  expect trial.rests_at(400.0) and trial.log.is_empty() and trial.checks.is_empty()
+}
+
+test "a still repeats a jump, and isn't one itself" {
+  var trial = lying_down(each(Place.all))
+  trial.fixes(-2400, [1230])
+  expect trial.report?.is_jump == true
+  trial.stills([1231])
+  expect trial.report?.is_jump == false and trial.is_near(2400.0)
+}
