@@ -1,5 +1,6 @@
 // Stills, through the whole watch.
 
+import random
 import ../collar { Fix, Outline, Report, Status, Watch }
 import ../core/boundary { Corner }
 import ../core/places { Place }
@@ -161,4 +162,109 @@ test "a still repeats a jump, and isn't one itself" {
   expect trial.report?.is_jump == true
   trial.stills([1231])
   expect trial.report?.is_jump == false and trial.is_near(2400.0)
+}
+
+// These fixes are clear: one within the corridor, and one beyond it.
+const far_sides = [(30, "entered"), (200, "passed_through")]
+
+test "stills of one wild fix are checked, and send nobody out" {
+  var trial = lying_down(each(Place.all))
+  (east, _) = each(far_sides)
+
+  // After one second, it's a jump.
+  trial.fixes(east, [each(1201, 1800)], error: 1.0)
+  trial.stills([1830, 1860, 1890, 3600, 30_000])
+  trial.fixes(-400, [30_030, 30_060, 30_090])
+  expect trial.log.is_empty() and trial.checks[1..] == [1830, 1860, 1890, 3600, 30_000]
+}
+
+test "stills of a wild first fix find nothing" {
+  var trial = Trial(each(Place.all))
+  trial.fixes(30, [-1800], error: 1.0)
+  trial.stills([-1200, -600])
+  trial.lie_down()
+}
+
+test "stills of one wild fix don't turn the bank" {
+  var trial = lying_down(each(Place.all))
+
+  // This is too far off to be opposite the bank, but would be opposite a spot beside the corridor.
+  trial.fixes(16_800, [2400])
+  trial.stills([3000, 3600])
+  trial.fixes(-50, [4800, 5400, 6000])
+  expect trial.log.is_empty() and trial.checks.is_empty()
+
+  var fooled = lying_down(trial.place)
+  fooled.fixes(16_800, [2400, 3000, 3600])
+  fooled.fixes(-50, [4800, 5400, 6000])
+  expect fooled.log == ["passed_through 6000"]
+}
+
+test "an animal that crosses and lies down is checked until its third real fix tells of it" {
+  var trial = lying_down(each(Place.all))
+  (east, change) = each(far_sides)
+  for seconds in [1800, 3600, 5400] {
+    trial.fixes(east, [seconds], error: 1.0)
+    trial.stills([seconds + 600, seconds + 1200])
+  }
+
+  expect trial.log == ["{change} 5400"]
+  expect trial.checks == [1800, 2400, 3000, 3600, 4200, 4800]
+}
+
+test "stills of a vague fix let a check lapse" {
+  var trial = lying_down(each(Place.all))
+  trial.fixes(200, [1800])
+  trial.fixes(200, [1830], error: 500.0)
+  trial.stills([1920, 1921, 3600])
+  expect trial.log.is_empty() and trial.checks == [1800, 1830, 1920]
+}
+
+fn any_wait(edit rng: random.Rng) -> Int {
+  1 + rng.below(if rng.below(2) == 0 { 60 } else { 1800 })
+}
+
+test "stills and one wild fix report nothing of an animal that stays put" (
+  place: Place,
+  seed: u64,
+) {
+  var rng = random.new(seed), trial = Trial(place), seconds = 1200
+  trial.watch.set_guard(0, Guard { ..keep_out, notice_seconds: 60 + rng.below(7200) })
+  spot = -40 - rng.below(500)
+  trial.fixes(spot, [0, 600, 1200])
+  wild = rng.below(10)
+  for fix in 0..15 {
+    seconds += any_wait(edit rng)
+    if fix == wild {
+      east = if rng.below(3) == 0 { 30 } else { rng.below(2000) - 1000 }
+      trial.fixes(east, [seconds], error: 1.0)
+    } else {
+      trial.fixes(spot + rng.below(69) - 34, [seconds])
+    }
+
+    for _ in 0..rng.below(8) {
+      seconds += any_wait(edit rng)
+      trial.stills([seconds])
+    }
+  }
+
+  expect trial.log == ["found_outside 1200"]
+}
+
+// The twin is the ticket's rule, word for word. Each stay begins with enough real fixes to confirm
+// its side and fill the bank, even if the first is a jump.
+test "once a stay is confirmed, a still answers as its fix would" (place: Place, seed: u64) {
+  var rng = random.new(seed), trial = Trial(place), seconds = 0, east = -2500
+  trial.watch.set_guard(0, keep_out)
+  var twin = copy trial
+  for _ in 0..12 {
+    east += rng.below(700) - 100
+    error = if rng.below(6) == 0 { 500.0 } else { 5.0 }
+    for step in 0..7 + if rng.below(3) == 0 { rng.below(20) } else { 0 } {
+      seconds += if step < 7 { 30 } else { any_wait(edit rng) }
+      if step < 7 { trial.fixes(east, [seconds], error) } else { trial.stills([seconds]) }
+      twin.fixes(east, [seconds], error)
+      expect trial.report == twin.report and trial.status() == twin.status()
+    }
+  }
 }
