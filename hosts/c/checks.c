@@ -32,6 +32,12 @@ static collar_Report observe(collar_Watch *watch, int64_t minute, double lat, do
   return outcome.ok;
 }
 
+static collar_Report observe_still(collar_Watch *watch, int64_t minute) {
+  collar_ReportOrBadFix outcome = collar_Watch_observe_still(watch, minute * 60000);
+  CHECK(outcome.kind == collar_ReportOrBadFix_ok);
+  return outcome.ok;
+}
+
 static const collar_Corner wrangel[] = {{71, 179.9}, {71, -179.9}, {71.1, -179.9}, {71.1, 179.9}};
 
 static void a_walk_over_the_date_line_enters_and_leaves_once(void) {
@@ -62,6 +68,8 @@ static void a_walk_over_the_date_line_enters_and_leaves_once(void) {
 _Static_assert(collar_Change_found_outside == 4 && collar_Change_passed_through == 5, "renumbered");
 _Static_assert(collar_Change_approaching == 6 && collar_Change_called_off == 7, "renumbered");
 
+_Static_assert(collar_BadFix_stale == 3 && collar_BadFix_no_fix == 4, "renumbered");
+
 static void check_refused(collar_ReportOrBadFix outcome, collar_BadFix reason) {
   CHECK(outcome.kind == collar_ReportOrBadFix_failed && outcome.failed == reason);
 }
@@ -83,7 +91,10 @@ static void bad_input_is_refused_and_does_not_abort(void) {
   CHECK(made.failed.zone == 1 && made.failed.flaw == collar_Flaw_off_globe);
 
   collar_Watch watch = watch_over(wrangel, 4);
+  check_refused(collar_Watch_observe_still(&watch, 0), collar_BadFix_no_fix);
+  check_refused(collar_Watch_observe_still(&watch, INT64_MAX), collar_BadFix_bad_time);
   observe(&watch, 0, 71, 23);
+  check_refused(collar_Watch_observe_still(&watch, 0), collar_BadFix_stale);
   check_refused(offer(&watch, 0, 71, 23), collar_BadFix_stale);
   check_refused(offer(&watch, 1, 71, INFINITY), collar_BadFix_bad_position);
   check_refused(collar_Watch_observe(&watch, &(collar_Fix){.error = NAN}), collar_BadFix_bad_error);
@@ -162,6 +173,30 @@ static void a_huge_corridor_works(void) {
   }
 
   printf("%.2f ms a fix that's across\n", 1000 * seconds_since(start) / (3 * passage_count));
+
+  // One more fix is across, and so is each of its stills.
+  enum { still_count = 300, last_minute = 30 * (passage_count + 1) };
+  observe(&watch, last_minute, 89.51, 180);
+  start = clock();
+  for (int step = 1; step <= still_count; step++) {
+    collar_Report report = observe_still(&watch, last_minute + step);
+    CHECK(report.changes == 0 && report.is_checking);
+  }
+
+  printf("%.2f ms a still that's across\n", 1000 * seconds_since(start) / still_count);
+  collar_drop_Watch(&watch);
+}
+
+static void a_year_of_stills_is_all_rest(void) {
+  collar_Watch watch = watch_over(wrangel, 4);
+  for (int minute = -3; minute < 0; minute++) observe(&watch, minute, 71.05, 180);
+  for (int minute = 0; minute < 365 * 24 * 60; minute++) {
+    collar_Report report = observe_still(&watch, minute);
+    CHECK(report.forecast.kind == collar_Forecast_resting);
+    CHECK(report.changes == 0 && !report.is_checking);
+  }
+
+  CHECK(collar_Watch_status(&watch, 0).value.presence == collar_Presence_inside);
   collar_drop_Watch(&watch);
 }
 
@@ -171,5 +206,6 @@ int main(void) {
   a_huge_zone_around_the_pole_works();
   a_slow_walk_is_warned_of_a_day_ahead();
   a_huge_corridor_works();
+  a_year_of_stills_is_all_rest();
   return 0;
 }
