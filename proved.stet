@@ -1,5 +1,5 @@
 // The rules in NOTES.md that span several fixes, proved for one zone's tally, passage and lookout,
-// and for the gate. The claims on `Watch.observe` say that those move in just this way.
+// and for the gate. The claims on `Watch.consider` say that those move in just this way.
 
 import ./core/boundary { Boundary }
 import ./core/evidence { Presence, Side, Sighting, Tally }
@@ -8,14 +8,16 @@ import ./core/passage { Passage, is_opposite }
 import ./core/sphere { Point }
 import ./core/warning { Guard, Lookout, Reading, closes_in, is_apart_from, is_held }
 
-// The tally after all of these fixes, oldest first.
+// The tally after all of these fixes and stills, oldest first.
 spec fn replay(start: Tally, sightings: [Sighting]) -> Tally {
   last = sightings.last() else return start
   replay(start, sightings[..sightings.size - 1]).after(last)
 }
 
+spec fn is_clear_fix(sighting: Sighting) -> Bool { sighting.is_clear and not sighting.is_still }
+
 spec fn clear_fixes(sightings: [Sighting], side: Side) -> Int {
-  sightings.count(sighting => sighting.is_clear and sighting.side == side)
+  sightings.count(sighting => is_clear_fix(sighting) and sighting.side == side)
 }
 
 spec fn counted(tally: Tally, side: Side) -> Int {
@@ -34,6 +36,7 @@ pub proof fn dozing_changes_nothing(start: Tally, sightings: [Sighting]) {
 }
 
 // Rule 2. One wild fix, or even two, can't put the animal on a side, whatever else comes with them.
+// That includes any number of stills.
 pub proof fn wild_fixes_move_nobody(start: Tally, sightings: [Sighting], side: Side) {
   require start.presence != side.presence() and counted(start, side) == 0
   require clear_fixes(sightings, side) <= 2
@@ -51,6 +54,7 @@ pub proof fn one_fix_clears_the_count(start: Tally, sighting: Sighting, side: Si
   require sighting.side != side
 
   claim counted(start.after(sighting), side) == 0
+  claim start.after(sighting).run?.side != side
 }
 
 // Rule 2 again. A wild fix can't finish off evidence that unclear fixes have followed. The fix
@@ -64,8 +68,8 @@ pub proof fn deciding_fix_is_backed(start: Tally, before: Sighting, deciding: Si
     or (start.run is some(run) and run.side == deciding.side and deciding.time - run.latest <= 2m)
 }
 
-// Rule 2 once more. Say that the clear fixes on a side, which came between `from` and `until`, are
-// too few or too brief. Then a wild fix after a silence can't finish them off.
+// Rule 2 once more. Say that the clear fixes on a side, which with their stills came between `from`
+// and `until`, are too few or too brief. Then a wild fix after a silence can't finish them off.
 pub proof fn wild_fix_after_silence_moves_nobody(
   start: Tally,
   sightings: [Sighting],
@@ -74,7 +78,7 @@ pub proof fn wild_fix_after_silence_moves_nobody(
   until: Moment,
   wild: Sighting,
 ) {
-  require start.presence != side.presence() and counted(start, side) == 0
+  require start.presence != side.presence() and start.run?.side != side
   require are_between(sightings, side, from, until)
   require clear_fixes(sightings, side) <= 2 or until - from < 1m
   require wild.time - until > (until - from) + 2m
@@ -99,7 +103,7 @@ pub proof fn brief_burst_moves_nobody(
   from: Moment,
   until: Moment,
 ) {
-  require start.presence != side.presence() and counted(start, side) == 0
+  require start.presence != side.presence() and start.run?.side != side
   require are_between(sightings, side, from, until)
 
   claim if replay(start, sightings).run is some(run) and run.side == side {
@@ -115,7 +119,8 @@ pub proof fn brief_burst_moves_nobody(
 
 // Rule 3. Whatever came before, the animal is on the new side by the third clear fix there, if that
 // is a minute after the first. If a silence came before that fix, it's there by the next clear one.
-// Unclear fixes on that side may come between the three, if all come within two minutes.
+// Unclear fixes on that side may come between the three, if all come within two minutes. Clear
+// stills may come between them for any length of time.
 pub proof fn crossing_is_prompt(
   start: Tally,
   first: Sighting,
@@ -124,7 +129,7 @@ pub proof fn crossing_is_prompt(
   next: Sighting,
 ) {
   require if start.run is some(run) { run.since <= first.time }
-  require first.is_clear and last.is_clear and clear_fixes(between, first.side) >= 1
+  require is_clear_fix(first) and is_clear_fix(last) and clear_fixes(between, first.side) >= 1
   require last.side == first.side
   require between.all(sighting => sighting.is_clear) or last.time - first.time <= 2m
   require every sighting in between {
@@ -139,7 +144,7 @@ pub proof fn crossing_is_prompt(
     tally.presence == first.side.presence()
   }
 
-  claim if next.is_clear and next.side == first.side and next.time >= last.time {
+  claim if is_clear_fix(next) and next.side == first.side and next.time >= last.time {
     tally.after(next).presence == first.side.presence()
   }
 
@@ -156,6 +161,7 @@ proof fn run_goes_on(
   require start.run is some(run)
     and run.side == side
     and run.since <= since <= run.latest
+    and run.fixes >= 1
     and not run.is_paused
   require every sighting in sightings { sighting.side == side and since <= sighting.time <= until }
   require sightings.all(sighting => sighting.is_clear) or until - since <= 2m
@@ -248,13 +254,14 @@ pub proof fn zones_stay_nested(
   inner_depth: F64,
   outer_depth: F64,
   error: F64,
+  is_still: Bool,
   then: Moment,
   now: Moment,
 ) {
   require are_nested(inner, outer, then) and then <= now and inner_depth <= outer_depth
 
-  spec next_inner = inner.after(Sighting(inner_depth, error, now))
-  spec next_outer = outer.after(Sighting(outer_depth, error, now))
+  spec next_inner = inner.after(Sighting(inner_depth, error, now, is_still))
+  spec next_outer = outer.after(Sighting(outer_depth, error, now, is_still))
   claim are_nested(next_inner, next_outer, now)
   claim if next_inner.presence == :inside { next_outer.presence == :inside }
 }
@@ -269,11 +276,11 @@ pub proof fn zones_stay_nested_without_runs(inner: Tally, outer: Tally, then: Mo
 }
 
 // A jump is given an infinite error, so it's never clear.
-pub proof fn jumps_are_never_clear(depth: F64, time: Moment) {
-  claim not Sighting(depth, F64.infinity(), time).is_clear
+pub proof fn jumps_are_never_clear(depth: F64, time: Moment, is_still: Bool) {
+  claim not Sighting(depth, F64.infinity(), time, is_still).is_clear
 }
 
-// One fix, as a zone's passage is given it.
+// One fix or still, as a zone's passage is given it.
 pub data Step { sighting: Sighting, point: Point, is_across: Bool }
 
 spec fn step(start: Passage, next: Step) -> Passage {
@@ -285,7 +292,7 @@ spec fn walk(start: Passage, steps: [Step]) -> Passage {
   step(walk(start, steps[..steps.size - 1]), last)
 }
 
-spec fn is_clearly_across(next: Step) -> Bool { next.is_across and next.sighting.is_clear }
+spec fn is_clearly_across(next: Step) -> Bool { next.is_across and is_clear_fix(next.sighting) }
 
 // Rule 9. However long the animal dozes where no fix is clear, there's no passage, and the bank
 // still says which side it came from.
@@ -298,7 +305,8 @@ pub proof fn dozing_makes_no_passage(start: Passage, steps: [Step]) {
   if steps.size > 0 { dozing_makes_no_passage(start, steps[..steps.size - 1]) }
 }
 
-// Rule 9 again. One wild fix that's across, or even two, can't make a passage.
+// Rule 9 again. One wild fix that's across, or even two, can't make a passage, whatever stills
+// repeat them.
 pub proof fn wild_fixes_make_no_passage(start: Passage, steps: [Step]) {
   require counted(start.tally(), :inside) == 0
   require steps.count(next => is_clearly_across(next)) <= 2
@@ -363,35 +371,41 @@ spec fn look_out(start: Lookout, readings: [Reading], count: Int) -> Lookout {
   look_out(start, readings, count - 1).after(readings[count - 1])
 }
 
-// This isn't apart from any of the fixes, other than the wild one.
-spec fn is_at_the_spot(slot: Position?, readings: [Reading], wild: Int) -> Bool {
-  slot is not none and every index, reading in readings {
-    index == wild or not is_apart_from(slot, reading.position)
+// This isn't apart from any wild reading from `from` on, or if not `is_wild`, from any honest one.
+spec fn is_with_the_rest(
+  slot: Position?,
+  readings: [Reading],
+  wild: [Int],
+  is_wild: Bool,
+  from: Int,
+) -> Bool {
+  every index, reading in readings {
+    if index >= from and wild.has(index) == is_wild { not is_apart_from(slot, reading.position) }
   }
 }
 
 // Rule 11. The honest fixes of an animal that stays put are all within their margins of one spot,
-// so no two are apart. Then no warning comes, wherever one wild fix lands, and whatever arrivals
-// the fixes seem to show.
+// so no two are apart. Nor are one wild fix and its stills, whose indexes are in `wild`. Then no
+// warning comes, wherever that fix lands, and whatever arrivals the fixes seem to show.
 pub proof fn staying_put_gives_no_warning(
   guard: Guard,
   readings: [Reading],
-  wild: Int,
+  wild: [Int],
   count: Int,
 ) {
   require 0 <= count <= readings.size
   require every index, reading in readings {
-    index == wild or is_at_the_spot(reading.position, readings, wild)
+    is_with_the_rest(reading.position, readings, wild, wild.has(index), index + 1)
   }
 
   spec lookout = look_out(Lookout { guard }, readings, count)
   claim not lookout.is_warned()
 
   // There's at most one mark at the spot, and one for the wild fix.
-  claim lookout.stage is :watching([first, second])
-    and Int(first is not none) + Int(second is not none)
-      <= Int(is_at_the_spot(first, readings, wild) or is_at_the_spot(second, readings, wild))
-        + Int(0 <= wild < count)
+  claim lookout.stage is :watching([first, second]) and any is_wild: Bool {
+    is_with_the_rest(first, readings, wild, is_wild, count)
+      and is_with_the_rest(second, readings, wild, not is_wild, count)
+  }
 
   if count > 0 {
     staying_put_gives_no_warning(guard, readings, wild, count - 1)
