@@ -50,6 +50,7 @@ It prints `on the range`, `a boundary in 14 minutes`, `a boundary in 4 minutes` 
 - **The first side** to be confirmed is reported as found, and not as a crossing. Until then the animal's presence is `unknown`.
 - **Passages.** An animal that goes right through a zone, and is never confirmed inside, gets `passed_through`. The next section has the rule and its limits.
 - **Warnings.** A zone with a guard gives `approaching` and `called_off`. The section on warnings has the rule and its limits.
+- **Stills.** A collar that knows the animal hasn't moved can say so, and leave its receiver off. The section on stills has the call and its limits.
 - **Forecasts** take three fixes from the last three hours that span a minute. Otherwise the forecast is `too_sparse`. It may also be `resting`, `erratic` or `nothing_ahead`. The distance to the nearest boundary comes with every report.
 - **Own arrivals.** The forecast names only the first boundary. Each zone's status has the `arrival` that it would have given if that were the only zone, or none.
 - **Holes and poles.** An outline may run in to a hole or a pole and back the same way, as map tools draw them. That seam is no boundary. A hole has to run the other way round from its zone.
@@ -103,12 +104,32 @@ It has these limits:
 - `called_off` doesn't mean that it's far off. It may be resting just short of the boundary. If it rests so close that no fix is clear, the warning stands until it moves.
 - An animal that has made two marks and stopped can be warned of by one wild fix, until the first mark is older than the notice. A warning doesn't wait for a fourth mark, so only an animal that stays put for the whole notice is safe from that. Two wild fixes within the notice can give a warning about one that stayed put.
 
+## Stills
+
+```c
+collar_ReportOrBadFix report = collar_Watch_observe_still(watch, time_ms);
+if (report.kind != collar_ReportOrBadFix_ok) return 1;  // report.failed says why.
+bool needs_receiver = report.ok.is_checking;
+```
+
+A *still* says that the animal hasn't moved since the last fix that wasn't refused. The watch takes it as that fix, with its position and error, at the new time, and brings every zone's status up to date. So the forecast doesn't go `too_sparse` while they come often enough, and a warning can be called off. Any number may come in a row, for any length of time.
+
+Its time is judged as a fix's is, so it may be refused as `bad_time` or `stale`, and whatever comes next is judged against that time. If its time is good, but no fix has been taken since the watch began or its fixes were forgotten, it's refused as `no_fix`. A refused still changes nothing. The demo collar has no motion sensor, and gives none.
+
+**While a report says `is_checking`, take real fixes, even if the animal hasn't moved.** The fix that a still repeats may have been wild. So a still isn't one of the three clear fixes for a first side, a crossing or a passage, never completes them, and doesn't join the bank. A clear still keeps their count going, and its time counts toward the minute and against a silence. Everywhere else, a still counts as a fix.
+
+It has these limits:
+
+- An animal that crosses and lies down before it's confirmed isn't reported while the collar gives only stills. `is_checking` stays on, if the last fix was clear.
+- Stills of a wild fix, even a jump, give its nearest boundary and a forecast from there, until the next real fix. They can also call a warning off.
+- The watch believes the motion sensor. If that misses a walk, the next fix may be a jump.
+
 ## What's proved
 
-These take as given how deep each fix lies in each zone, how far it is from the last, and which spots are opposite. Working those out is only tested. The rules about several fixes are in proved.stet, for one step or one zone at a time, and the claims on `Watch.observe` say that the watch takes just those steps.
+These take as given how deep each fix lies in each zone, how far it is from the last, and which spots are opposite. Working those out is only tested. The rules about several fixes are in proved.stet, for one step or one zone at a time, and the claims on `Watch.consider`, which every fix and still goes through, say that the watch takes just those steps. Stills count as the section above says.
 
 - Fixes that aren't clear never make a report, however many there are.
-- After a fix on one side, one or two clear fixes on the other never put the animal there, and nor do any number that span less than a minute. A fix after a silence can't complete them. The fix that makes a report is the next after a clear one on that side, or is within two minutes of one.
+- After a fix on one side, one or two clear fixes on the other never put the animal there, and nor do any number that, with any clear stills there, span less than a minute. A fix after a silence can't complete them. The fix that makes a report is the next after a clear fix or still on that side, or is within two minutes of one.
 - Three clear fixes in a row that span a minute always put the animal on their side, if the clock didn't go back among them and none is a jump. If a silence came before the third, a fourth does.
 - A fix is a jump just as NOTES.md says, by its own error and the last fix's. Two fixes in a row are never both jumps.
 - After one fix with a wild date, the honest ones are still taken, unless one has that very date.
@@ -118,17 +139,19 @@ These take as given how deep each fix lies in each zone, how far it is from the 
 - A passage is told only by a clear fix outside the zone, of an animal whose presence was `outside` and still is. No count toward one outlasts a confirmed stay inside.
 - If the bank's three fixes agree on whether a spot is opposite, one wild fix that joins them doesn't change whether it's across.
 - Marks, `approaching` and `called_off` follow the rule above, fix by fix. Three closing fixes in a row within the notice always leave a warning standing, if the clock didn't go back among them, and they're apart from each other and from any marks that were held.
-- If no two fixes are farther apart than their margins together, leaving out one wild fix, no warning comes, whatever arrivals they seem to show. That holds from when the guard is set, or any earlier marks have grown too old.
+- If no two fixes are farther apart than their margins together, leaving out one wild fix and its stills, no warning comes, whatever arrivals they seem to show. That holds from when the guard is set, or any earlier marks have grown too old.
 - `approaching` never comes while the zone's warning stands, and `called_off` comes only while it does. No fix ends a warning without reporting a change.
 - Presences, crossings, passages and forecasts are worked out without regard to the guards, and a warning never takes the place of a crossing or a passage.
 - A guard is refused just if its zone is unknown or its notice is out of range. Setting one changes only that zone's guard, marks and warning, and nothing if it's refused or the same.
 - A report says `is_checking` just if its fix is a jump, or is closing and leaves no warning standing, or any zone is counting clear fixes for a side, a passage or `called_off` that isn't confirmed. One such fix starts the count. No boundary is closer than the one that it calls nearest.
 - If every fix is at least as deep in one zone as in another, the animal is never in the second alone.
 - A refused fix changes nothing, and the same fix can't count twice in a row. A fix whose numbers are in range is refused only if it's stale.
+- A still never changes a presence or a bank, or gives any change but `approaching` or `called_off`. However many stills come, one or two clear fixes make no crossing or passage.
+- A still is refused just for the three reasons above, and then changes nothing. Otherwise every zone is given the last fix at the new time.
 - The forecast is `too_sparse` just if there aren't three fixes from the last three hours that span a minute, except that a jump is always `erratic`. That counts every fix that was taken since the clock last went back, other than jumps, although the watch keeps only eight.
 - Given the animal's course and how far ahead each boundary lies, an arrival is the soonest one within a day, and `nothing_ahead` means that there is none. A zone has an own arrival just if the course meets it within a day, and its seconds are that time.
 - A zone is accepted only after each edge that was drawn has been tried against all the others. Telling whether two edges cross is only tested.
-- No call panics, and neither taking a fix nor setting a guard allocates. Running out of memory while loading zones aborts the program.
+- No call panics, and taking a fix or a still, or setting a guard, never allocates. Running out of memory while loading zones aborts the program.
 
 ## What's only tested
 
@@ -136,6 +159,7 @@ These take as given how deep each fix lies in each zone, how far it is from the 
 - Which spots are opposite. That's compared with a flat grid that has holes, seams and corners that touch, laid in the same places.
 - That a whole walk through a corridor is told promptly and once, as a passage or as entered and left, and that dozing at one makes no passage. The walks are drawn at random, with up to one wild fix.
 - That a steady walk from afar is warned of in good time, and that the fixes of an animal that stays put are never too far apart. The walks and the rests are drawn at random.
+- That once a stay is confirmed, a still gets the very answers that its fix would if it were given again. The walks and the rests are drawn at random.
 - That bad zones are refused, good ones accepted, and seams left out of their boundaries.
 - That a fix is at least as deep in a zone as in one that it surrounds, with zones that share edges and corners. Depths are rounded to the millimeter so that such zones agree. They could still disagree about a fix that's within nanometers of halfway between two millimeters.
 - The forecast's starting point, course, speed and distances, and whether the animal is `resting` or `erratic`.
