@@ -126,39 +126,67 @@ It has these limits:
 
 ## What's proved
 
-These take as given how deep each fix lies in each zone, how far it is from the last, and which spots are opposite. Working those out is only tested. The rules about several fixes are in proved.stet, for one step or one zone at a time, and the claims on `Watch.consider`, which every fix and still goes through, say that the watch takes just those steps. Stills count as the section above says.
+The proofs are about what the watch does with what it has measured. The measuring is only tested: how deep a fix lies in a zone, how far apart two fixes are, which spots are opposite, and the animal's course and speed. So it isn't proved that a dozing animal's fixes are unclear, or that an approaching animal's are closing.
 
-- Fixes that aren't clear never make a report, however many there are.
-- After a fix on one side, one or two clear fixes on the other never put the animal there, and nor do any number that, with any clear stills there, span less than a minute. A fix after a silence can't complete them. The fix that makes a report is the next after a clear fix or still on that side, or is within two minutes of one.
-- Three clear fixes in a row that span a minute always put the animal on their side, if the clock didn't go back among them and none is a jump. If a silence came before the third, a fourth does.
-- A fix is a jump just as NOTES.md says, by its own error and the last fix's. Two fixes in a row are never both jumps.
-- After one fix with a wild date, the honest ones are still taken, unless one has that very date.
-- Each change of side is reported by the fix that confirms it, and more fixes on that side report nothing.
-- Fixes that aren't clear never make a passage, or change the bank. After a passage, or any fix that isn't across, one or two clear fixes that are across never make one.
-- Three clear fixes in a row that are across and span a minute always make a passage, on the same terms as a crossing.
-- A passage is told only by a clear fix outside the zone, of an animal whose presence was `outside` and still is. No count toward one outlasts a confirmed stay inside.
-- If the bank's three fixes agree on whether a spot is opposite, one wild fix that joins them doesn't change whether it's across.
-- Marks, `approaching` and `called_off` follow the rule above, fix by fix. Three closing fixes in a row within the notice always leave a warning standing, if the clock didn't go back among them, and they're apart from each other and from any marks that were held.
-- If no two fixes are farther apart than their margins together, leaving out one wild fix and its stills, no warning comes, whatever arrivals they seem to show. That holds from when the guard is set, or any earlier marks have grown too old.
+A jump is never clear. The rules about several fixes assume that the clock doesn't go back among them, and that they aren't forgotten. Those rules are in proved.stet, for one zone at a time. The claims on `Watch.consider` tie them to the whole watch.
+
+**Crossings**
+
+- Fixes that aren't clear never report a change, however many there are.
+- After a fix on one side, one or two clear fixes on the other never make a crossing. Nor do more, if they and any clear stills there span less than a minute.
+- A fix after a silence can't complete such a count. Any other wild fix can, if two clear fixes came before it.
+- The fix that confirms a crossing comes right after a clear fix or still on that side, or within two minutes of one.
+- Three clear fixes in a row on one side, spanning a minute, always put the animal there. If a silence came before the third, a fourth does.
+- Each change of side is reported by the fix that confirms it, and more fixes on that side don't report it again.
+- If every fix is at least as deep in an outer zone as in an inner one, the animal is never in the inner one alone.
+
+**Passages**
+
+- Fixes that aren't clear never make a passage, or change the bank.
+- After a passage, or a fix that isn't across, one or two clear fixes that are across never make one.
+- Three clear fixes in a row that are across, spanning a minute, always make a passage. If a silence came before the third, a fourth does.
+- A passage is told only by a clear fix outside the zone, of an animal whose presence was `outside` and still is.
+- Fixes from before a confirmed stay inside aren't among the three for a later passage. That a whole trip is told just once is only tested.
+- If the bank's three fixes agree about a spot, one wild fix that joins them doesn't change whether that spot is across.
+
+**Warnings**
+
+- Marks, `approaching` and `called_off` follow the rule in the section on warnings, fix by fix.
+- Three closing fixes in a row within the notice always leave a warning standing, if they're apart from each other and from any marks that were held. Two fixes are *apart* if the distance between them is more than their margins together.
+- If no two fixes are apart, leaving out one wild fix and its stills, no warning comes. That holds from when the guard is set, or from when any earlier marks have grown too old.
 - `approaching` never comes while the zone's warning stands, and `called_off` comes only while it does. No fix ends a warning without reporting a change.
-- Presences, crossings, passages and forecasts are worked out without regard to the guards, and a warning never takes the place of a crossing or a passage.
+- A guard never changes the presences, crossings, passages or forecasts that the same fixes give.
 - A guard is refused just if its zone is unknown or its notice is out of range. Setting one changes only that zone's guard, marks and warning, and nothing if it's refused or the same.
-- A report says `is_checking` just if its fix is a jump, or is closing and leaves no warning standing, or any zone is counting clear fixes for a side, a passage or `called_off` that isn't confirmed. One such fix starts the count. No boundary is closer than the one that it calls nearest.
-- If every fix is at least as deep in one zone as in another, the animal is never in the second alone.
-- A refused fix changes nothing, and the same fix can't count twice in a row. A fix whose numbers are in range is refused only if it's stale.
-- A still never changes a presence or a bank, or gives any change but `approaching` or `called_off`. However many stills come, one or two clear fixes make no crossing or passage.
-- A still is refused just for the three reasons above, and then changes nothing. Otherwise every zone is given the last fix at the new time.
-- The forecast is `too_sparse` just if there aren't three fixes from the last three hours that span a minute, except that a jump is always `erratic`. That counts every fix that was taken since the clock last went back, other than jumps, although the watch keeps only eight.
-- Given the animal's course and how far ahead each boundary lies, an arrival is the soonest one within a day, and `nothing_ahead` means that there is none. A zone has an own arrival just if the course meets it within a day, and its seconds are that time.
-- A zone is accepted only after each edge that was drawn has been tried against all the others. Telling whether two edges cross is only tested.
-- No call panics, and taking a fix or a still, or setting a guard, never allocates. Running out of memory while loading zones aborts the program.
+
+**Fixes and stills**
+
+- A fix whose numbers are in range is refused only if it's stale, and the same fix can't count twice in a row.
+- A still is refused just for the three reasons in the section on stills. Otherwise every zone is given the last fix at the new time.
+- A refused fix or still changes nothing.
+- After one fix with a wild date, the honest ones are still taken, unless one has that very date.
+- A fix is a jump just as NOTES.md says. Two fixes in a row are never both jumps.
+- A still never changes a presence or a bank, and is never one of the three fixes for a crossing or a passage. The only changes that it can give are `approaching` and `called_off`.
+
+**Reports**
+
+- A report says `is_checking` in just three cases. Its fix is a jump, or its fix is closing and leaves no warning standing, or a zone has begun to count toward a side, a passage or `called_off`. One clear fix or still begins that count.
+- No boundary is closer than the one that's called nearest.
+- A jump's forecast is `erratic`. Any other is `too_sparse` just if there aren't three fixes from the last three hours that span a minute. Stills count toward those, and jumps don't.
+- Once the animal has a course, the forecast is the soonest arrival within a day, or `nothing_ahead` if there's none. A zone has an own arrival just if that course meets it within a day, and its seconds are that time. Whether the animal has a course, or is `resting` or `erratic`, is only tested.
+
+**Loading and running**
+
+- A zone is accepted only after each of its edges has been tried against all the others. Telling whether two edges cross is only tested.
+- Taking a fix or a still, or setting a guard, never allocates. Running out of memory while loading zones aborts the program.
+- No call panics, if its arguments are as collar.h describes. A guard whose `kind` is neither `keep_out` nor `keep_in` isn't refused, and aborts the program, so check one that comes from outside.
+- It isn't proved that loading zones, or taking a fix or a still, always finishes.
 
 ## What's only tested
 
 - The geometry, and so that a zone works the same anywhere. It's compared with a flat map laid on the date line, both poles and elsewhere.
 - Which spots are opposite. That's compared with a flat grid that has holes, seams and corners that touch, laid in the same places.
 - That a whole walk through a corridor is told promptly and once, as a passage or as entered and left, and that dozing at one makes no passage. The walks are drawn at random, with up to one wild fix.
-- That a steady walk from afar is warned of in good time, and that the fixes of an animal that stays put are never too far apart. The walks and the rests are drawn at random.
+- That a steady walk from afar is warned of in good time, and that the fixes of an animal that stays put are never too far apart. The walks and the rests are drawn at random. The walks are at 0.5 m/s or more, with errors of 10 m. A slower walk, or one with vaguer fixes, may get no warning.
 - That once a stay is confirmed, a still gets the very answers that its fix would if it were given again. The walks and the rests are drawn at random.
 - That bad zones are refused, good ones accepted, and seams left out of their boundaries.
 - That a fix is at least as deep in a zone as in one that it surrounds, with zones that share edges and corners. Depths are rounded to the millimeter so that such zones agree. They could still disagree about a fix that's within nanometers of halfway between two millimeters.
