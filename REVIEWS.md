@@ -34,3 +34,29 @@ Each follows a rule that README.md or NOTES.md gives, and each could hurt a herd
 9. **A guard whose `kind` is neither of the two aborts the firmware,** as a `kind` of 2 did. That's the C caller's duty, but a guard may come by radio, and a bad zone or notice is only refused.
 
 The owner has already settled the wild third mark, so it isn't listed.
+
+## 2027-01-06, a second look, at bb762b0
+The code hasn't changed since the review above, so its bugs and gaps stand. I called the released C library from callers that aren't committed, and looked where that review didn't. These found nothing wrong:
+- 3,000 runs of 300 calls on three nested zones and a corridor, mixing fixes, stills, wild dates, forgetting and both kinds of guard. The animal was never in an inner zone alone, and each zone's status was the same as in a watch of its own.
+- 4,000 noisy walks over winding corridors, 5 to 400 m wide, at 0.2 to 10 m/s, with the demo firmware's sleeps and up to one wild fix. Each was told just once.
+- 60,000 exact walks along or away from a guarded corridor, each with one wild fix. None was warned of.
+- 18,000 seams to a hole, with other corners on the way back, up to 0.4 mm off. At 0.9 mm off, one of 6,000 was refused as `overlaps_itself`, which I don't count.
+- A boundary that touches itself at 5,000 corners, which loads in 8 s.
+- Eight threads with 32 KB stacks, each making 50,000 watches, and as many with bad, empty and no outlines. They agreed, and nothing leaked.
+
+I also tried walks right along a seam's meridian, noisy walks toward and beside a corridor, and the gaps below. Cases use the corridor and the words of the review above. A pair in meters is east and north.
+
+### Bugs
+**1. A walk straight at the spot where a seam meets the boundary can miss that boundary, and get no warning.** It was seen only where the seam's longitude is written two ways, as 180 and -180 or as 0 and 360, and the fixes are exactly on it. So it would be rare in the field, but it's the first walk that a simulated receiver might try.
+- Input: a zone round the pole, as a map tool draws it, in degrees north and east: (80, 0), (80, 90), (80, 180), (80, 270), (80, 360), (90, 360), (90, 0). Guard it `keep_out`, with 1,800 s of notice. Fix i, from 0 to 11, is at 300i s, 79.97 + 0.0025i degrees north and 0 east.
+- Right: an `arrival` in 3,000 s at the third fix, falling to 300 s at the last, and `approaching` at 2,700 s. The animal walks straight into the zone, and SPEC.md and rule 6 in NOTES.md say that such a zone works like any other. Those are the answers with the last two corners left out, or with the fixes at 0.0000001 east, which is 2 mm away.
+- Seen: all ten forecasts are `nothing_ahead`, the last of them 278 m short of the boundary, and no warning comes.
+- On the date line, away from the pole: the zone is (69, 179.9), (69, 180), (69.1, 180), (69.1, -180), (69, -180), (69, -179.9), (69.1, -179.9), (69.1, 179.9), with the same guard. The fixes are at 68.97 + 0.0025i north and 180 east. Four of the ten arrivals are for the zone's far edge, such as 12,604 s at 3,000 s, where 600 s is right. No warning comes. At 179.9999999 east, all is right.
+
+### Gaps for the owner to decide
+Each follows a rule that README.md or NOTES.md gives, and each could send a herder out for nothing, or keep one at home.
+1. **An animal that walks beside the railway, and never toward it, is warned of.** Guard the corridor `keep_out`, with 1,800 s of notice. The animal walks north at 1 m/s, with a fix every 30 s from 0 s. Its fixes repeat -200, -195, -200, -205, so they're well within their error. `approaching` comes at 390 s. With random errors of 10 m and the demo firmware's sleeps, all of 200 two-hour walks at -100 were warned of, and none at -200. With a fix every 30 s, all were even at -400. README.md says only that a warned animal may turn away.
+2. **A receiver that's stuck on one wild position for 90 s makes a crossing, however far off that is.** Some receivers give (0, 0) when they have no lock. In a range 10 km square in Sápmi, the animal lies down. Four fixes at 0 north and 0 east follow, 30 s apart from 1,800 s. The last gives `left`, nearly 8,000 km away. Honest fixes from 1,920 s then give `entered`. It's the rule for a truck: the fix after a jump is never one.
+3. **A narrow inlet turns a walk round a compact zone into a passage.** The zone is (0, 0), (200, 0), (200, -3000), (250, -3000), (250, 0), (5000, 0), (5000, -5000), (0, -5000), in meters. The animal is at (-100, -600) at 0, 600 and 1,200 s. It walks round the corner, and is at (1100, 100) at 3,300, 3,330 and 3,360 s. The last gives `passed_through`, since the way round goes down the inlet and back. Without the inlet, nothing is reported. A zone that leaves out a river or a road has this shape.
+4. **A wild date on every second or third fix hides a crossing for as long as it goes on.** With a zone from 0 to 5,000 m, it lies down, and then gives 500 every five minutes for eight hours. Every third of those is dated three years ahead. No fix is refused, so the firmware has no sign that the clock is wrong, and nothing is reported. With every fourth, `entered` comes at 2,400 s.
+5. **A seam that runs over a real edge is refused as `crosses_itself`,** although NOTES.md calls a seam no boundary. In meters: (0, 0), (0, 1000), (1000, 1000), (1000, 0), (0, 0), (2000, 500), (2000, 1500), (3000, 1500), (3000, 500), (2000, 500). That's two pastures joined at their first corners, which is the simplest way to make one outline of two. README.md doesn't say that a seam has to keep clear of the edges.
