@@ -7,9 +7,10 @@ import ../core/places { Place }
 import ../core/warning { Guard }
 
 const corridor = [(0.0, -9000.0), (60.0, -9000.0), (60.0, 9000.0), (0.0, 9000.0)]
+const wide_zone = [(0.0, -9000.0), (5000.0, -9000.0), (5000.0, 9000.0), (0.0, 9000.0)]
 const keep_out = Guard { kind: :keep_out, notice_seconds: 1800 }
 
-// A watch over the corridor. `log` has its changes, and `checks` has the seconds of the fixes and
+// A watch over one zone. `log` has its changes, and `checks` has the seconds of the fixes and
 // stills that were `is_checking`.
 type Trial {
   place: Place,
@@ -19,8 +20,8 @@ type Trial {
   checks: List<Int> = [],
 }
 
-fn Trial.new(place: Place) -> Trial {
-  Trial { place, watch: Watch.new([Outline { corners: place.ring(corridor) }]) }
+fn Trial.new(place: Place, shape: [(F64, F64); 4] = corridor) -> Trial {
+  Trial { place, watch: Watch.new([Outline { corners: place.ring(shape) }]) }
 }
 
 fn Trial.status(self) -> Status { @watch.status(0) else panic("there is one zone") }
@@ -65,8 +66,8 @@ fn Trial.lie_down(edit self) {
   @checks.clear()
 }
 
-fn lying_down(place: Place) -> Trial {
-  var trial = Trial(place)
+fn lying_down(place: Place, shape: [(F64, F64); 4] = corridor) -> Trial {
+  var trial = Trial(place, shape)
   trial.lie_down()
   trial
 }
@@ -267,4 +268,18 @@ test "once a stay is confirmed, a still answers as its fix would" (place: Place,
       expect trial.report == twin.report and trial.status() == twin.status()
     }
   }
+}
+
+// An animal that's 200 m east of the place is within the one zone, and beyond the other.
+const crossings = [(wide_zone, "entered"), (corridor, "passed_through")]
+
+test "stills of a vague fix near a boundary ask for the fixes that tell of the crossing" {
+  (shape, change) = each(crossings)
+  (east, error) = each((200, 100.0), (-100, 200.0))
+  var trial = lying_down(each(Place.all), shape)
+  trial.fixes(east, [1800], error)
+  trial.stills([2400, 3000])
+  trial.fixes(200, [3030, 3060, 3090])
+  trial.stills([3600])
+  expect trial.checks == [2400, 3000, 3030, 3060] and trial.log == ["{change} 3090"]
 }
