@@ -283,6 +283,11 @@ export fn Watch.observe_still(edit self, time_ms: Int) -> Report fails BadFix {
     }
   }
 
+  // The collar isn't left to sleep on a vague fix that has any boundary within its margin.
+  claim if succeeds and not result.is_checking and old @last_fix is some(last) {
+    every zone in @zones { not could_hide_crossing(zone, last) }
+  }
+
   // With no fix, there's no date to be stale against.
   if Moment.checked_from_ms(time_ms) is none { fail :bad_time }
   last = @last_fix else fail :no_fix
@@ -447,6 +452,10 @@ spec fn is_clearly_across(zone: Zone, fix: Fix) -> Bool {
   depth = depth_of(zone, fix)
   side: Presence = if depth > 0.0 { :inside } else { :outside }
   depth.abs() > 2.0 * fix.error + 15.0 and zone.tally.presence != side
+}
+
+spec fn could_hide_crossing(zone: Zone, fix: Fix) -> Bool {
+  fix.error > 15.0 and depth_of(zone, fix).abs() <= 2.0 * fix.error + 15.0
 }
 
 spec fn has_counted(

@@ -283,3 +283,31 @@ test "stills of a vague fix near a boundary ask for the fixes that tell of the c
   trial.stills([3600])
   expect trial.checks == [2400, 3000, 3030, 3060] and trial.log == ["{change} 3090"]
 }
+
+// Spends some hours at one spot, with a collar that takes a real fix only when it's asked to.
+fn Trial.doze(edit self, east: Int, since: Int) {
+  var seconds = since
+  for _ in 0..20 {
+    is_asked = @report?.is_checking == true
+    seconds += if is_asked { 30 } else { 600 }
+    if is_asked { @fixes(east, [seconds]) } else { @stills([seconds]) }
+  }
+}
+
+test "a collar that does as it's asked tells of a crossing, whatever vague fixes came of it" (
+  place: Place,
+  seed: u64,
+) {
+  var rng = random.new(seed)
+  (shape, change) = crossings[rng.below(2)]
+  var trial = lying_down(place, shape)
+  spot = 100 + rng.below(300)
+  for step in 0..=rng.below(3) {
+    error = 16 + rng.below(300)
+    margin = 2 * error + 15
+    trial.fixes(spot - margin + 1 + rng.below(2 * margin - 1), [1800 + 30 * step], F64(error))
+  }
+
+  trial.doze(spot, since: 1860)
+  expect trial.log.size == 1 and trial.log[0].starts_with(change)
+}
