@@ -1,7 +1,7 @@
 # Notes
 
 ## Open questions
-- **May a still count toward a crossing or a passage?** Today it doesn't, although the ticket takes a still as the fix that it repeats. That fix may be wild, and with two stills it would send someone out, against rules 2 and 9. The watch can't tell that from an animal that crossed and lay down. So `is_checking` stays on, and such a crossing is reported only once the collar takes real fixes.
+None.
 
 ## Rules that must always hold
 1. Nobody is sent out for an animal that is dozing beside a boundary.
@@ -19,6 +19,8 @@
 13. A guard never changes which crossings and passages the same fixes give.
 14. A refused still changes nothing.
 15. A collar that never gives a still gets the answers that it would if there were no stills.
+16. A still never counts toward a crossing or a passage.
+17. A collar that takes a real fix whenever it's asked never sleeps on a vague fix that could hide a crossing.
 
 ## Other rules
 - A fix dated the same as the last one, or no later than the one before that, is refused as stale.

@@ -70,7 +70,8 @@ pub data Report {
   // or a passage.
   is_jump: Bool,
   // The fix is a jump, or there's evidence for a side, a passage, a warning or calling one off
-  // that isn't confirmed. Take another fix soon, since a still can't confirm a side or a passage.
+  // that isn't confirmed. A still also says this if its fix is vague and near a boundary. Take
+  // another fix soon, since a still can't confirm a side or a passage.
   is_checking: Bool,
   // This is none only if there are no zones.
   nearest: Nearest?,
@@ -314,9 +315,10 @@ fn Watch.consider(edit self, fix: Fix, is_still: Bool) -> Report fails BadFix {
   }
 
   // The collar is asked for another fix just if this one is a jump, or any zone holds evidence of a
-  // crossing or a passage, which would lapse while it slept, or its guard asks for one.
+  // crossing or a passage, which would lapse while it slept, or its guard asks for one, or this is
+  // a still whose fix could hide a crossing.
   claim if succeeds {
-    result.is_checking == (result.is_jump or any zone in @zones { has_evidence(zone) })
+    result.is_checking == (result.is_jump or any zone in @zones { wants_fix(zone, fix, is_still) })
   }
 
   // One clear fix is enough to start that.
@@ -400,13 +402,15 @@ fn Watch.consider(edit self, fix: Fix, is_still: Bool) -> Report fails BadFix {
 
   var changes = 0, is_checking = is_jump, nearest: Nearest? = none
   for index, edit zone in @zones {
-    invariant is_checking == (is_jump or any done in 0..index { has_evidence(@zones[done]) })
+    invariant is_checking
+      == (is_jump or any done in 0..index { wants_fix(@zones[done], fix, is_still) })
 
     depth = zone.boundary.depth(point)
     zone.arrival = own_arrival(index, zone, motion)
     zone.record(Sighting(depth, error, time, is_still), position)
     if zone.change != :nothing { changes += 1 }
     if zone.is_in_doubt() { is_checking = true }
+    if is_still and evidence.is_too_vague(depth, fix.error) { is_checking = true }
     if depth.abs() < (nearest?.meters else F64.infinity()) {
       nearest = Nearest { zone: index, meters: depth.abs() }
     }
@@ -435,6 +439,10 @@ spec fn position_of(fix: Fix) -> Position? {
 
 spec fn depth_of(zone: Zone, fix: Fix) -> F64 {
   zone.boundary.depth(sphere.point_at(fix.latitude, fix.longitude))
+}
+
+spec fn wants_fix(zone: Zone, fix: Fix, is_still: Bool) -> Bool {
+  has_evidence(zone) or (is_still and could_hide_crossing(zone, fix))
 }
 
 spec fn has_evidence(zone: Zone) -> Bool {

@@ -213,12 +213,14 @@ test "an animal that crosses and lies down is checked until its third real fix t
   expect trial.checks == [1800, 2400, 3000, 3600, 4200, 4800]
 }
 
-test "stills of a vague fix let a check lapse" {
+test "stills of a vague fix let the count lapse, and go on asking for a fix" {
   var trial = lying_down(each(Place.all))
   trial.fixes(200, [1800])
   trial.fixes(200, [1830], error: 500.0)
   trial.stills([1920, 1921, 3600])
-  expect trial.log.is_empty() and trial.checks == [1800, 1830, 1920]
+  expect trial.log.is_empty() and trial.checks == [1800, 1830, 1920, 1921, 3600]
+  trial.fixes(200, [3630, 3660, 3690])
+  expect trial.log == ["passed_through 3690"]
 }
 
 fn any_wait(edit rng: random.Rng) -> Int {
@@ -254,7 +256,10 @@ test "stills and one wild fix report nothing of an animal that stays put" (
 
 // The twin is the ticket's rule, word for word. Each stay begins with enough real fixes to confirm
 // its side and fill the bank, even if the first is a jump.
-test "once a stay is confirmed, a still answers as its fix would" (place: Place, seed: u64) {
+test "once a stay is confirmed, a still answers as its fix would, but checks a vague one" (
+  place: Place,
+  seed: u64,
+) {
   var rng = random.new(seed), trial = Trial(place), seconds = 0, east = -2500
   trial.watch.set_guard(0, keep_out)
   var twin = copy trial
@@ -265,7 +270,10 @@ test "once a stay is confirmed, a still answers as its fix would" (place: Place,
       seconds += if step < 7 { 30 } else { any_wait(edit rng) }
       if step < 7 { trial.fixes(east, [seconds], error) } else { trial.stills([seconds]) }
       twin.fixes(east, [seconds], error)
-      expect trial.report == twin.report and trial.status() == twin.status()
+      again = twin.report else panic("the twin has had a fix")
+      is_doubted = step >= 7 and error == 500.0 and -1015 <= east <= 60 + 1015
+      expect trial.report == Report { ..again, is_checking: again.is_checking or is_doubted }
+      expect trial.status() == twin.status()
     }
   }
 }
@@ -282,6 +290,29 @@ test "stills of a vague fix near a boundary ask for the fixes that tell of the c
   trial.fixes(200, [3030, 3060, 3090])
   trial.stills([3600])
   expect trial.checks == [2400, 3000, 3030, 3060] and trial.log == ["{change} 3090"]
+}
+
+// Gives a still soon and one much later, and tells whether they asked for a fix.
+fn Trial.do_stills_check(edit self) -> Bool {
+  @checks.clear()
+  @stills([3000, 30_000])
+  expect @log.is_empty() and @checks.size != 1
+  @checks.size == 2
+}
+
+test "a fix beside a boundary is checked only if its error is over 15 m" {
+  (error, is_checked) = each((15.0, false), (16.0, true))
+  var trial = lying_down(each(Place.all), wide_zone)
+  trial.fixes(20, [1800])
+  trial.fixes(20, [2400], error)
+  expect trial.do_stills_check() == is_checked
+}
+
+test "a vague fix is checked only if a boundary is within its margin" {
+  (error, is_checked) = each((100.0, false), (192.499, false), (192.5, true))
+  var trial = lying_down(each(Place.all), wide_zone)
+  trial.fixes(-400, [1800], error)
+  expect trial.do_stills_check() == is_checked
 }
 
 // Spends some hours at one spot, with a collar that takes a real fix only when it's asked to.
