@@ -342,3 +342,26 @@ test "a collar that does as it's asked tells of a crossing, whatever vague fixes
   trial.doze(spot, since: 1860)
   expect trial.log.size == 1 and trial.log[0].starts_with(change)
 }
+
+const short_corridor = [(0.0, -1500.0), (60.0, -1500.0), (60.0, 1500.0), (0.0, 1500.0)]
+
+// The animal has walked up to the short corridor, and got to `spot` at 5,400 s.
+fn walked_up(place: Place, spot: Int, stride: Int) -> Trial {
+  var trial = Trial(place, short_corridor)
+  for step in 0..4 { trial.fixes(spot - stride * (3 - step), [1800 * step]) }
+  expect trial.log == ["found_outside 3600"]
+  Trial { ..trial, log: [], checks: [] }
+}
+
+test "stills after a walk ask for a fix, without which the next passage goes untold" {
+  var trial = walked_up(each(Place.all), spot: -400, stride: 1800)
+  is_heeded = each(true, false)
+  trial.stills([7200])
+  if is_heeded { trial.fixes(-400, [7230]) }
+  night = List.filled_by(15, step => 9000 + 1800 * step)
+  trial.stills(night)
+  expect trial.checks == if is_heeded { [7200] } else { [7200] + night }
+
+  trial.fixes(200, [34_800, 34_830, 34_860])
+  expect trial.log.join(", ") == if is_heeded { "passed_through 34860" } else { "" }
+}
