@@ -365,3 +365,50 @@ test "stills after a walk ask for a fix, without which the next passage goes unt
   trial.fixes(200, [34_800, 34_830, 34_860])
   expect trial.log.join(", ") == if is_heeded { "passed_through 34860" } else { "" }
 }
+
+test "a collar that does as it's asked tells of a passage, whatever walk came before the rest" (
+  place: Place,
+  seed: u64,
+) {
+  var rng = random.new(seed)
+  spot = -40 - rng.below(500)
+  var trial = walked_up(place, spot, stride: rng.below(4000))
+  trial.doze(spot, since: 5400)
+  beyond = 100 + rng.below(300)
+  trial.fixes(beyond, [30_000])
+  trial.doze(beyond, since: 30_000)
+  expect trial.log == ["passed_through 30060"]
+}
+
+// All of this is far from the corridor, so nothing else asks for a fix.
+test "a still asks for a fix unless the last two real ones agree, whatever came between" (
+  place: Place,
+  seed: u64,
+) {
+  var rng = random.new(seed), trial = lying_down(place), seconds = 1200
+  var taken: List<(Int, Int)> = [(-400, 35), (-400, 35)]  // Meters east, and margins.
+  for _ in 0..60 {
+    seconds += 2 + rng.below(30)
+    east = -1000 - 2 * rng.below(100) - if rng.below(5) == 0 { 3000 } else { 0 }
+    error = rng.below(40)
+    match rng.below(10) {
+      0 => {
+        trial.watch.forget_fixes()
+        taken.clear()
+      }
+      1 => expect trial.fixes(east, [seconds], error: -1.0) fails :bad_error
+      2..=5 if not taken.is_empty() => {
+        // After a wild date, the clock goes back.
+        trial.stills([if rng.below(4) == 0 { 9_000_000 - seconds } else { seconds }])
+        do_agree = taken.last_items(2) is [(from, first), (to, second)]
+          and (to - from).abs() <= first + second
+        expect trial.report?.is_checking == not do_agree
+      }
+      else => {
+        // The tenth keeps the map's rounding from deciding a tie.
+        trial.fixes(east, [seconds], F64(error) + 0.1)
+        taken.push((east, 2 * error + 15))
+      }
+    }
+  }
+}
