@@ -1,7 +1,7 @@
 # Notes
 
 ## Open questions
-None.
+- **Should a fix that isn't clear bear out the next?** Today it does, since only distance and margins are compared. But it doesn't join the bank. So if a walk to a short corridor ends with one vague fix and one sharp one, stills ask for nothing more, and the next passage can go untold.
 
 ## Rules that must always hold
 1. Nobody is sent out for an animal that is dozing beside a boundary.
@@ -20,7 +20,7 @@ None.
 14. A refused still changes nothing.
 15. A collar that never gives a still gets the answers that it would if there were no stills.
 16. A still never counts toward a crossing or a passage.
-17. A collar that takes a real fix whenever it's asked never sleeps on a vague fix that could hide a crossing.
+17. A collar that takes a real fix whenever it's asked never sleeps on a vague fix that could hide a crossing, or on one that the fix before doesn't bear out.
 
 ## Other rules
 - A fix dated the same as the last one, or no later than the one before that, is refused as stale.

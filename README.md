@@ -118,15 +118,17 @@ Its time is judged as a fix's is, so it may be refused as `bad_time` or `stale`,
 
 **While a report says `is_checking`, take real fixes, even if the animal hasn't moved.** The fix that a still repeats may have been wild. So a still isn't one of the three clear fixes for a first side, a crossing or a passage, never completes them, and doesn't join the bank. A clear still keeps their count going, and its time counts toward the minute and against a silence. Everywhere else, a still counts as a fix.
 
-A still also says `is_checking` if its fix can't be trusted for a night's sleep:
+A still also says `is_checking` in either of these cases, which change nothing else in its report:
 
 - The fix is *vague*, with an error over 15 m, and is no farther than its margin from some zone's boundary, on either side.
+- The fix isn't *borne out*: the last two real fixes are farther apart than their margins together, or there's been just one since the watch began or its fixes were forgotten. Refused fixes don't count here. Jumps do, and so do fixes from before the clock went back.
 
 It has these limits:
 
 - An animal that crosses and lies down before it's confirmed isn't reported while the collar gives only stills. `is_checking` stays on, if the last fix was clear or vague.
 - A sharp fix close to a boundary is taken as dozing. Its stills ask for nothing, though the animal may be just over.
 - A receiver that's always vague is spared little near a boundary, since every still there asks for a fix.
+- A fix that isn't clear can bear out the next, though it doesn't join the bank. If a walk ends on those two, a passage near a corridor's end may still go untold after the rest.
 - Stills of a wild fix, even a jump, give its nearest boundary and a forecast from there, until the next real fix. They can also call a warning off.
 - The watch believes the motion sensor. If that misses a walk, the next fix may be a jump.
 
@@ -176,7 +178,7 @@ A jump is never clear. The rules about several fixes assume that the clock doesn
 **Reports**
 
 - A fix's report says `is_checking` in just three cases. The fix is a jump, or it's closing and leaves no warning standing, or a zone has begun to count toward a side, a passage or `called_off`. One clear fix or still begins that count.
-- A still's report says it in those cases, and otherwise just if its fix is vague and has a boundary within its margin.
+- A still's report says it in those cases, and otherwise just if its fix is vague and has a boundary within its margin, or isn't borne out by the real fix before it.
 - No boundary is closer than the one that's called nearest.
 - A jump's forecast is `erratic`. Any other is `too_sparse` just if there aren't three fixes from the last three hours that span a minute. Stills count toward those, and jumps don't.
 - Once the animal has a course, the forecast is the soonest arrival within a day, or `nothing_ahead` if there's none. A zone has an own arrival just if that course meets it within a day, and its seconds are that time. Whether the animal has a course, or is `resting` or `erratic`, is only tested.
@@ -195,7 +197,7 @@ A jump is never clear. The rules about several fixes assume that the clock doesn
 - That a whole walk through a corridor is told promptly and once, as a passage or as entered and left, and that dozing at one makes no passage. The walks are drawn at random, with up to one wild fix.
 - That a steady walk from afar is warned of in good time, and that the fixes of an animal that stays put are never too far apart. The walks and the rests are drawn at random. The walks are at 0.5 m/s or more, with errors of 10 m. A slower walk, or one with vaguer fixes, may get no warning.
 - That once a stay is confirmed, a still gets the very answers that its fix would if it were given again, but for checking a vague fix. The walks and the rests are drawn at random.
-- That a collar which takes a real fix only when it's asked tells of a crossing that came with vague fixes. Those are drawn at random.
+- That a collar which takes a real fix only when it's asked tells of a crossing that came with vague fixes, and of a passage after a walk and a rest with sharp ones. Those are drawn at random.
 - That bad zones are refused, good ones accepted, and seams left out of their boundaries.
 - That a fix is at least as deep in a zone as in one that it surrounds, with zones that share edges and corners. Depths are rounded to the millimeter so that such zones agree. They could still disagree about a fix that's within nanometers of halfway between two millimeters.
 - The forecast's starting point, course, speed and distances, and whether the animal is `resting` or `erratic`.

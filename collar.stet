@@ -70,8 +70,9 @@ pub data Report {
   // or a passage.
   is_jump: Bool,
   // The fix is a jump, or there's evidence for a side, a passage, a warning or calling one off
-  // that isn't confirmed. A still also says this if its fix is vague and near a boundary. Take
-  // another fix soon, since a still can't confirm a side or a passage.
+  // that isn't confirmed. A still also says this if its fix is vague and near a boundary, or isn't
+  // borne out by the fix before. Take another fix soon, since a still can't confirm a side or a
+  // passage.
   is_checking: Bool,
   // This is none only if there are no zones.
   nearest: Nearest?,
@@ -148,7 +149,8 @@ pub type Watch {
   zones: List<Zone>,
   gate: Gate = Gate(),
   track: Track = Track(),
-  last_fix: Fix? = none,  // What a still repeats. It may be a jump, which nothing else keeps.
+  last_fix: Fix? = none,    // What a still repeats. It may be a jump, which the track lacks.
+  fix_before: Fix? = none,  // The real fix that came before that one.
 }
   claim (@last_fix is none) == (@gate.latest is none)
   claim if @last_fix is some(fix) { is_in_range(fix) }
@@ -240,7 +242,10 @@ export fn Watch.observe(edit self, fix: Fix) -> Report fails BadFix {
   claim if fails { identical(self, old self) }
   claim succeeds == is_acceptable(fix, old @gate)
   claim @zones.size == old @zones.size
-  claim if succeeds { identical(@last_fix, fix) }
+  claim if succeeds {
+    identical(@last_fix, fix) and identical(@fix_before, old @last_fix)
+  }
+
   claim if succeeds {
     every index, zone in @zones {
       has_counted(zone, (old @zones)[index], fix, result.is_jump, old @gate, is_still: false)
@@ -289,6 +294,13 @@ export fn Watch.observe_still(edit self, time_ms: Int) -> Report fails BadFix {
     every zone in @zones { not could_hide_crossing(zone, last) }
   }
 
+  // Nor on one that the real fix before it doesn't bear out. A still bears nothing out.
+  claim if succeeds and not result.is_checking and old @last_fix is some(last) {
+    is_borne_out(last, old @fix_before)
+  }
+
+  claim identical(@fix_before, old @fix_before)
+
   // With no fix, there's no date to be stale against.
   if Moment.checked_from_ms(time_ms) is none { fail :bad_time }
   last = @last_fix else fail :no_fix
@@ -302,6 +314,9 @@ fn Watch.consider(edit self, fix: Fix, is_still: Bool) -> Report fails BadFix {
   claim succeeds == is_acceptable(fix, old @gate)
   claim @zones.size == old @zones.size
   claim if succeeds { identical(@last_fix, fix) }
+  claim if succeeds {
+    identical(@fix_before, if is_still { old @fix_before } else { old @last_fix })
+  }
 
   // Every zone counts the fix once, and its status tells just what that changed.
   claim if succeeds {
@@ -316,9 +331,12 @@ fn Watch.consider(edit self, fix: Fix, is_still: Bool) -> Report fails BadFix {
 
   // The collar is asked for another fix just if this one is a jump, or any zone holds evidence of a
   // crossing or a passage, which would lapse while it slept, or its guard asks for one, or this is
-  // a still whose fix could hide a crossing.
+  // a still whose fix could hide a crossing or isn't borne out.
   claim if succeeds {
-    result.is_checking == (result.is_jump or any zone in @zones { wants_fix(zone, fix, is_still) })
+    result.is_checking
+      == (result.is_jump
+        or (is_still and not is_borne_out(fix, @fix_before))
+        or any zone in @zones { wants_fix(zone, fix, is_still) })
   }
 
   // One clear fix is enough to start that.
@@ -383,6 +401,7 @@ fn Watch.consider(edit self, fix: Fix, is_still: Bool) -> Report fails BadFix {
   time = Moment.checked_from_ms(fix.time_ms) else fail :bad_time
   if @gate.is_stale(time) { fail :stale }
 
+  if not is_still { @fix_before = @last_fix }
   @last_fix = fix
   point = sphere.point_at(fix.latitude, fix.longitude)
   position = Position { time, point, margin: evidence.margin(fix.error) }
@@ -400,10 +419,11 @@ fn Watch.consider(edit self, fix: Fix, is_still: Bool) -> Report fails BadFix {
   // ones.
   error = if is_jump { F64.infinity() } else { fix.error }
 
-  var changes = 0, is_checking = is_jump, nearest: Nearest? = none
+  is_doubted = is_jump or (is_still and not is_borne_out(fix, @fix_before))
+  var changes = 0, is_checking = is_doubted, nearest: Nearest? = none
   for index, edit zone in @zones {
     invariant is_checking
-      == (is_jump or any done in 0..index { wants_fix(@zones[done], fix, is_still) })
+      == (is_doubted or any done in 0..index { wants_fix(@zones[done], fix, is_still) })
 
     depth = zone.boundary.depth(point)
     zone.arrival = own_arrival(index, zone, motion)
@@ -417,6 +437,21 @@ fn Watch.consider(edit self, fix: Fix, is_still: Bool) -> Report fails BadFix {
   }
 
   Report { changes, is_jump, is_checking, nearest, forecast: predict(@zones, motion) }
+}
+
+// A fix with none near it may be wild. Or it may end a walk, and leave the banks far behind.
+fn is_borne_out(fix: Fix, before: Fix?) -> Bool {
+  claim result
+    == (before is some(other)
+      and meters_between(other, fix) <= (2.0 * other.error + 15.0) + (2.0 * fix.error + 15.0))
+
+  earlier = before else return false
+  meters_between(earlier, fix) <= evidence.margin(earlier.error) + evidence.margin(fix.error)
+}
+
+fn meters_between(from: Fix, to: Fix) -> F64 {
+  start = sphere.point_at(from.latitude, from.longitude)
+  sphere.distance(start, sphere.point_at(to.latitude, to.longitude))
 }
 
 spec fn is_in_range(fix: Fix) -> Bool {

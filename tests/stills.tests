@@ -97,7 +97,7 @@ test "stills call a warning off" {
   expect trial.status().change == :nothing and trial.status().is_warned
   for seconds in 4200..=7800 by 600 { trial.stills([seconds]) }
   expect trial.log == ["found_outside 1200", "approaching 3000", "called_off 6600"]
-  expect trial.checks == [5400, 6000]
+  expect trial.checks == [3600, 4200, 4800, 5400, 6000, 6600, 7200, 7800]
   expect trial.status().arrival is none and not trial.status().is_warned
 }
 
@@ -193,7 +193,7 @@ test "stills of one wild fix don't turn the bank" {
   trial.fixes(16_800, [2400])
   trial.stills([3000, 3600])
   trial.fixes(-50, [4800, 5400, 6000])
-  expect trial.log.is_empty() and trial.checks.is_empty()
+  expect trial.log.is_empty() and trial.checks == [3000, 3600]
 
   var fooled = lying_down(trial.place)
   fooled.fixes(16_800, [2400, 3000, 3600])
@@ -343,6 +343,20 @@ test "a collar that does as it's asked tells of a crossing, whatever vague fixes
   expect trial.log.size == 1 and trial.log[0].starts_with(change)
 }
 
+test "a fix is checked only if it's beyond both margins from the one before" {
+  (east, is_checked) = each((-331, false), (-329, true))
+  var trial = lying_down(each(Place.all), wide_zone)
+  trial.fixes(east, [1800])
+  expect trial.checks.is_empty() and trial.do_stills_check() == is_checked
+}
+
+test "the first fix after forgetting is checked" {
+  var trial = lying_down(each(Place.all), wide_zone)
+  trial.watch.forget_fixes()
+  trial.fixes(-400, [1800])
+  expect trial.checks.is_empty() and trial.do_stills_check()
+}
+
 const short_corridor = [(0.0, -1500.0), (60.0, -1500.0), (60.0, 1500.0), (0.0, 1500.0)]
 
 // The animal has walked up to the short corridor, and got to `spot` at 5,400 s.
@@ -364,6 +378,15 @@ test "stills after a walk ask for a fix, without which the next passage goes unt
 
   trial.fixes(200, [34_800, 34_830, 34_860])
   expect trial.log.join(", ") == if is_heeded { "passed_through 34860" } else { "" }
+}
+
+// The vague fix doesn't join the bank, which README.md gives as a limit.
+test "a vague fix can bear out a sharp one, and the next passage then goes untold" {
+  var trial = walked_up(each(Place.all), spot: -2200, stride: 1800)
+  trial.fixes(-400, [7200], error: 200.0)
+  trial.doze(-400, since: 7200)
+  trial.fixes(200, [34_800, 34_830, 34_860])
+  expect trial.checks == [7800] and trial.log.is_empty()
 }
 
 test "a collar that does as it's asked tells of a passage, whatever walk came before the rest" (
