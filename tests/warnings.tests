@@ -490,3 +490,33 @@ test "a steady walk from afar is warned of once, while at least half the notice 
     seconds_left -= interval
   }
 }
+
+fn Trial.is_resting(self) -> Bool { @report?.forecast is some(:resting) }
+
+test "frequent fixes don't hide a slow walk, which gets its arrival and its warning" {
+  (speed, error) = each((0.3, 25.0), (0.15, 10.0), (0.5, 50.0), (1.0, 100.0))
+  interval = each(30, 10, 1)
+  var trial = guarded(each(Place.kautokeino, :wrangel, :north_pole)), seconds = 0
+  while seconds <= 7170 {
+    trial.give(speed * F64(seconds - 7200), 0.0, interval, error)
+    if seconds >= 960 {
+      expect trial.report?.forecast is some(:arrival(first))
+        and first.seconds.is_near(F64(7200 - seconds), 1.0)
+    }
+
+    if seconds >= 6420 { expect trial.log.size == 1 and trial.status().is_warned }
+    seconds += interval
+  }
+}
+
+test "an animal that halts comes to read as resting" {
+  (speed, error, rests_from, log) =
+    each((0.3, 25.0, 5400, ""), (1.0, 10.0, 3900, "approaching 3090, called_off 5520"))
+  var trial = guarded(each(Place.all))
+  for seconds in 0..=14_400 by 30 {
+    trial.give(-1080.0 - speed * F64(max(3600 - seconds, 0)), 0.0, 30, error)
+    if seconds >= rests_from { expect trial.is_resting() }
+  }
+
+  expect trial.log.join(", ") == log
+}
