@@ -1,3 +1,4 @@
+import random
 import ./places { Place }
 
 // Makes a track from seconds, meters east and meters north. Each fix has a margin of 35 meters.
@@ -168,5 +169,105 @@ test "a track is too sparse just if all of its fixes would be, without thinning"
       recent = times.filter(time => now - time <= 3 * 3600)
       expect (track.motion() is :too_sparse) == (recent.size < 3 or now - recent[0] < 60)
     }
+  }
+}
+
+// An animal on a line that runs east, and a collar whose pace keeps changing. A fix is off by up
+// to `scatter` meters.
+type Outing {
+  place: Place,
+  rng: random.Rng,
+  margin: F64,
+  scatter: F64,
+  track: Track = Track(),
+  seconds: Int = 0,
+  wait: Int = 30,
+  east: F64 = 0.0,
+}
+
+fn Outing.new(place: Place, seed: u64, is_noisy: Bool) -> Outing {
+  var rng = random.new(seed)
+  error = 100.0 * rng.float()
+  Outing { place, rng, margin: 2.0 * error + 15.0, scatter: if is_noisy { error } else { 0.0 } }
+}
+
+// Walks on for one wait, and takes a fix, which is wild by `stray` meters.
+fn Outing.step(edit self, speed: F64, longest_wait: Int, stray: F64 = 0.0) {
+  if @rng.below(10) == 0 {
+    @wait = 1 + @rng.below(if @rng.below(3) == 0 { longest_wait } else { 40 })
+  }
+
+  @seconds += @wait
+  @east += speed * F64(@wait)
+  (off, angle) = (stray + @scatter * @rng.float().sqrt(), 7.0 * @rng.float())
+  point = @place.point(@east + off * angle.cos(), off * angle.sin())
+  @track.add(Position { time: Moment.from_seconds(@seconds), point, margin: @margin })
+}
+
+test "a walk of four margins in half an hour shows, at any pace of fixes and after any other" (
+  place: Place,
+  seed: u64,
+) {
+  var outing = Outing(place, seed, is_noisy: false)
+  duration = 200 + outing.rng.below(1601)
+  speed = 4.0 * outing.margin / F64(duration)
+  earlier_speed = -speed * F64(outing.rng.below(3))
+  for _ in 0..outing.rng.below(100) { outing.step(earlier_speed, duration / 4) }
+
+  outing.step(speed, duration / 4)
+  start = outing.seconds
+  while outing.seconds < start + 3 * duration {
+    outing.step(speed, duration / 4)
+    if outing.seconds >= start + duration {
+      expect outing.track.motion() is :moving(course)
+        and course.velocity.length().is_near(speed, 0.001 * speed)
+    }
+  }
+}
+
+test "neither scattered fixes nor a wild one make such a walk read as resting" (
+  place: Place,
+  seed: u64,
+) {
+  var outing = Outing(place, seed, is_noisy: true)
+  duration = 200 + outing.rng.below(1601)
+  speed = 4.0 * outing.margin / F64(duration)
+  outing.step(speed, 60)
+  (start, wild) = (outing.seconds, outing.rng.below(150))
+  for fix in 0..200 {
+    outing.step(speed, 60, stray: if fix == wild { 3000.0 * outing.rng.float() } else { 0.0 })
+    if outing.seconds >= start + duration { expect outing.track.motion() is not :resting }
+  }
+}
+
+// Returns the motion of a track that has been given only the last eight of this one's fixes.
+fn Track.motion_of_last_eight(self) -> Motion { Track { ..self, size: min(@size, 8) }.motion() }
+
+test "a halt outweighs the walk before it, by the time that would have covered four margins" (
+  place: Place,
+  seed: u64,
+  is_noisy: Bool,
+) {
+  var outing = Outing(place, seed, is_noisy)
+  duration = 60 + outing.rng.below(1741)
+  while outing.seconds < 1800 { outing.step(4.0 * outing.margin / F64(duration), 60) }
+
+  halt = outing.seconds
+  while outing.seconds < halt + 2400 {
+    outing.step(0.0, 60)
+    if outing.seconds >= halt + duration {
+      expect outing.track.motion() == outing.track.motion_of_last_eight()
+    }
+  }
+}
+
+test "fixes that are five minutes or more apart are judged by the last eight alone" (seed: u64) {
+  var rng = random.new(seed), fixes = List<(Int, F64, F64)>(), seconds = 0, east = 0.0
+  stride = 40.0 * rng.float()
+  for _ in 0..40 {
+    seconds += 300 + rng.below(2) * rng.below(2) * rng.below(100)
+    east += stride
+    fixes.push((seconds, east, if rng.below(6) == 0 { 300.0 } else { 0.0 }))
+    expect tracked(:wrangel, fixes).motion() == tracked(:wrangel, fixes.last_items(8)).motion()
   }
 }
