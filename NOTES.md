@@ -21,6 +21,7 @@
 15. A collar that never gives a still gets the answers that it would if there were no stills.
 16. A still never counts toward a crossing or a passage.
 17. A collar that takes a real fix whenever it's asked never sleeps on a vague fix that could hide a crossing, or on one that the fix before doesn't bear out.
+18. Frequent fixes don't hide a steady walk.
 
 ## Other rules
 - A fix dated the same as the last one, or no later than the one before that, is refused as stale.
@@ -34,6 +35,8 @@
 - A line between two spots meets the boundary wherever it comes within a millimeter of it. One that only touches corners or follows edges doesn't run through the zone. Lengths are compared to the millimeter, so a way round of just twice the line plus 1 km isn't longer.
 - A zone of less than a square meter is refused as having no inside.
 - A forecast runs from the latest fix along a great circle, to the boundary itself. The crossing is confirmed later than that. If that fix is vaguer than those before it, it's first moved toward their line, by up to the difference in their margins.
+- A slow walk is measured from the sharpest of the last eight fixes back to an older one, by the mean of their margins. Four in five of the fixes since have to be within their margins of a steady walk between the two. It's over once the fixes have kept to one spot for as long as it would take to cover two margins.
+- Stills count as fixes toward a slow walk. So only a collar whose fixes and stills are all five minutes or more apart is sure to be judged by its last eight alone.
 - A forecast trusts a lone fix after a long wait. So a resting animal's wild fix, after a wait that's twice the one before or more, can read as a walk and give an arrival.
 - A zone's own arrival, like its change, is that of the last fix that wasn't refused. It stays until the next one, even if the fixes are forgotten or the guard is changed.
 - A guard that's set on an animal's way counts from the next fix, which may be closing by the track from before.

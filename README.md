@@ -52,6 +52,7 @@ It prints `on the range`, `a boundary in 14 minutes`, `a boundary in 4 minutes` 
 - **Warnings.** A zone with a guard gives `approaching` and `called_off`. The section on warnings has the rule and its limits.
 - **Stills.** A collar that knows the animal hasn't moved can say so, and leave its receiver off. The section on stills has the call and its limits.
 - **Forecasts** take three fixes from the last three hours that span a minute. Otherwise the forecast is `too_sparse`. It may also be `resting`, `erratic` or `nothing_ahead`. The distance to the nearest boundary comes with every report.
+- **Slow walks.** A straight, steady walk that has covered four margins within the last half hour isn't `resting`, however often its fixes come. A margin is twice the error plus 15 m, so that's 140 m with errors of 10 m. A slower walk may read as `resting` and get no warning, and with a fix every 30 s, one of under three margins does. A wild fix's own forecast may be `resting` too. After a slow walk, a halt can take up to half an hour to read as `resting`.
 - **Own arrivals.** The forecast names only the first boundary. Each zone's status has the `arrival` that it would have given if that were the only zone, or none.
 - **Holes and poles.** An outline may run in to a hole or a pole and back the same way, as map tools draw them. That seam is no boundary. A hole has to run the other way round from its zone.
 - **Edges are great circles,** so a long one bows toward the pole, by about 300 m over two degrees of longitude in Sápmi. Add corners to follow a parallel. Where an inner zone shares a stretch of the outer one's edge, give both the same corners along it, or the inner one may stick out.
@@ -99,7 +100,7 @@ The demo firmware wakes by the time that a guarded zone's own arrival would come
 
 It has these limits:
 
-- A warning takes three fixes within the notice, so slow fixes or a start near the boundary can mean none. So can a walk that's too slow to put three marks apart in that time. One that does come gives less than the full notice.
+- A warning takes three fixes within the notice, so slow fixes or a start near the boundary can mean none. So can a walk that's too slow to put three clear marks apart in that time, which takes over five margins. One that does come gives less than the full notice.
 - A warned animal may turn away.
 - `called_off` doesn't mean that it's far off. It may be resting just short of the boundary. If it rests so close that no fix is clear, the warning stands until it moves.
 - An animal that has made two marks and stopped can be warned of by one wild fix, until the first mark is older than the notice. A warning doesn't wait for a fourth mark, so only an animal that stays put for the whole notice is safe from that. Two wild fixes within the notice can give a warning about one that stayed put.
@@ -196,6 +197,7 @@ A jump is never clear. The rules about several fixes assume that the clock doesn
 - Which spots are opposite. That's compared with a flat grid that has holes, seams and corners that touch, laid in the same places.
 - That a whole walk through a corridor is told promptly and once, as a passage or as entered and left, and that dozing at one makes no passage. The walks are drawn at random, with up to one wild fix.
 - That a steady walk from afar is warned of in good time, and that the fixes of an animal that stays put are never too far apart. The walks and the rests are drawn at random. The walks are at 0.5 m/s or more, with errors of 10 m. A slower walk, or one with vaguer fixes, may get no warning.
+- That a slow walk shows at any pace of fixes, and that a halt after it does too. Those are drawn at random, with errors of up to 100 m. Their warnings are tried on four speeds, with a fix every 1, 10 and 30 s.
 - That once a stay is confirmed, a still gets the very answers that its fix would if it were given again, but for checking a vague fix. The walks and the rests are drawn at random.
 - That a collar which takes a real fix only when it's asked tells of a crossing that came with vague fixes, and of a passage after a walk and a rest with sharp ones. Those are drawn at random.
 - That bad zones are refused, good ones accepted, and seams left out of their boundaries.

@@ -1,10 +1,16 @@
-// Keeps the last few fixes, and works out from them how the animal is moving.
+// Keeps the latest fixes, and works out from them how the animal is moving.
 
 import vectors { Vec3 }
 import ./gate { Position }
 import ./sphere { Point, earth_radius }
 
-const capacity = 8
+// The motion is judged by this many *recent* fixes. If they show none, it may be that they came too
+// fast for a slow walk to show, so one is looked for over a longer time.
+const recent = 8
+const slow_walk_span = 30m
+
+// That's enough fixes to reach back over that time, even at the closest spacing.
+const capacity = 64
 
 // Fixes are thinned to this spacing, so that a burst of them can't push out all the older ones.
 const spacing = 30s
@@ -15,6 +21,10 @@ const shortest_span = 1m
 
 // No reindeer walks a straight line. A fix may be off the line by this share of the way walked.
 const meander = 0.2
+
+// A slow walk has to cover this many margins. With fewer, an animal that got up and lay down a
+// little way off would keep within its margins of a steady line.
+const slow_walk_margins = 3.0
 
 // Where the animal was at the newest fix, and its velocity in meters a second, level with the
 // ground there.
@@ -40,11 +50,11 @@ pub type Track {
 
   claim every time in @given { stands_in_for(@slots, @size, time) }
 
-// The fix at this time was kept, or else the ones that were kept will always do as well.
+// The fix at this time is a recent one, or else the recent ones will always do as well.
 spec fn stands_in_for(slots: [Position; capacity], size: Int, time: Moment) -> Bool {
-  is_kept = any index in 0..min(size, capacity) { slots[index].time == time }
-  is_pushed_out = size == capacity and time < slots[capacity - 1].time
-  is_thinned_out = any index in 2..min(size, capacity) {
+  is_kept = any index in 0..min(size, recent) { slots[index].time == time }
+  is_pushed_out = size >= recent and time < slots[recent - 1].time
+  is_thinned_out = any index in 2..min(size, recent) {
     slots[index].time < time < slots[index - 1].time
       and slots[if index == 2 { 0 } else { index - 1 }].time - slots[index].time
         <= memory - shortest_span
@@ -97,15 +107,24 @@ fn Track.is_crowded(self) -> Bool { @size >= 3 and @slots[1].time - @slots[2].ti
 pub fn Track.motion(self) -> Motion {
   claim (result is :too_sparse) == is_sparse(@given, @slots[0].time)
 
+  motion = @recent_motion()
+  if motion is :resting and slow_walk(@fixes()) is some(course) { :moving(course) } else { motion }
+}
+
+fn Track.recent_motion(self) -> Motion {
+  claim (result is :too_sparse) == is_sparse(@given, @slots[0].time)
+
+  count = min(@size, recent)
+
   // A crowded fix would give one spot twice the weight, so it's used only to make three.
   if @is_crowded() {
     var thinned = @slots
     thinned[1] = thinned[0]
-    motion = motion_along(thinned[1..@size])
+    motion = motion_along(thinned[1..count])
     if motion is not :too_sparse { return motion }
   }
 
-  motion_along(@fixes())
+  motion_along(@slots[..count])
 }
 
 // Fits a line to as few fixes as show movement, so that a turn is noticed soon. A slow drift takes
@@ -128,6 +147,62 @@ fn motion_along(fixes: [Position]) -> Motion {
 
   motion
 }
+
+// Looks past the recent fixes for a straight, steady walk, as short a way back as shows one.
+fn slow_walk(fixes: [Position]) -> Course? {
+  require fixes.size <= capacity
+
+  // The newest fix may be too vague to measure from.
+  end = try fixes.first_items(recent).min_by(fix => fix.margin)
+  now = fixes[0].time
+  for oldest in recent..fixes.size {
+    start = fixes[oldest]
+    if now - fixes[oldest - 1].time >= slow_walk_span or now - start.time > memory { break }
+    if not is_far_enough(start, end) { continue }
+
+    :moving(course) = fit_along(fixes[..oldest + 1], start, end) else continue
+    if not has_halted(fixes, end, course.velocity.length()) { return course }
+  }
+
+  none
+}
+
+fn is_far_enough(start: Position, end: Position) -> Bool {
+  spans = max(seconds_from(start, end) / slow_walk_span.float_seconds(), 1.0)
+  chord(start.point, end.point) > spans * slow_walk_margins * mean_margin(start, end)
+}
+
+// Fits the fixes that keep to a steady walk from `start` to `end`. Among so many a few may be wild,
+// but if over a fifth are off it, the animal has changed its pace or turned.
+fn fit_along(fixes: [Position], start: Position, end: Position) -> Motion {
+  require 1 <= fixes.size <= capacity
+
+  var steady = [fixes[0]; capacity], count = 1
+  for fix in fixes[1..] {
+    due = start.point.mix(end.point, seconds_from(start, fix) / seconds_from(start, end))
+    if chord(due, fix.point) > fix.margin { continue }
+    steady[count] = fix
+    count += 1
+  }
+
+  if fixes.size - count > fixes.size / 5 { :erratic } else { fit(steady[..count], meander) }
+}
+
+// The newest fixes are all at one spot, though this speed would have taken the animal beyond their
+// margins.
+fn has_halted(fixes: [Position], end: Position, speed: F64) -> Bool {
+  for fix in fixes {
+    if chord(fix.point, end.point) > mean_margin(fix, end) { break }
+    if speed * seconds_from(fix, end) > fix.margin + end.margin { return true }
+  }
+
+  false
+}
+
+fn mean_margin(a: Position, b: Position) -> F64 { (a.margin + b.margin) / 2.0 }
+
+// Returns the meters in a straight line. Over a walk that's as good as the distance, and quicker.
+fn chord(a: Point, b: Point) -> F64 { earth_radius * (a - b).length() }
 
 // Fits a steady velocity by least squares, trusting each fix by its margin. A fix may be off the
 // line by that, and by `bend` times the way walked.

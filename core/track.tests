@@ -236,14 +236,18 @@ test "neither scattered fixes nor a wild one make such a walk read as resting" (
   (start, wild) = (outing.seconds, outing.rng.below(150))
   for fix in 0..200 {
     outing.step(speed, 60, stray: if fix == wild { 3000.0 * outing.rng.float() } else { 0.0 })
-    if outing.seconds >= start + duration { expect outing.track.motion() is not :resting }
+
+    // A wild fix that lands a little way back looks like a halt, until the next one comes.
+    if fix != wild and outing.seconds >= start + duration {
+      expect outing.track.motion() is not :resting
+    }
   }
 }
 
 // Returns the motion of a track that has been given only the last eight of this one's fixes.
 fn Track.motion_of_last_eight(self) -> Motion { Track { ..self, size: min(@size, 8) }.motion() }
 
-test "a halt outweighs the walk before it, by the time that would have covered four margins" (
+test "a halt outweighs the walk before it, within half an hour and sooner after a faster one" (
   place: Place,
   seed: u64,
   is_noisy: Bool,
@@ -252,10 +256,12 @@ test "a halt outweighs the walk before it, by the time that would have covered f
   duration = 60 + outing.rng.below(1741)
   while outing.seconds < 1800 { outing.step(4.0 * outing.margin / F64(duration), 60) }
 
+  // The walk would have covered four margins by then, or six if scatter has to be ruled out.
+  delay = if is_noisy { min(duration * 3 / 2, 1800) } else { duration }
   halt = outing.seconds
   while outing.seconds < halt + 2400 {
     outing.step(0.0, 60)
-    if outing.seconds >= halt + duration {
+    if outing.seconds >= halt + delay {
       expect outing.track.motion() == outing.track.motion_of_last_eight()
     }
   }
@@ -270,4 +276,33 @@ test "fixes that are five minutes or more apart are judged by the last eight alo
     fixes.push((seconds, east, if rng.below(6) == 0 { 300.0 } else { 0.0 }))
     expect tracked(:wrangel, fixes).motion() == tracked(:wrangel, fixes.last_items(8)).motion()
   }
+}
+
+test "the one fix that shows a halt isn't passed over as wild" {
+  walk = [(0, 127.0), (30, 108.0), (60, 85.0), (90, 85.0), (120, 85.0), (150, 85.0)]
+  fixes = walk[..] + [(180, 0.0), (380, 0.0), (425, 0.0)]
+  track = tracked(:kautokeino, fixes.map(((seconds, east)) => (seconds, east, 0.0)))
+  expect track.motion() is :resting
+}
+
+test "a wild fix that lies ahead on a slow walk isn't taken for a halt there" {
+  easts = List.filled_by(40, i => 4.5 * F64(if i == 19 { 39 } else { i }))
+  expect is_moving_at(motion_of(30, easts), 0.15)
+}
+
+test "a slow walk has to cover over three margins in half an hour" {
+  expect motion_of(30, List.filled_by(200, i => 104.0 * F64(i) / 60.0)) is :resting
+  expect motion_of(30, List.filled_by(200, i => 106.0 * F64(i) / 60.0)) is :moving(_)
+}
+
+test "a vague fix doesn't hide a slow walk" {
+  var track = tracked(:kautokeino, List.filled_by(40, i => (30 * i, 4.5 * F64(i), 0.0)))
+  point = Place.kautokeino.point(180.0, 200.0)
+  track.add(Position { time: Moment.from_seconds(1200), point, margin: 500.0 })
+  expect is_moving_at(track.motion(), 0.15)
+}
+
+test "an animal that gets up and lies down a little way off isn't on a slow walk" {
+  easts = List.filled(60, 0.0) + List.filled(each(8..60), each(75.0, 106.0, 140.0, 400.0))
+  expect motion_of(30, easts) is :resting
 }
