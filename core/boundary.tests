@@ -242,6 +242,55 @@ test "an accepted zone holds the ground that it goes round once, and has no edge
   }
 }
 
+// The pastures are squares along one seam. With so few sizes, they often balance each other.
+test "pastures are accepted just if they make a square meter in all, whichever way each runs" (
+  place: Place,
+  pastures: [(u8, Bool); 4],
+  count: u8,
+  first_corner: u8,
+) {
+  var outline = List<(F64, F64)>(), sides = List<F64>(), area = 0.0
+  for index, (size, is_clockwise) in pastures.first_items(1 + count % 4) {
+    (west, side) = (300.0 * F64(index), [0.3, 0.8, 100.0, 200.0][size % 4])
+    ring = [(west, 0.0), (west + side, 0.0), (west + side, side), (west, side), (west, 0.0)]
+    outline.extend(if is_clockwise { ring.reversed() } else { copy ring[..] })
+    sides.push(side)
+    area += side * side
+  }
+
+  first = Int(first_corner) % outline.size
+  corners = place.ring(outline[first..] + outline[..first])
+  expect flaw_of(corners) == if area < 1.0 { Flaw.no_inside } else { none }
+  if area < 1.0 { return }
+
+  zone = Boundary.new(corners)
+  for index, side in sides {
+    middle = 300.0 * F64(index) + side / 2.0
+    expect zone.depth(place.point(middle, side / 2.0)).is_near(side / 2.0, 0.002)
+    expect zone.depth(place.point(middle, -5.0)).is_near(-5.0, 0.002)
+  }
+}
+
+test "two pastures of one size may meet at a corner, and run opposite ways" {
+  bow = [(0.0, 0.0), (90.0, 90.0), (90.0, -90.0), (0.0, 0.0), (-90.0, 90.0), (-90.0, -90.0)]
+  expect flaw_of(each(Place.all).ring(bow)) is none
+}
+
+test "a hole isn't counted as a second pasture" {
+  outer = [(0.0, 0.0), (9.0, 0.0), (9.0, 9.0), (0.0, 9.0), (0.0, 0.0)]
+  hole = [(0.02, 0.02), (0.02, 8.98), (8.98, 8.98), (8.98, 0.02), (0.02, 0.02)]
+  expect flaw_of(each(Place.all).ring(outer[..] + hole)) == :no_inside
+}
+
+test "a second pasture may be on the far side of the globe, at any size and either way round" {
+  reach = each(1.0, 2.0, 3.0)
+  (west, east) = (180.0 - reach, 180.0 + reach)
+  near = [(-2.0, 2.0), (2.0, 2.0), (2.0, -2.0), (-2.0, -2.0), (-2.0, 2.0), (0.0, 90.0)]
+  far = [(-reach, west), (reach, west), (reach, east), (-reach, east), (-reach, west)]
+  zone = drawn(near[..] + each(copy far[..], far.reversed()) + [(0.0, 90.0)])
+  expect zone.holds(0.0, 0.0) and zone.holds(0.0, 180.0) and not zone.holds(0.0, 90.0)
+}
+
 test "a hole that is drawn the same way round as its zone is refused" {
   outer = [(0.0, 0.0), (900.0, 0.0), (900.0, 900.0), (0.0, 900.0), (0.0, 0.0)]
   hole = [(300.0, 300.0), (600.0, 300.0), (600.0, 600.0), (300.0, 600.0), (300.0, 300.0)]
