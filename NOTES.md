@@ -33,7 +33,7 @@
 - A stretch that an outline runs along and back, to within a millimeter, is no boundary. So such a seam may lead to a pole, a hole or a second pasture.
 - An outline that goes twice round some ground, or twice the same way along an edge, is refused. So a hole has to run the other way round from its zone.
 - A line between two spots meets the boundary wherever it comes within a millimeter of it. One that only touches corners or follows edges doesn't run through the zone. Lengths are compared to the millimeter, so a way round of just twice the line plus 1 km isn't longer.
-- A zone of less than a square meter is refused as having no inside.
+- A zone of less than a square meter in all is refused as having no inside. Its pastures add up, whichever way round each runs.
 - A forecast runs from the latest fix along a great circle, to the boundary itself. The crossing is confirmed later than that. If that fix is vaguer than those before it, it's first moved toward their line, by up to the difference in their margins.
 - A slow walk is measured from the sharpest of the last eight fixes back to an older one, by the mean of their margins. Four in five of the fixes since have to be within their margins of a steady walk between the two. It's over once the fixes have kept to one spot for as long as it would take to cover two margins.
 - Stills count as fixes toward a slow walk. So only a collar whose fixes and stills are all five minutes or more apart is sure to be judged by its last eight alone.

@@ -54,7 +54,7 @@ It prints `on the range`, `a boundary in 14 minutes`, `a boundary in 4 minutes` 
 - **Forecasts** take three fixes from the last three hours that span a minute. Otherwise the forecast is `too_sparse`. It may also be `resting`, `erratic` or `nothing_ahead`. The distance to the nearest boundary comes with every report.
 - **Slow walks.** A straight, steady walk that has covered four margins within the last half hour isn't `resting`, however often its fixes come. A margin is twice the error plus 15 m, so that's 140 m with errors of 10 m. A slower walk may read as `resting` and get no warning, and with a fix every 30 s, one of under three margins does. A wild fix's own forecast may be `resting` too. After a slow walk, a halt can take up to half an hour to read as `resting`.
 - **Own arrivals.** The forecast names only the first boundary. Each zone's status has the `arrival` that it would have given if that were the only zone, or none.
-- **Holes and poles.** An outline may run in to a hole or a pole and back the same way, as map tools draw them. That seam is no boundary. A hole has to run the other way round from its zone.
+- **Holes and poles.** An outline may run in to a hole or a pole and back the same way, as map tools draw them. That seam is no boundary. A hole has to run the other way round from its zone. A seam may also lead to another pasture, of any size and either way round.
 - **Edges are great circles,** so a long one bows toward the pole, by about 300 m over two degrees of longitude in Sápmi. Add corners to follow a parallel. Where an inner zone shares a stretch of the outer one's edge, give both the same corners along it, or the inner one may stick out.
 - **If fresh fixes keep being refused as `stale`,** call `collar_Watch_forget_fixes`, or the watch may never take another. That happens when the clock is set back, or was ahead for two fixes or more. The watch can't tell honest fixes from old ones given again, so recovery is up to the firmware. The demo firmware calls it after three in a row.
 - **Nothing is kept across a restart.** The collar finds the animal anew, and reports where it was found, not a crossing.

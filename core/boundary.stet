@@ -50,7 +50,7 @@ pub fn Boundary.new(corners: [Corner]) -> Boundary fails Flaw {
   // The ground beside it changes only at such corners, so just the edges that leave them are tried.
   joints = edges.filter(edge => count_leaving(pieces, edge.from) > 1)
   if not joints.all(edge => parts_inside_from_outside(edge, edges)) { fail :overlaps_itself }
-  if not has_inside(edges) { fail :no_inside }
+  if not has_inside(edges, joints) { fail :no_inside }
   Boundary { edges, perimeter: Perimeter(edges, forks_among(joints)) }
 }
 
@@ -106,10 +106,11 @@ fn without_seams(ring: [Arc]) -> List<Arc> {
 
 // The triangles from any one point to all the edges add up to the area on one side of the ring:
 // the side that doesn't hold the point opposite. This returns the area of the side without `point`.
-fn area_away_from(edges: [Arc], point: Point) -> F64 {
+// Its sign tells which way round the ring runs, so pastures that run opposite ways cancel.
+fn signed_area_away_from(edges: [Arc], point: Point) -> F64 {
   var area = 0.0
   for edge in edges { area += edge.area_opposite(point) }
-  area.abs()
+  area
 }
 
 const square_meter = 1.0 / (earth_radius * earth_radius)
@@ -130,22 +131,37 @@ fn forks_among(edges: [Arc]) -> List<Point> {
 }
 
 // Without an edge's own triangle, the sum at its middle is halfway between the sums on its two
-// sides. Those are a whole globe apart, and the outside's is less than a hemisphere.
-fn parts_inside_from_outside(edge: Arc, edges: [Arc]) -> Bool {
-  others = edges.filter(other => not other.repeats(edge))
+// sides. Those are a whole globe apart, and the outside's is less than a hemisphere. So the sign is
+// that of the inside's, and tells which way round the ring runs there.
+fn sum_at_middle(edge: Arc, edges: [Arc]) -> F64 {
   middle = edge.from.mix(edge.to, 0.5).normalize_or_zero()
-  others.size == edges.size - 1 and area_away_from(others, middle) < 2.0 * hemisphere
+  signed_area_away_from(edges.filter(other => not other.repeats(edge)), middle)
 }
 
-fn has_inside(edges: [Arc]) -> Bool {
+fn parts_inside_from_outside(edge: Arc, edges: [Arc]) -> Bool {
+  edges.count(other => other.repeats(edge)) == 1
+    and sum_at_middle(edge, edges).abs() < 2.0 * hemisphere
+}
+
+fn has_inside(edges: [Arc], joints: [Arc]) -> Bool {
   first = edges.first() else return false
 
   // The sum is unreliable at a corner. Nobody puts one opposite this odd spot on the first edge.
   spot = first.from.mix(first.to, 0.381966).normalize_or_zero()
-  area = area_away_from(edges, -spot)
-  smaller = min(area, 2.0 * hemisphere - area)
-  square_meter < smaller < hemisphere - 1e6 * square_meter
+
+  // Each pasture adds its area, whichever way round it runs. That can change only at a joint.
+  var area = 0.0, way_round = 0.0
+  for index, edge in edges {
+    if index == 0 or joints.has(edge) { way_round = sum_at_middle(edge, edges).sign() }
+    area += way_round * edge.area_opposite(-spot)
+  }
+
+  square_meter < smaller_side(area)
+    and smaller_side(signed_area_away_from(edges, -spot)) < hemisphere - 1e6 * square_meter
 }
+
+// A sum of triangles may be off by a whole globe, depending on where they're drawn from.
+fn smaller_side(area: F64) -> F64 { min(area.abs(), (2.0 * hemisphere - area.abs()).abs()) }
 
 // Returns the meters from the point to the boundary, positive inside and negative outside.
 //
@@ -161,7 +177,7 @@ pub fn Boundary.depth(self, point: Point) -> F64 {
   }
 
   meters = to_the_millimeter(sphere.distance(point, closest))
-  if area_away_from(@edges, point) > hemisphere { meters } else { -meters }
+  if signed_area_away_from(@edges, point).abs() > hemisphere { meters } else { -meters }
 }
 
 fn to_the_millimeter(meters: F64) -> F64 { (1000.0 * meters).round() / 1000.0 }
