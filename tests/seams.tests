@@ -4,6 +4,7 @@ import ../collar { BadZone, Fix, Outline, Watch }
 import ../core/boundary { Corner }
 import ../core/evidence { Change }
 import ../core/places { Place }
+import ../core/warning { Guard }
 
 fn watch_over(degrees: [(F64, F64)]) -> Watch {
   corners = degrees.map(((latitude, longitude)) => Corner { latitude, longitude })
@@ -28,4 +29,32 @@ test "a seam may join two pastures of one size, with the second drawn the other 
 test "a square of half a meter a side has no inside" {
   corners = each(Place.all).square(0.25)
   expect Watch.new([Outline { corners }]) fails BadZone { zone: 0, flaw: :no_inside }
+}
+
+const rim = [(80.0, 0.0), (80.0, 90.0), (80.0, 180.0), (80.0, 270.0), (80.0, 360.0)]
+const polar_cap = rim[..] + [(90.0, 360.0), (90.0, 0.0)]
+
+const slit = [(69.0, 180.0), (69.1, 180.0), (69.1, -180.0), (69.0, -180.0)]
+const split_range = [(69.0, 179.9)][..] + slit + [(69.0, -179.9), (69.1, -179.9), (69.1, 179.9)]
+
+test "a walk straight at the end of a seam gets its arrival and its warning" {
+  (outline, start, longitude) = each(
+    (polar_cap, 79.97, 0.0),
+    (polar_cap, 79.97, 360.0),
+    (split_range, 68.97, 180.0),
+    (split_range, 68.97, -180.0),
+  )
+
+  var watch = watch_over(outline)
+  watch.set_guard(0, Guard { kind: :keep_out, notice_seconds: 1800 })
+  for step in 0..12 {
+    latitude = start + 0.0025 * F64(step)
+    report = watch.observe(Fix { time_ms: 300_000 * step, latitude, longitude, error: 10.0 })
+    expect (watch.status(0)?.change == :approaching) == (step == 9)
+    if step >= 2 {
+      expect report.forecast is :arrival(first)
+        and first.seconds.is_near(F64(3600 - 300 * step), 1.0)
+        and watch.status(0)?.arrival == first
+    }
+  }
 }
