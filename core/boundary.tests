@@ -162,6 +162,26 @@ test "a walk stays on its side until the distance ahead, and is then on the boun
   }
 }
 
+// The outline may come back to that corner up to 0.9 mm off, which is still the same spot.
+test "a walk at a corner meets the boundary there, whatever seam or repeat is drawn at it" (
+  place: Place,
+  spokes: [u8; 12],
+  gap: (i8, i8),
+  is_from_outside: Bool,
+) {
+  plain = star(spokes)
+  corner = plain[0]
+  again = (corner.0 + 5e-6 * F64(gap.0), 5e-6 * F64(gap.1))
+  target = place.point((corner.0 + again.0) / 2.0, again.1 / 2.0)
+  start = place.point(if is_from_outside { 3000.0 } else { 0.0 }, 0.0)
+  heading = start.cross(target - start).cross(start).normalize_or_zero()
+  seamed = [corner, (20.0, 0.0), again][..] + plain[1..]
+  for outline in [plain, seamed, seamed.reversed(), plain[1..] + [corner, again]] {
+    expect Boundary.new(place.ring(outline)).distance_ahead(start, heading) is some(meters)
+      and meters.is_near(sphere.distance(start, target), 0.1)
+  }
+}
+
 // Twice the area of the triangle, positive if it turns left. It's exact for whole meters.
 fn turn(a: (F64, F64), b: (F64, F64), c: (F64, F64)) -> F64 {
   (b.0 - a.0) * (c.1 - a.1) - (b.1 - a.1) * (c.0 - a.0)
