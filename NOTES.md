@@ -22,6 +22,7 @@
 16. A still never counts toward a crossing or a passage.
 17. A collar that takes a real fix whenever it's asked never sleeps on a vague fix that could hide a crossing, or on one that the fix before doesn't bear out.
 18. Frequent fixes don't hide a steady walk.
+19. The same ground gets the same answers, with or without a seam that's allowed.
 
 ## Other rules
 - A fix dated the same as the last one, or no later than the one before that, is refused as stale.
@@ -34,7 +35,7 @@
 - An outline that goes twice round some ground, or twice the same way along an edge, is refused. So a hole has to run the other way round from its zone.
 - A line between two spots meets the boundary wherever it comes within a millimeter of it. One that only touches corners or follows edges doesn't run through the zone. Lengths are compared to the millimeter, so a way round of just twice the line plus 1 km isn't longer.
 - A zone of less than a square meter in all is refused as having no inside. Its pastures add up, whichever way round each runs.
-- A forecast runs from the latest fix along a great circle, to the boundary itself. The crossing is confirmed later than that. If that fix is vaguer than those before it, it's first moved toward their line, by up to the difference in their margins.
+- A forecast runs from the latest fix along a great circle, to the boundary itself, which it meets at any corner that it passes within a millimeter. The crossing is confirmed later than that. If that fix is vaguer than those before it, it's first moved toward their line, by up to the difference in their margins.
 - A slow walk is measured from the sharpest of the last eight fixes back to an older one, by the mean of their margins. Four in five of the fixes since have to be within their margins of a steady walk between the two. It's over once the fixes have kept to one spot for as long as it would take to cover two margins.
 - Stills count as fixes toward a slow walk. So only a collar whose fixes and stills are all five minutes or more apart is sure to be judged by its last eight alone.
 - A forecast trusts a lone fix after a long wait. So a resting animal's wild fix, after a wait that's twice the one before or more, can read as a walk and give an arrival.

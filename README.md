@@ -200,7 +200,7 @@ A jump is never clear. The rules about several fixes assume that the clock doesn
 - That a slow walk shows at any pace of fixes, and that a halt after it does too. Those are drawn at random, with errors of up to 100 m. Their warnings are tried on four speeds, with a fix every 1, 10 and 30 s.
 - That once a stay is confirmed, a still gets the very answers that its fix would if it were given again, but for checking a vague fix. The walks and the rests are drawn at random.
 - That a collar which takes a real fix only when it's asked tells of a crossing that came with vague fixes, and of a passage after a walk and a rest with sharp ones. Those are drawn at random.
-- That bad zones are refused, good ones accepted, and seams left out of their boundaries.
+- That bad zones are refused, good ones accepted, and seams left out of their boundaries. A walk straight at a seam's end still meets the boundary there.
 - That a fix is at least as deep in a zone as in one that it surrounds, with zones that share edges and corners. Depths are rounded to the millimeter so that such zones agree. They could still disagree about a fix that's within nanometers of halfway between two millimeters.
 - The forecast's starting point, course, speed and distances, and whether the animal is `resting` or `erratic`.
 - The C interface, the firmware's sleeps, and that it still tells of a crossing when the receiver's clock goes wrong or most of its fixes are vague.

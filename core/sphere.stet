@@ -75,10 +75,26 @@ pub fn Arc.distance_ahead(self, start: Point, heading: Vec3<F64>) -> F64? {
   leftward = start.cross(heading)
   from_offset = @from.dot(leftward)
   to_offset = @to.dot(leftward)
-  if (from_offset > 0.0) == (to_offset > 0.0) { return none }
+  if are_on_one_side(from_offset, to_offset) { return none }
 
-  meeting = @from.scale(to_offset.abs()) + @to.scale(from_offset.abs())
-  angle = meeting.dot(heading).atan2(meeting.dot(start))
+  var meters = F64.infinity()
+  if (from_offset > 0.0) != (to_offset > 0.0) {
+    crossing = @from.scale(to_offset.abs()) + @to.scale(from_offset.abs())
+    meters = way_to(crossing, start, heading)
+  }
+
+  // The next arc may begin a hair from where this one ends, and a walk mustn't slip between them.
+  if from_offset.abs() <= hair { meters = min(meters, way_to(@from, start, heading)) }
+  if to_offset.abs() <= hair { meters = min(meters, way_to(@to, start, heading)) }
+  meters
+}
+
+// Takes two points' offsets from a great circle.
+fn are_on_one_side(a: F64, b: F64) -> Bool { (a > hair and b > hair) or (a < -hair and b < -hair) }
+
+// Returns the meters to a point on a walk's great circle, going forward only.
+fn way_to(point: Vec3<F64>, start: Point, heading: Vec3<F64>) -> F64 {
+  angle = point.dot(heading).atan2(point.dot(start))
   earth_radius * if angle < 0.0 { angle + tau } else { angle }
 }
 
@@ -98,9 +114,7 @@ fn Arc.sees_pass_leftward(self, start: Point, end: Point) -> Bool {
 pub fn Arc.first_meeting(self, other: Arc) -> Point? {
   from_offset = other.from.dot(@left)
   to_offset = other.to.dot(@left)
-  if (from_offset > hair and to_offset > hair) or (from_offset < -hair and to_offset < -hair) {
-    return none
-  }
+  if are_on_one_side(from_offset, to_offset) { return none }
 
   if @crosses(other) {
     return (other.from.scale(to_offset.abs()) + other.to.scale(from_offset.abs())).normalize()
