@@ -148,16 +148,22 @@ fn has_inside(edges: [Arc], joints: [Arc]) -> Bool {
 
   // The sum is unreliable at a corner. Nobody puts one opposite this odd spot on the first edge.
   spot = first.from.mix(first.to, 0.381966).normalize_or_zero()
+  net = smaller_side(signed_area_away_from(edges, -spot))
 
-  // Each pasture adds its area, whichever way round it runs. That can change only at a joint.
+  // The total is never less than that, and is slow to work out if there are many joints.
+  (net > square_meter or total_area(edges, joints, -spot) > square_meter)
+    and net < hemisphere - 1e6 * square_meter
+}
+
+// Each pasture adds its area, whichever way round it runs. That can change only at a joint.
+fn total_area(edges: [Arc], joints: [Arc], point: Point) -> F64 {
   var area = 0.0, way_round = 0.0
   for index, edge in edges {
     if index == 0 or joints.has(edge) { way_round = sum_at_middle(edge, edges).sign() }
-    area += way_round * edge.area_opposite(-spot)
+    area += way_round * edge.area_opposite(point)
   }
 
-  square_meter < smaller_side(area)
-    and smaller_side(signed_area_away_from(edges, -spot)) < hemisphere - 1e6 * square_meter
+  smaller_side(area)
 }
 
 // A sum of triangles may be off by a whole globe, depending on where they're drawn from.
