@@ -50,7 +50,7 @@ It prints `on the range`, `a boundary in 14 minutes`, `a boundary in 4 minutes` 
 - **The first side** to be confirmed is reported as found, and not as a crossing. Until then the animal's presence is `unknown`.
 - **Passages.** An animal that goes right through a zone, and is never confirmed inside, gets `passed_through`. The next section has the rule and its limits.
 - **Warnings.** A zone with a guard gives `approaching` and `called_off`. The section on warnings has the rule and its limits.
-- **Stills.** A collar that knows the animal hasn't moved can say so, and leave its receiver off. The section on stills has the call and its limits.
+- **Stills.** A collar that knows the animal hasn't moved can say so, and leave its receiver off until it's asked for a fix. The section on stills has the call and its limits.
 - **Forecasts** take three fixes from the last three hours that span a minute. Otherwise the forecast is `too_sparse`. It may also be `resting`, `erratic` or `nothing_ahead`. The distance to the nearest boundary comes with every report.
 - **Slow walks.** A straight, steady walk that has covered four margins within the last half hour isn't `resting`, however often its fixes come. A margin is twice the error plus 15 m, so that's 140 m with errors of 10 m. A slower walk may read as `resting` and get no warning, and with a fix every 30 s, one of under three margins does. A wild fix's own forecast may be `resting` too. After a slow walk, a halt can take up to half an hour to read as `resting`.
 - **Own arrivals.** The forecast names only the first boundary. Each zone's status has the `arrival` that it would have given if that were the only zone, or none.
@@ -126,7 +126,7 @@ A still also says `is_checking` in either of these cases, which change nothing e
 
 It has these limits:
 
-- An animal that crosses and lies down before it's confirmed isn't reported while the collar gives only stills. `is_checking` stays on, if the last fix was clear or vague.
+- An animal that crosses and lies down before it's confirmed isn't reported while the collar gives only stills. `is_checking` stays on, if the last fix was clear, or for either reason above.
 - A sharp fix close to a boundary is taken as dozing. Its stills ask for nothing, though the animal may be just over.
 - A receiver that's always vague is spared little near a boundary, since every still there asks for a fix.
 - A fix that isn't clear can bear out the next, though it doesn't join the bank. If a walk ends on those two, a passage near a corridor's end may still go untold after the rest.
@@ -204,4 +204,4 @@ A jump is never clear. The rules about several fixes assume that the clock doesn
 - That a fix is at least as deep in a zone as in one that it surrounds, with zones that share edges and corners. Depths are rounded to the millimeter so that such zones agree. They could still disagree about a fix that's within nanometers of halfway between two millimeters.
 - The forecast's starting point, course, speed and distances, and whether the animal is `resting` or `erratic`.
 - The C interface, the firmware's sleeps, and that it still tells of a crossing when the receiver's clock goes wrong or most of its fixes are vague.
-- The firmware on a simulated herd with one wild fix in fifty. The herd meets corridors of 400 m and 60 m, and its score fails on an untold passage or a false one. It also fails on a warning about an animal that didn't move during the notice, on a warning or `called_off` that isn't radioed just once, and on a run with no warnings. In 30,000 simulated days it reported 209,652 crossings, 22,099 passages and 188,241 warnings, and the longest wait was 29 minutes. A warning stood for 89% of the crossings and passages that left a safe side. Five reports were wrong, so a run that long fails the score. Four were passages after two or more wild fixes, and one was a warning after three in a row. No real receiver's data has been tried, and real errors are less independent than the simulated ones.
+- The firmware on a simulated herd with one wild fix in fifty. The herd meets corridors of 400 m and 60 m, and its score fails on an untold passage or a false one. It also fails on a warning about an animal that didn't move during the notice, on a warning or `called_off` that isn't radioed just once, and on a run with no warnings. In 30,000 simulated days it reported 210,005 crossings, 22,134 passages and 189,210 warnings, and the longest wait was 29 minutes. A warning stood for 89% of the crossings and passages that left a safe side. Five reports were wrong, so a run that long fails the score. They were three passages, a warning and a first side, each after two or more wild fixes. No real receiver's data has been tried, and real errors are less independent than the simulated ones.
