@@ -1,28 +1,20 @@
 # Notes
 
-## Open questions
-- **Should a fix that isn't clear bear out the next?** Today it does, since only distance and margins are compared. But it doesn't join the bank. So if a walk to a short corridor ends with one vague fix and one sharp one, stills ask for nothing more, and the next passage can go untold.
-
 ## Rules that must always hold
-1. Nobody is sent out for an animal that is dozing beside a boundary.
-2. Nobody is sent out for one wild fix.
-3. A real crossing is reported promptly.
-4. A crossing is reported only once.
+1. An animal that dozes beside a boundary, or within a corridor, sends nobody out for a crossing or a passage that it didn't make.
+2. Nobody is sent out for one wild fix. It makes no crossing, and no passage.
+3. A real crossing is reported promptly, and so is a trip right through a corridor.
+4. Each is reported only once. Such a trip is told as a passage, or as entered and left, never both.
 5. An animal in a zone is also in every zone that surrounds that one.
-6. A zone works the same anywhere on the globe, even across the date line or around a pole.
+6. The same ground gets the same answers anywhere on the globe, even across the date line or around a pole, and with or without a seam that's allowed.
 7. A track that is too sparse gets no prediction, and the library says so.
-8. An animal that goes right through a corridor is reported promptly, and once: as a passage, or as entered and left, never both.
-9. Neither dozing beside or within a corridor, nor one wild fix, makes a passage.
-10. Passages work the same anywhere on the globe.
-11. An animal that stays put for the whole notice gets no warning, even with one wild fix.
-12. No second warning comes for a zone while its first stands.
-13. A guard never changes which crossings and passages the same fixes give.
-14. A refused still changes nothing.
-15. A collar that never gives a still gets the answers that it would if there were no stills.
-16. A still never counts toward a crossing or a passage.
-17. A collar that takes a real fix whenever it's asked never sleeps on a vague fix that could hide a crossing, or on one that the fix before doesn't bear out.
-18. Frequent fixes don't hide a steady walk.
-19. The same ground gets the same answers, with or without a seam that's allowed.
+8. Frequent fixes don't hide a steady walk.
+9. An animal that stays put for the whole notice gets no warning, even with one wild fix.
+10. No second warning comes for a zone while its first stands.
+11. A guard never changes which crossings and passages the same fixes give.
+12. A refused still changes nothing.
+13. A still never counts toward a crossing or a passage.
+14. A collar that takes a real fix whenever it's asked never sleeps on a vague fix that could hide a crossing, or on one that the fix before doesn't bear out.
 
 ## Other rules
 - A fix dated the same as the last one, or no later than the one before that, is refused as stale.

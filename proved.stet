@@ -294,8 +294,8 @@ spec fn walk(start: Passage, steps: [Step]) -> Passage {
 
 spec fn is_clearly_across(next: Step) -> Bool { next.is_across and is_clear_fix(next.sighting) }
 
-// Rule 9. However long the animal dozes where no fix is clear, there's no passage, and the bank
-// still says which side it came from.
+// Rule 1, for passages. However long the animal dozes where no fix is clear, there's none, and the
+// bank still says which side it came from.
 pub proof fn dozing_makes_no_passage(start: Passage, steps: [Step]) {
   require every next in steps { not next.sighting.is_clear }
 
@@ -305,8 +305,8 @@ pub proof fn dozing_makes_no_passage(start: Passage, steps: [Step]) {
   if steps.size > 0 { dozing_makes_no_passage(start, steps[..steps.size - 1]) }
 }
 
-// Rule 9 again. One wild fix that's across, or even two, can't make a passage, whatever stills
-// repeat them.
+// Rules 2 and 13, for passages. One wild fix that's across, or even two, can't make one, whatever
+// stills repeat them.
 pub proof fn wild_fixes_make_no_passage(start: Passage, steps: [Step]) {
   require counted(start.tally(), :inside) == 0
   require steps.count(next => is_clearly_across(next)) <= 2
@@ -325,7 +325,7 @@ pub proof fn passage_count_starts_over(start: Passage, next: Step) {
   claim counted(step(start, next).tally(), :inside) == 0
 }
 
-// Rules 8 and 9. If the bank's fixes agree about a spot, one wild fix among them changes nothing.
+// Rules 2 and 3. If the bank's fixes agree about a spot, one wild fix among them changes nothing.
 pub proof fn wild_fix_turns_no_bank(
   start: Passage,
   wild: Step,
@@ -339,8 +339,8 @@ pub proof fn wild_fix_turns_no_bank(
   claim step(start, wild).faces(spot, boundary) == is_across
 }
 
-// Rule 8. Whatever came before, three clear fixes that are across and span a minute make a passage,
-// or four do if a silence came before the third.
+// Rule 3, for passages. Whatever came before, three clear fixes that are across and span a minute
+// make one, or four do if a silence came before the third.
 pub proof fn passage_is_prompt(start: Passage, steps: [Step; 4]) {
   spec first = steps[0].sighting
   spec second = steps[1].sighting
@@ -384,7 +384,7 @@ spec fn is_with_the_rest(
   }
 }
 
-// Rule 11. The honest fixes of an animal that stays put are all within their margins of one spot,
+// Rule 9. The honest fixes of an animal that stays put are all within their margins of one spot,
 // so no two are apart. Nor are one wild fix and its stills, whose indexes are in `wild`. Then no
 // warning comes, wherever that fix lands, and whatever arrivals the fixes seem to show.
 pub proof fn staying_put_gives_no_warning(
@@ -412,7 +412,7 @@ pub proof fn staying_put_gives_no_warning(
   }
 }
 
-// Marks that are older than the notice are as good as none, so rule 11 holds afresh from then on.
+// Marks that are older than the notice are as good as none, so rule 9 holds afresh from then on.
 pub proof fn old_marks_count_for_nothing(start: Lookout, reading: Reading) {
   require start.stage is :watching(marks)
     and every slot in marks { not is_held(slot, reading.position.time, start.guard) }
