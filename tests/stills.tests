@@ -1,55 +1,10 @@
 // Stills, through the whole watch.
 
 import random
-import ../collar { Fix, Outline, Report, Status, Watch }
-import ../core/boundary { Corner }
+import ../collar { Report }
 import ../core/places { Place }
 import ../core/warning { Guard }
-
-const corridor = [(0.0, -9000.0), (60.0, -9000.0), (60.0, 9000.0), (0.0, 9000.0)]
-const wide_zone = [(0.0, -9000.0), (5000.0, -9000.0), (5000.0, 9000.0), (0.0, 9000.0)]
-const keep_out = Guard { kind: :keep_out, notice_seconds: 1800 }
-
-// A watch over one zone. `log` has its changes, and `checks` has the seconds of the fixes and
-// stills that were `is_checking`.
-type Trial {
-  place: Place,
-  watch: Watch,
-  report: Report? = none,
-  log: List<Text> = [],
-  checks: List<Int> = [],
-}
-
-fn Trial.new(place: Place, shape: [(F64, F64); 4] = corridor) -> Trial {
-  Trial { place, watch: Watch.new([Outline { corners: place.ring(shape) }]) }
-}
-
-fn Trial.status(self) -> Status { @watch.status(0) else panic("there is one zone") }
-
-fn Trial.note(edit self, report: Report, seconds: Int) {
-  change = @status().change
-  expect report.changes == Int(change != :nothing)
-
-  @report = report
-  if report.is_checking { @checks.push(seconds) }
-  if change != :nothing { @log.push("{change.name} {seconds}") }
-}
-
-// Gives a fix at each of these seconds, all at the same meters east of the place.
-fn Trial.fixes(edit self, east: Int, times: [Int], error: F64 = 10.0) {
-  Corner { latitude, longitude } = @place.corner(F64(east), 0.0)
-  for seconds in times {
-    report = @watch.observe(Fix { time_ms: seconds * 1000, latitude, longitude, error })
-    @note(report, seconds)
-  }
-}
-
-fn Trial.stills(edit self, times: [Int]) {
-  for seconds in times {
-    report = @watch.observe_still(seconds * 1000)
-    @note(report, seconds)
-  }
-}
+import ./trials { Trial, corridor, guarded, keep_out, lying_down, short_corridor, wide_zone }
 
 fn Trial.is_near(self, meters: F64) -> Bool {
   @report?.nearest is some(nearest) and nearest.meters.is_near(meters, 0.01)
@@ -57,19 +12,6 @@ fn Trial.is_near(self, meters: F64) -> Bool {
 
 fn Trial.rests_at(self, meters: F64) -> Bool {
   @report?.forecast is some(:resting) and @is_near(meters)
-}
-
-fn Trial.lie_down(edit self) {
-  @fixes(-400, [0, 600, 1200])
-  expect @log == ["found_outside 1200"]
-  @log.clear()
-  @checks.clear()
-}
-
-fn lying_down(place: Place, shape: [(F64, F64); 4] = corridor) -> Trial {
-  var trial = Trial(place, shape)
-  trial.lie_down()
-  trial
 }
 
 test "stills keep a resting animal's track from going sparse" {
@@ -88,21 +30,20 @@ test "stills keep a resting animal's track from going sparse" {
 }
 
 test "stills call a warning off" {
-  var trial = Trial(each(Place.all))
-  trial.watch.set_guard(0, keep_out)
+  var trial = guarded(each(Place.all))
   for step in 0..6 { trial.fixes(-1750 + 300 * step, [600 * step]) }
   trial.checks.clear()
 
   trial.stills([3600])
   expect trial.status().change == :nothing and trial.status().is_warned
   for seconds in 4200..=7800 by 600 { trial.stills([seconds]) }
-  expect trial.log == ["found_outside 1200", "approaching 3000", "called_off 6600"]
+  expect trial.log == ["found_outside at 1200 s", "approaching at 3000 s", "called_off at 6600 s"]
   expect trial.checks == [3600, 4200, 4800, 5400, 6000, 6600, 7200, 7800]
   expect trial.status().arrival is none and not trial.status().is_warned
 }
 
 test "a still needs a good time, and then a fix that hasn't been forgotten" {
-  var trial = Trial(each(Place.all))
+  var trial = Trial(each(Place.all), [corridor])
   expect trial.stills([0]) fails :no_fix
   expect trial.watch.observe_still(Int.max_value()) fails :bad_time
   trial.lie_down()
@@ -146,7 +87,7 @@ test "a passage between two rests is told once" {
     expect trial.is_near(140.0)
   }
 
-  expect trial.log == ["passed_through 4260"] and trial.checks == [4200, 4230]
+  expect trial.log == ["passed_through at 4260 s"] and trial.checks == [4200, 4230]
 }
 
 test "a still that's dated back starts the track over, and keeps its fix" {
@@ -180,7 +121,7 @@ test "stills of one wild fix are checked, and send nobody out" {
 }
 
 test "stills of a wild first fix find nothing" {
-  var trial = Trial(each(Place.all))
+  var trial = Trial(each(Place.all), [corridor])
   trial.fixes(30, [-1800], error: 1.0)
   trial.stills([-1200, -600])
   trial.lie_down()
@@ -198,7 +139,7 @@ test "stills of one wild fix don't turn the bank" {
   var fooled = lying_down(trial.place)
   fooled.fixes(16_800, [2400, 3000, 3600])
   fooled.fixes(-50, [4800, 5400, 6000])
-  expect fooled.log == ["passed_through 6000"]
+  expect fooled.log == ["passed_through at 6000 s"]
 }
 
 test "an animal that crosses and lies down is checked until its third real fix tells of it" {
@@ -209,7 +150,7 @@ test "an animal that crosses and lies down is checked until its third real fix t
     trial.stills([seconds + 600, seconds + 1200])
   }
 
-  expect trial.log == ["{change} 5400"]
+  expect trial.log == ["{change} at 5400 s"]
   expect trial.checks == [1800, 2400, 3000, 3600, 4200, 4800]
 }
 
@@ -220,7 +161,7 @@ test "stills of a vague fix let the count lapse, and go on asking for a fix" {
   trial.stills([1920, 1921, 3600])
   expect trial.log.is_empty() and trial.checks == [1800, 1830, 1920, 1921, 3600]
   trial.fixes(200, [3630, 3660, 3690])
-  expect trial.log == ["passed_through 3690"]
+  expect trial.log == ["passed_through at 3690 s"]
 }
 
 fn any_wait(edit rng: random.Rng) -> Int {
@@ -231,7 +172,7 @@ test "stills and one wild fix report nothing of an animal that stays put" (
   place: Place,
   seed: u64,
 ) {
-  var rng = random.new(seed), trial = Trial(place), seconds = 1200
+  var rng = random.new(seed), trial = Trial(place, [corridor]), seconds = 1200
   trial.watch.set_guard(0, Guard { ..keep_out, notice_seconds: 60 + rng.below(7200) })
   spot = -40 - rng.below(500)
   trial.fixes(spot, [0, 600, 1200])
@@ -251,17 +192,17 @@ test "stills and one wild fix report nothing of an animal that stays put" (
     }
   }
 
-  expect trial.log == ["found_outside 1200"]
+  expect trial.log == ["found_outside at 1200 s"]
 }
 
-// The twin is the ticket's rule, word for word. Each stay begins with enough real fixes to confirm
-// its side and fill the bank, even if the first is a jump.
+// A still is taken as the last fix at a new time, so the twin is given that fix in place of each
+// still. Each stay begins with enough real fixes to confirm its side and fill the bank, even if the
+// first is a jump.
 test "once a stay is confirmed, a still answers as its fix would, but checks a vague one" (
   place: Place,
   seed: u64,
 ) {
-  var rng = random.new(seed), trial = Trial(place), seconds = 0, east = -2500
-  trial.watch.set_guard(0, keep_out)
+  var rng = random.new(seed), trial = guarded(place), seconds = 0, east = -2500
   var twin = copy trial
   for _ in 0..12 {
     east += rng.below(700) - 100
@@ -271,8 +212,8 @@ test "once a stay is confirmed, a still answers as its fix would, but checks a v
       if step < 7 { trial.fixes(east, [seconds], error) } else { trial.stills([seconds]) }
       twin.fixes(east, [seconds], error)
       again = twin.report else panic("the twin has had a fix")
-      is_doubted = step >= 7 and error == 500.0 and -1015 <= east <= 60 + 1015
-      expect trial.report == Report { ..again, is_checking: again.is_checking or is_doubted }
+      is_too_vague = step >= 7 and error == 500.0 and -1015 <= east <= 60 + 1015
+      expect trial.report == Report { ..again, is_checking: again.is_checking or is_too_vague }
       expect trial.status() == twin.status()
     }
   }
@@ -289,7 +230,7 @@ test "stills of a vague fix near a boundary ask for the fixes that tell of the c
   trial.stills([2400, 3000])
   trial.fixes(200, [3030, 3060, 3090])
   trial.stills([3600])
-  expect trial.checks == [2400, 3000, 3030, 3060] and trial.log == ["{change} 3090"]
+  expect trial.checks == [2400, 3000, 3030, 3060] and trial.log == ["{change} at 3090 s"]
 }
 
 // Gives a still soon and one much later, and tells whether they asked for a fix.
@@ -357,14 +298,13 @@ test "the first fix after forgetting is checked" {
   expect trial.checks.is_empty() and trial.do_stills_check()
 }
 
-const short_corridor = [(0.0, -1500.0), (60.0, -1500.0), (60.0, 1500.0), (0.0, 1500.0)]
-
 // The animal has walked up to the short corridor, and got to `spot` at 5,400 s.
 fn walked_up(place: Place, spot: Int, stride: Int) -> Trial {
-  var trial = Trial(place, short_corridor)
+  var trial = Trial(place, [short_corridor])
   for step in 0..4 { trial.fixes(spot - stride * (3 - step), [1800 * step]) }
-  expect trial.log == ["found_outside 3600"]
-  Trial { ..trial, log: [], checks: [] }
+  expect trial.log == ["found_outside at 3600 s"]
+  trial.clear_records()
+  trial
 }
 
 test "stills after a walk ask for a fix, without which the next passage goes untold" {
@@ -377,7 +317,7 @@ test "stills after a walk ask for a fix, without which the next passage goes unt
   expect trial.checks == if is_heeded { [7200] } else { [7200] + night }
 
   trial.fixes(200, [34_800, 34_830, 34_860])
-  expect trial.log.join(", ") == if is_heeded { "passed_through 34860" } else { "" }
+  expect trial.log.join(", ") == if is_heeded { "passed_through at 34860 s" } else { "" }
 }
 
 // The vague fix doesn't join the bank, which README.md gives as a limit.
@@ -400,7 +340,7 @@ test "a collar that does as it's asked tells of a passage, whatever walk came be
   beyond = 100 + rng.below(300)
   trial.fixes(beyond, [30_000])
   trial.doze(beyond, since: 30_000)
-  expect trial.log == ["passed_through 30060"]
+  expect trial.log == ["passed_through at 30060 s"]
 }
 
 // All of this is far from the corridor, so nothing else asks for a fix.
