@@ -2,6 +2,7 @@
 //
 // Spots are in meters east and north of a place. Times are in seconds.
 
+import random
 import ../collar { Fix, Outline, Report, Status, Watch }
 import ../core/boundary { Corner }
 import ../core/places { Place }
@@ -23,6 +24,10 @@ pub const short_corridor = strip(60.0, south: -1500.0, north: 1500.0)
 pub const wide_zone = strip(5000.0)
 
 pub const keep_out = Guard { kind: :keep_out, notice_seconds: 1800 }
+
+pub fn steps(from: Int, stride: Int, count: Int) -> List<Int> {
+  List.filled_by(count, step => from + stride * step)
+}
 
 pub data Trial {
   place: Place,
@@ -71,6 +76,9 @@ pub fn Trial.status(self, zone: Int = 0) -> Status {
   @watch.status(zone) else panic("no such zone")
 }
 
+// The log, without the first sides that were found.
+pub fn Trial.news(self) -> List<Text> { @log.filter(entry => not entry.contains("found_")) }
+
 // Makes a fix, without giving it to the watch.
 pub fn Trial.fix_at(self, seconds: Int, east: F64, north: F64 = 0.0, error: F64 = 10.0) -> Fix {
   Corner { latitude, longitude } = @place.corner(east, north)
@@ -93,6 +101,24 @@ pub fn Trial.stills(edit self, times: [Int]) {
     report = @watch.observe_still(seconds * 1000)
     @record(report, seconds)
   }
+}
+
+// Gives a fix `interval` after the last fix or still. A trial's first fix is at 0 s.
+pub fn Trial.give(edit self, east: F64, north: F64, interval: Int, error: F64 = 10.0) {
+  @give_at(if @report is none { 0 } else { @seconds + interval }, east, north, error)
+}
+
+// Does that at each of these meters east.
+pub fn Trial.walk(edit self, easts: [Int], interval: Int = 600, error: F64 = 10.0) {
+  for east in easts { @give(F64(east), 0.0, interval, error) }
+}
+
+// Gives an honest fix of an animal that's really at this spot. Its error is up to 30 m, and it's
+// off by less than its margin.
+pub fn Trial.sight(edit self, east: F64, north: F64, interval: Int, edit rng: random.Rng) {
+  error = 30.0 * rng.float()
+  (meters, angle) = ((2.0 * error + 14.9) * rng.float().sqrt(), 7.0 * rng.float())
+  @give(east + meters * angle.cos(), north + meters * angle.sin(), interval, error)
 }
 
 // This also checks what holds of every report.

@@ -1,74 +1,16 @@
 // Own arrivals, guards and warnings, through the whole watch.
 
 import random
-import ../collar { Fix, Outline, Report, Status, Watch }
-import ../core/boundary { Corner }
+import ../collar { Status }
 import ../core/evidence { Change }
 import ../core/places { Place }
 import ../core/warning { Guard, GuardKind }
+import ./trials { Trial, corridor, guarded, keep_out, rectangle, steps }
 
-type Shape = [(F64, F64); 4]
-
-fn rectangle(west: F64, east: F64, south: F64, north: F64) -> Shape {
-  [(west, south), (east, south), (east, north), (west, north)]
-}
-
-const corridor = rectangle(0.0, 60.0, -9000.0, 9000.0)
 const pasture = rectangle(-5000.0, -1000.0, -4000.0, 4000.0)
 const square = rectangle(-9000.0, -8000.0, -500.0, 500.0)
 
-const keep_out = Guard { kind: :keep_out, notice_seconds: 1800 }
 const keep_in = Guard { kind: :keep_in, notice_seconds: 1800 }
-
-// The first fix is at 0 s. `log` has the first zone's changes, and `checks` has the seconds of the
-// fixes that were `is_checking`. Both begin once the animal has been found.
-type Trial {
-  place: Place,
-  watch: Watch,
-  seconds: Int? = none,
-  report: Report? = none,
-  log: List<Text> = [],
-  checks: List<Int> = [],
-}
-
-fn Trial.new(place: Place, shapes: [Shape]) -> Trial {
-  rings = shapes.map(shape => place.ring(shape))
-  Trial { place, watch: Watch.new(rings.map(corners => Outline { corners })) }
-}
-
-fn guarded(place: Place, shape: Shape = corridor, guard: Guard = keep_out) -> Trial {
-  var trial = Trial(place, [shape])
-  trial.watch.set_guard(0, guard)
-  trial
-}
-
-fn Trial.status(self, zone: Int = 0) -> Status { @watch.status(zone) else panic("no such zone") }
-
-fn Trial.give(edit self, east: F64, north: F64, interval: Int, error: F64) {
-  seconds = @seconds.map(last => last + interval) else 0
-  @seconds = seconds
-  Corner { latitude, longitude } = @place.corner(east, north)
-  report = @watch.observe(Fix { time_ms: seconds * 1000, latitude, longitude, error })
-  @report = report
-
-  changes = [0, 1, 2].filter_map(zone => @watch.status(zone)?.change)
-  expect report.changes == changes.count(change => change != :nothing)
-
-  Status { presence, change, .. } = @status()
-  if presence != :unknown and report.is_checking { @checks.push(seconds) }
-  if change is not :nothing | :found_inside | :found_outside {
-    @log.push("{change.name} {seconds}")
-  }
-}
-
-// Gives a fix at each of these meters east of the place.
-fn Trial.walk(edit self, easts: [Int], interval: Int, error: F64 = 10.0) {
-  for east in easts { @give(F64(east), 0.0, interval, error) }
-}
-
-fn steps(from: Int, stride: Int, count: Int) -> List<Int> {
-  List.filled_by(count, step => from + stride * step)
-}
 
 fn Trial.arrives(self, zone: Int, meters: F64, seconds: F64) -> Bool {
   @status(zone).arrival is some(own)
@@ -151,21 +93,21 @@ test "a steady walk is warned of half an hour ahead, and its passage ends the wa
     expect (trial.status().change == :found_outside) == (seconds == 60)
   }
 
-  expect trial.log == ["approaching 1410", "passed_through 3180"]
-  expect trial.checks == [1230, 1260, 1290, 1320, 1350, 1380, 3120, 3150]
+  expect trial.news() == ["approaching at 1410 s", "passed_through at 3180 s"]
+  expect trial.checks == [0, 30, 1230, 1260, 1290, 1320, 1350, 1380, 3120, 3150]
 }
 
 test "a mark has to be beyond both margins from the others" {
   (stride, told) = each((71, 300), (69, 420))
   var trial = guarded(each(Place.all))
   trial.walk(steps(-1500, stride, 10), 60)
-  expect trial.log == ["approaching {told}"]
+  expect trial.news() == ["approaching at {told} s"]
 }
 
 test "a fix that's back at the older mark isn't a third" {
   var trial = guarded(each(Place.all))
   trial.walk([-1300, -1200, -1100, -1000, -900, -1200, -1100, -1000], 60)
-  expect trial.log.is_empty() and trial.checks == [180, 240, 420]
+  expect trial.news().is_empty() and trial.checks == [0, 60, 180, 240, 420]
 }
 
 test "each mark has its own fix's margin" {
@@ -174,38 +116,38 @@ test "each mark has its own fix's margin" {
   trial.walk([-1500, -1400, -1300, -1200], 60)
   trial.walk([-1100], 60, error)
   trial.walk([-1000, -900, -800], 60)
-  expect trial.log == ["approaching {told}"]
+  expect trial.news() == ["approaching at {told} s"]
 }
 
 test "marks that have grown too old don't count" {
   var trial = guarded(each(Place.all))
   trial.walk(steps(-1500, 100, 4) + List.filled(41, -1100) + [-1000, -900, -800], 60)
-  expect trial.log == ["approaching 2820"]
+  expect trial.news() == ["approaching at 2820 s"]
 }
 
 test "a mark that's just as old as the notice still counts" {
-  (interval, log) = each((60, "approaching 1980"), (61, ""))
+  (interval, log) = each((60, "approaching at 1980 s"), (61, ""))
   var trial = guarded(each(Place.all))
 
   // The first two marks are at 180 and 240 s.
   trial.walk(steps(-1500, 100, 4) + List.filled(29, -1100), 60)
   trial.walk([-1000], interval)
-  expect trial.log.join(", ") == log
+  expect trial.news().join(", ") == log
 }
 
 test "one wild fix makes a dozing animal seem to close in, and gives no warning" {
   var trial = guarded(each(Place.all))
   trial.walk([-400, -400, -400, -700, -400], 600)
   trial.walk(List.filled(7, -400), 30)
-  expect trial.log.is_empty() and trial.checks == [2430, 2460, 2490, 2520, 2550]
+  expect trial.news().is_empty() and trial.checks == [0, 600, 2430, 2460, 2490, 2520, 2550]
 }
 
 // The wild fix looks just like the animal walking on, which README.md gives as a limit.
 test "a wild fix can be the third mark of an animal that has stopped, until the others are old" {
-  (rest, log) = each((10, "approaching 840"), (30, ""))
+  (rest, log) = each((10, "approaching at 840 s"), (30, ""))
   var trial = guarded(each(Place.all))
   trial.walk(steps(-1500, 100, 4) + List.filled(rest, -1100) + [-900, -1100, -1100], 60)
-  expect trial.log.join(", ") == log
+  expect trial.news().join(", ") == log
 }
 
 test "an animal that's kept in is warned of, even beside another edge, until it has left" {
@@ -214,20 +156,20 @@ test "an animal that's kept in is warned of, even beside another edge, until it 
   trial.walk(steps(-2500, 200, 12), 120)
 
   // Those are the fixes at -1500 and -500.
-  expect trial.log == ["approaching 600", "left 1200"] and not trial.status().is_warned
+  expect trial.news() == ["approaching at 600 s", "left at 1200 s"] and not trial.status().is_warned
 }
 
 test "an animal that's coming back to the safe side gets no warning" {
   var trial = guarded(each(Place.all), pasture, keep_in)
   trial.walk(steps(500, -200, 12), 120)
-  expect trial.log == ["entered 1200"]
+  expect trial.news() == ["entered at 1200 s"]
 }
 
 test "a vague fix isn't closing" {
   var trial = guarded(each(Place.all))
   trial.walk([-1500, -1400, -1300], 60)
   trial.walk([-1200], 60, error: 600.0)
-  expect trial.status().arrival is not none and trial.checks.is_empty()
+  expect trial.status().arrival is not none and trial.checks == [0, 60]
 }
 
 test "a fix that's across is no mark, even as it heads for the zone" {
@@ -238,13 +180,13 @@ test "a fix that's across is no mark, even as it heads for the zone" {
   trial.walk([1500], 14_400, error: 800.0)
   trial.walk([1100], 60, error: 600.0)
   trial.walk([900, 800, 700], 20)
-  expect trial.status().arrival is not none and trial.log.is_empty()
+  expect trial.status().arrival is not none and trial.news().is_empty()
 }
 
 test "a passage drops the marks" {
   var trial = guarded(each(Place.all))
   trial.walk([-1000, -800, -600, -400, -200, 400, 1000, 800, 600, 400, 200], 120)
-  expect trial.log == ["passed_through 840", "approaching 1200"]
+  expect trial.news() == ["passed_through at 840 s", "approaching at 1200 s"]
 }
 
 // The first of three marks has been made, and the third is due at 300 s.
@@ -261,7 +203,7 @@ test "setting the same guard again keeps the marks, and then the warning" {
   trial.watch.set_guard(0, keep_out)
   trial.walk_on()
   trial.watch.set_guard(0, keep_out)
-  expect trial.log == ["approaching 300"] and trial.status().is_warned
+  expect trial.news() == ["approaching at 300 s"] and trial.status().is_warned
 }
 
 test "a refused guard changes nothing" {
@@ -270,7 +212,7 @@ test "a refused guard changes nothing" {
   expect trial.watch.set_guard(0, bad) fails :bad_notice
   expect trial.watch.set_guard(each(1, -1), each<Guard?>(keep_out, none)) fails :unknown_zone
   trial.walk_on()
-  expect trial.log == ["approaching 300"] and trial.status().guard == keep_out
+  expect trial.news() == ["approaching at 300 s"] and trial.status().guard == keep_out
 }
 
 test "a zone starts with no guard, and takes a notice from a minute to a day" {
@@ -283,11 +225,11 @@ test "a zone starts with no guard, and takes a notice from a minute to a day" {
 const longer = Guard { ..keep_out, notice_seconds: 3600 }
 
 test "any other guard, or none, drops the marks" {
-  (guard, log) = each<(Guard?, Str)>((longer, "approaching 360"), (keep_in, ""), (none, ""))
+  (guard, log) = each<(Guard?, Str)>((longer, "approaching at 360 s"), (keep_in, ""), (none, ""))
   var trial = marked_once(each(Place.all))
   trial.watch.set_guard(0, guard)
   trial.walk_on()
-  expect trial.log.join(", ") == log
+  expect trial.news().join(", ") == log
 }
 
 test "any other guard, or none, silently drops the warning" {
@@ -296,29 +238,30 @@ test "any other guard, or none, silently drops the warning" {
   trial.watch.set_guard(0, each<Guard?>(longer, keep_in, none))
   expect not trial.status().is_warned
   trial.walk([-790], 60)
-  expect trial.log == ["approaching 300"]
+  expect trial.news() == ["approaching at 300 s"]
 }
 
 test "forgetting the fixes drops the marks" {
   var trial = marked_once(each(Place.all))
   trial.watch.forget_fixes()
   trial.walk_on()
-  expect trial.log == ["approaching 480"]
+  expect trial.news() == ["approaching at 480 s"]
 }
 
 test "a fix that's dated back drops the marks" {
   var trial = marked_once(each(Place.all))
   trial.walk([-1216], -10)
   trial.walk(steps(-1145, 71, 5), 60)
-  expect trial.log == ["approaching 410"]
+  expect trial.news() == ["approaching at 410 s"]
 }
 
 // The animal was warned of at 3,000 s, and has stopped 250 m short of the corridor by 3,600 s.
 fn stopped_short(place: Place) -> Trial {
   var trial = guarded(place)
   trial.walk(steps(-1750, 300, 6) + [-250], 600)
-  expect trial.log == ["approaching 3000"] and trial.checks == [1800, 2400]
-  Trial { ..trial, log: [], checks: [] }
+  expect trial.news() == ["approaching at 3000 s"] and trial.checks == [0, 600, 1800, 2400]
+  trial.clear_records()
+  trial
 }
 
 fn Trial.rest(edit self, fixes: Int, interval: Int = 600) {
@@ -328,7 +271,7 @@ fn Trial.rest(edit self, fixes: Int, interval: Int = 600) {
 test "a warning is called off by three fixes, once the notice has passed since it was closing" {
   var trial = stopped_short(each(Place.all))
   trial.rest(7)
-  expect trial.log == ["called_off 6600"] and trial.checks == [5400, 6000]
+  expect trial.news() == ["called_off at 6600 s"] and trial.checks == [5400, 6000]
   expect not trial.status().is_warned
 }
 
@@ -337,7 +280,7 @@ test "a warning outlasts forgetting, and its wait runs from the next fix" {
   trial.watch.forget_fixes()
   expect trial.status().is_warned
   trial.rest(7)
-  expect trial.log == ["called_off 7800"]
+  expect trial.news() == ["called_off at 7800 s"]
 }
 
 test "forgetting drops the calm fixes, and the wait runs from the next even if it isn't safe" {
@@ -346,7 +289,7 @@ test "forgetting drops the calm fixes, and the wait runs from the next even if i
   trial.watch.forget_fixes()
   trial.walk([30], 600)
   trial.rest(7)
-  expect trial.log == ["called_off 10200"] and trial.checks == [5400, 6000, 9000, 9600]
+  expect trial.news() == ["called_off at 10200 s"] and trial.checks == [5400, 6000, 9000, 9600]
 }
 
 test "a fix that's dated back drops the calm fixes, and the wait runs from it" {
@@ -355,7 +298,7 @@ test "a fix that's dated back drops the calm fixes, and the wait runs from it" {
   trial.rest(1, -100)
   expect trial.status().is_warned
   trial.rest(7)
-  expect trial.log == ["called_off 9500"] and trial.checks == [5400, 6000, 8300, 8900]
+  expect trial.news() == ["called_off at 9500 s"] and trial.checks == [5400, 6000, 8300, 8900]
 }
 
 test "a closing fix starts the wait over, and gives no second warning" {
@@ -366,7 +309,7 @@ test "a closing fix starts the wait over, and gives no second warning" {
   // The first fix at rest, at 7,200 s, still reads as a walk. It's the last that's closing.
   expect trial.arrives(0, 50.0, 666.67)
   trial.walk(List.filled(6, -50), 600)
-  expect trial.log == ["called_off 10800"] and trial.checks == [5400, 9600, 10_200]
+  expect trial.news() == ["called_off at 10800 s"] and trial.checks == [5400, 9600, 10_200]
 }
 
 test "an unclear calm fix pauses the count, and a fix that isn't safe starts it over" {
@@ -377,7 +320,7 @@ test "an unclear calm fix pauses the count, and a fix that isn't safe starts it 
   trial.rest(1, 60)
   trial.walk([east], interval, error)
   trial.rest(3, interval)
-  expect trial.log == ["called_off {5460 + interval * (1 + fixes)}"]
+  expect trial.news() == ["called_off at {5460 + interval * (1 + fixes)} s"]
 }
 
 test "calling off takes a minute, and one more fix after a silence" {
@@ -385,13 +328,13 @@ test "calling off takes a minute, and one more fix after a silence" {
   var trial = stopped_short(:kautokeino)
   trial.rest(3)
   for wait in waits { trial.rest(1, wait) }
-  expect trial.log == ["called_off {told}"]
+  expect trial.news() == ["called_off at {told} s"]
 }
 
 test "a warning stands for as long as the animal dozes where no fix is clear" {
   var trial = stopped_short(:kautokeino)
   trial.walk(List.filled(50, -20), 600)
-  expect trial.log.is_empty() and trial.checks.is_empty() and trial.status().is_warned
+  expect trial.news().is_empty() and trial.checks.is_empty() and trial.status().is_warned
 }
 
 test "entering ends a warning, which is then never called off" {
@@ -399,7 +342,7 @@ test "entering ends a warning, which is then never called off" {
   trial.walk([30, 30, 30], 600, error: 1.0)
   expect not trial.status().is_warned
   trial.rest(12)
-  expect trial.log == ["entered 5400", "left 7200"]
+  expect trial.news() == ["entered at 5400 s", "left at 7200 s"]
 }
 
 test "an animal that sets off again after a warning is called off takes three new marks" {
@@ -407,7 +350,7 @@ test "an animal that sets off again after a warning is called off takes three ne
   trial.rest(5)
   trial.walk([-900, -900, -900], 600)
   trial.walk([-900, -900, -800, -700, -600], 60)
-  expect trial.log == ["called_off 6600", "approaching 8700"]
+  expect trial.news() == ["called_off at 6600 s", "approaching at 8700 s"]
 }
 
 fn any_guard(edit rng: random.Rng) -> Guard {
@@ -449,13 +392,6 @@ test "guards change nothing else, and no warning comes while one stands" (place:
   }
 }
 
-// A fix of an animal that's really at this spot, and is off by less than its margin.
-fn Trial.sight(edit self, east: F64, interval: Int, edit rng: random.Rng) {
-  error = 30.0 * rng.float()
-  (meters, angle) = ((2.0 * error + 14.9) * rng.float().sqrt(), 7.0 * rng.float())
-  @give(east + meters * angle.cos(), meters * angle.sin(), interval, error)
-}
-
 test "an animal that stays put gets no warning, even with a wild fix" (place: Place, seed: u64) {
   var rng = random.new(seed)
   guard = any_guard(edit rng)
@@ -468,11 +404,11 @@ test "an animal that stays put gets no warning, even with a wild fix" (place: Pl
     if fix == wild {
       trial.give(spot + 2000.0 * (rng.float() - 0.5), 400.0 * (rng.float() - 0.5), interval, 5.0)
     } else {
-      trial.sight(spot, interval, edit rng)
+      trial.sight(spot, 0.0, interval, edit rng)
     }
   }
 
-  expect trial.log.is_empty()
+  expect trial.news().is_empty()
 }
 
 test "a steady walk from afar is warned of once, while at least half the notice is left" (
@@ -485,8 +421,8 @@ test "a steady walk from afar is warned of once, while at least half the notice 
   var trial = guarded(place), seconds_left = 3000 + rng.below(600)
   while seconds_left > 0 {
     trial.give(-speed * F64(seconds_left), 0.0, interval, 10.0)
-    if seconds_left > 1801 { expect trial.log.is_empty() }
-    if seconds_left < 900 { expect trial.log.size == 1 and trial.status().is_warned }
+    if seconds_left > 1801 { expect trial.news().is_empty() }
+    if seconds_left < 900 { expect trial.news().size == 1 and trial.status().is_warned }
     seconds_left -= interval
   }
 }
@@ -504,19 +440,19 @@ test "frequent fixes don't hide a slow walk, which gets its arrival and its warn
         and first.seconds.is_near(F64(7200 - seconds), 1.0)
     }
 
-    if seconds >= 6420 { expect trial.log.size == 1 and trial.status().is_warned }
+    if seconds >= 6420 { expect trial.news().size == 1 and trial.status().is_warned }
     seconds += interval
   }
 }
 
 test "an animal that halts comes to read as resting" {
   (speed, error, rests_from, log) =
-    each((0.3, 25.0, 5400, ""), (1.0, 10.0, 3900, "approaching 3090, called_off 5520"))
+    each((0.3, 25.0, 5400, ""), (1.0, 10.0, 3900, "approaching at 3090 s, called_off at 5520 s"))
   var trial = guarded(each(Place.all))
   for seconds in 0..=14_400 by 30 {
     trial.give(-1080.0 - speed * F64(max(3600 - seconds, 0)), 0.0, 30, error)
     if seconds >= rests_from { expect trial.is_resting() }
   }
 
-  expect trial.log.join(", ") == log
+  expect trial.news().join(", ") == log
 }
