@@ -1,55 +1,24 @@
 import ./core/places { Place }
+import ./tests/trials { Trial, rectangle }
 
-// A watch over a range that reaches 5 km from the place, and a calving ground that reaches 1 km.
-type Trial {
-  place: Place,
-  watch: Watch,
-  seconds: Int = 0,
-  log: List<Text> = [],
-  report: Report? = none,
-}
+const range = rectangle(-5000.0, 5000.0, -5000.0, 5000.0)
+const calving_ground = rectangle(-1000.0, 1000.0, -1000.0, 1000.0)
 
-fn Trial.new(place: Place) -> Trial {
-  range = place.square(5000.0)
-  calving = place.square(1000.0)
-  Trial { place, watch: Watch.new([Outline { corners: range }, Outline { corners: calving }]) }
-}
+fn on_the_range(place: Place) -> Trial { Trial(place, [range, calving_ground]) }
 
-fn Trial.fix_at(self, seconds: Int, east: F64, error: F64 = 10.0) -> Fix {
-  Corner { latitude, longitude } = @place.corner(east, 0.0)
-  Fix { time_ms: seconds * 1000, latitude, longitude, error }
-}
-
-// Gives a fix at each of these meters east of the place, and logs the changes.
-fn Trial.walk(edit self, easts: [F64], interval: Int = 600, error: F64 = 10.0) {
-  for east in easts {
-    @seconds += interval
-    fix = @fix_at(@seconds, east, error)
-    report = @watch.observe(fix)
-    @report = report
-    logged = @log.size
-    for zone in 0..2 {
-      status = @watch.status(zone) else panic("there are two zones")
-      if status.change != :nothing { @log.push("{status.change.name} {zone} at {east}") }
-    }
-
-    expect report.changes == @log.size - logged
-  }
-}
-
-// A trial whose animal is known to be in the range, just east of the calving ground.
+// By 0 s, the animal is known to be in the range, just east of the calving ground.
 fn settled(place: Place) -> Trial {
-  var trial = Trial(place)
-  trial.walk([1100.0, 1100.0, 1100.0])
-  expect trial.log == ["found_inside 0 at 1100", "found_outside 1 at 1100"]
-  trial.log.clear()
+  var trial = on_the_range(place)
+  trial.fixes(1100, [-1200, -600, 0])
+  expect trial.log == ["zone 0 found_inside at 0 s", "zone 1 found_outside at 0 s"]
+  trial.clear_records()
   trial
 }
 
 test "a walk through the calving ground and off the range is told the same way anywhere" {
   var trial = settled(each(Place.all))
-  trial.walk([1010.0, 900.0, 500.0, 0.0, -900.0, -1100.0, -3000.0, -5100.0, -5200.0, -5300.0])
-  expect trial.log == ["entered 1 at 0", "left 1 at -5100", "left 0 at -5300"]
+  trial.walk([1010, 900, 500, 0, -900, -1100, -3000, -5100, -5200, -5300])
+  expect trial.log == ["zone 1 entered at 2400 s", "zone 1 left at 4800 s", "zone 0 left at 6000 s"]
   left = Status { presence: :outside, change: :left, arrival: none, guard: none, is_warned: false }
   expect trial.watch.status(0) == left
   expect trial.watch.status(1) == Status { ..left, change: :nothing }
@@ -57,98 +26,92 @@ test "a walk through the calving ground and off the range is told the same way a
 
 test "dozing on a boundary reports nothing" (place: Place, jitters: List<i8>) {
   var trial = settled(place)
-  trial.walk(jitters.map(jitter => 1000.0 + F64(jitter) / 4.0))
+  for jitter in jitters { trial.give(1000.0 + F64(jitter) / 4.0, 0.0, 600) }
   expect trial.log.is_empty()
 }
 
 test "one wild fix reports nothing" (place: Place, wild: i32, interval: u16) {
   var trial = settled(place)
-  trial.walk([1100.0, F64(wild), 1100.0, 1100.0, 1100.0], Int(interval) + 1)
+  trial.walk([1100, Int(wild), 1100, 1100, 1100], Int(interval) + 1)
   expect trial.log.is_empty()
 }
 
 test "a wild fix can't complete evidence that dribbled in during a doze just over the line" {
   var trial = settled(:kautokeino)
-  trial.walk([5040.0, 5031.0, 5031.0, 5031.0, 5045.0, 5031.0, 5026.0, 5012.0], 300)
-  trial.walk([7646.0, 4857.0, 4700.0], 300)
+  trial.walk([5040, 5031, 5031, 5031, 5045, 5031, 5026, 5012], 300)
+  trial.walk([7646, 4857, 4700], 300)
   expect trial.log.is_empty()
 }
 
 test "a wild fix can't complete the evidence from minutes ago, as the animal skirts the line" {
   var trial = settled(:kautokeino)
-  trial.walk([5037.0, 5044.0, 5029.0, 5004.0, 5004.0, 5691.0, 4990.0], 60)
+  trial.walk([5037, 5044, 5029, 5004, 5004, 5691, 4990], 60)
   expect trial.log.is_empty()
 }
 
 // A trial whose animal gave two clear fixes off the range, and then none for six hours.
 fn gone_silent(interval: Int) -> Trial {
   var trial = settled(:kautokeino)
-  trial.walk([5050.0])
-  trial.walk([5050.0], interval)
-  trial.walk([8000.0], 6 * 3600)
+  trial.walk([5050])
+  trial.walk([5050], interval)
+  trial.walk([8000], 6 * 3600)
   trial
 }
 
 test "a wild fix can't complete the evidence from before a silence" {
   var trial = gone_silent(each(30, 60, 600))
   expect trial.report?.is_checking == true
-  trial.walk([4000.0, 4000.0, 4000.0], 30)
+  trial.walk([4000, 4000, 4000], 30)
   expect trial.log.is_empty()
 }
 
 test "an honest fix after a silence is reported as soon as the next one agrees" {
   var trial = gone_silent(30)
-  trial.walk([8010.0], each(30, 100 * 3600))
-  expect trial.log == ["left 0 at 8010"]
+  trial.walk([8010], each(30, 100 * 3600))
+  expect trial.log == ["zone 0 left at {trial.seconds} s"]
 }
 
 test "a crossing is confirmed even if every other fix is too vague to help" {
   var trial = settled(:kautokeino)
-  trial.walk([2000.0])
-  for error in [10.0, 500.0, 10.0, 500.0, 10.0] { trial.walk([800.0], 60, error) }
-  expect trial.log == ["entered 1 at 800"]
+  trial.walk([2000])
+  for error in [10.0, 500.0, 10.0, 500.0, 10.0] { trial.walk([800], 60, error) }
+  expect trial.log == ["zone 1 entered at 900 s"]
 }
 
 test "vague fixes count once they are far enough from the boundary" {
   var trial = settled(:kautokeino)
-  trial.walk([5500.0, 5500.0, 5500.0, 5700.0, 5700.0, 5700.0], error: 300.0)
-  expect trial.log == ["left 0 at 5700"]
+  trial.walk([5500, 5500, 5500, 5700, 5700, 5700], error: 300.0)
+  expect trial.log == ["zone 0 left at 3600 s"]
 }
 
 test "the watch asks for more fixes just while a crossing is unconfirmed" {
   var trial = settled(:kautokeino)
-  for index, (east, is_checking) in [(990.0, false), (900.0, true), (900.0, true), (900.0, false)] {
-    fix = trial.fix_at(trial.seconds + 60 * (index + 1), east)
-    expect trial.watch.observe(fix).is_checking == is_checking
-  }
+  trial.walk([990, 900, 900, 900], 60)
+  expect trial.checks == [120, 180]
 }
 
 test "a vague fix doesn't call off the check of a crossing" {
   var trial = settled(:kautokeino)
-  trial.walk([5200.0], 1800)
+  trial.walk([5200], 1800)
   for _ in 0..4 {
-    trial.walk([5300.0], 30, error: 500.0)
+    trial.walk([5300], 30, error: 500.0)
     expect trial.report?.is_checking == true
   }
 
   // The evidence has lapsed by now, so the collar may sleep.
-  trial.walk([5300.0], 30, error: 500.0)
+  trial.walk([5300], 30, error: 500.0)
   expect trial.report?.is_checking == false
 }
 
 test "a crossing of the first zone asks for more fixes too, while the last one is quiet" {
   var trial = settled(:kautokeino)
-  for (east, is_checking) in [(5010.0, false), (5100.0, true), (5100.0, true), (5100.0, false)] {
-    trial.walk([east])
-    expect trial.report?.is_checking == is_checking
-  }
-
-  expect trial.log == ["left 0 at 5100"]
+  trial.walk([5010, 5100, 5100, 5100])
+  expect trial.checks == [1200, 1800] and trial.log == ["zone 0 left at 2400 s"]
 }
 
 test "a bad fix is refused, and says why" {
   var trial = settled(:kautokeino)
-  good = trial.fix_at(9000, 0.0)
+  good = trial.fix_at(7200, 0.0)
   expect trial.watch.observe(Fix { ..good, latitude: each(91.0, F64.nan()) }) fails :bad_position
   expect trial.watch.observe(Fix { ..good, error: each(-1.0, F64.nan(), 1e300) }) fails :bad_error
   expect trial.watch.observe(Fix { ..good, time_ms: Int.min_value() }) fails :bad_time
@@ -157,57 +120,57 @@ test "a bad fix is refused, and says why" {
 
 test "a fix that is given again is refused" {
   var trial = settled(:kautokeino)
-  again = trial.fix_at(each(600, 1200, 1800), 1100.0)
+  again = trial.fix_at(each(-1200, -600, 0), 1100.0)
   expect trial.watch.observe(again) fails :stale
 }
 
 test "a few wild fixes that no animal could have made report nothing" {
   var trial = settled(:kautokeino)
-  trial.walk([9000.0, -20_000.0, 30_000.0, 70_000.0, 1100.0, 1100.0], 60)
+  trial.walk([9000, -20_000, 30_000, 70_000, 1100, 1100], 60)
   expect trial.log.is_empty()
 }
 
 test "an honest fix among wild ones counts against them, even as a jump" {
   var trial = settled(:kautokeino)
-  trial.walk([9000.0], 3600)
-  trial.walk([1100.0, 9000.0, 1100.0, 9000.0, 1100.0, 9000.0], 60)
+  trial.walk([9000], 3600)
+  trial.walk([1100, 9000, 1100, 9000, 1100, 9000], 60)
   expect trial.log.is_empty()
 }
 
 test "a sprint is no jump, but anything much faster is" {
   var trial = settled(:kautokeino)
-  expect not trial.watch.observe(trial.fix_at(1860, 1100.0 + 1560.0)).is_jump
-  report = trial.watch.observe(trial.fix_at(1920, 1100.0 + 1560.0 + 1580.0))
+  expect not trial.watch.observe(trial.fix_at(60, 1100.0 + 1560.0)).is_jump
+  report = trial.watch.observe(trial.fix_at(120, 1100.0 + 1560.0 + 1580.0))
   expect report.is_jump and report.is_checking
 }
 
 test "a vague fix is no jump if its error explains how far off it is" {
   var trial = settled(:kautokeino)
   (error, is_jump) = each((700.0, true), (750.0, false))
-  trial.walk([4100.0], 60, error)
+  trial.walk([4100], 60, error)
   expect trial.report?.is_jump == is_jump
 }
 
 test "an animal that is driven off on a truck is still reported" {
   var trial = settled(:kautokeino)
-  trial.walk([3100.0, 5100.0, 7100.0, 9100.0, 11_100.0, 13_100.0], 60)
-  expect trial.log == ["left 0 at 13100"]
+  trial.walk([3100, 5100, 7100, 9100, 11_100, 13_100], 60)
+  expect trial.log == ["zone 0 left at 360 s"]
 }
 
 test "one fix that is dated years ahead doesn't deafen the watch" {
   var trial = settled(:kautokeino)
   _ = trial.watch.observe(trial.fix_at(620_000_000, 900.0))
-  trial.walk([900.0, 800.0, 700.0])
-  expect trial.log == ["entered 1 at 700"]
+  trial.walk([900, 800, 700])
+  expect trial.log == ["zone 1 entered at 1800 s"]
 }
 
 test "setting the clock back keeps the zones, and drops unconfirmed evidence" {
   var trial = settled(:kautokeino)
-  trial.walk([900.0, 900.0])
+  trial.walk([900, 900])
   trial.watch.forget_fixes()
-  trial.seconds = 0
-  trial.walk([900.0, 800.0, 700.0])
-  expect trial.log == ["entered 1 at 700"]
+  trial.seconds = -1800
+  trial.walk([900, 800, 700])
+  expect trial.log == ["zone 1 entered at 0 s"]
 }
 
 test "a refused zone is named" {
@@ -225,8 +188,8 @@ test "a watch may have no zones" {
   expect watch.status(each(-1, 0)) is none
 }
 
-fn forecast_after(place: Place, easts: [F64], interval: Int = 600) -> Forecast {
-  var trial = Trial(place)
+fn forecast_after(place: Place, easts: [Int], interval: Int = 600) -> Forecast {
+  var trial = on_the_range(place)
   trial.walk(easts, interval)
   trial.report?.forecast else panic("no fixes")
 }
@@ -240,25 +203,25 @@ fn is_arrival(forecast: Forecast, zone: Int, meters: F64, seconds: F64) -> Bool 
 
 test "the forecast is for the first boundary ahead, and not the closest one behind" {
   place = each(Place.all)
-  expect is_arrival(forecast_after(place, [4900.0, 4600.0, 4300.0]), 1, 3300.0, 6600.0)
-  expect is_arrival(forecast_after(place, [0.0, 600.0, 1200.0]), 0, 3800.0, 3800.0)
-  expect is_arrival(forecast_after(place, [-600.0, 0.0, 600.0]), 1, 400.0, 400.0)
+  expect is_arrival(forecast_after(place, [4900, 4600, 4300]), 1, 3300.0, 6600.0)
+  expect is_arrival(forecast_after(place, [0, 600, 1200]), 0, 3800.0, 3800.0)
+  expect is_arrival(forecast_after(place, [-600, 0, 600]), 1, 400.0, 400.0)
 }
 
 test "when there is no arrival to predict, the forecast says why" {
   place = each(Place.all)
-  expect forecast_after(place, [2000.0, 2600.0]) is :too_sparse
-  expect forecast_after(place, [2000.0, 2600.0, 3200.0], 4 * 3600) is :too_sparse
-  expect forecast_after(place, [2000.0, 2010.0, 1995.0]) is :resting
-  expect forecast_after(place, [2000.0, 4000.0, 2000.0]) is :erratic
-  expect forecast_after(place, [6000.0, 6600.0, 7200.0]) is :nothing_ahead
-  expect forecast_after(place, [99_000.0, 98_400.0, 97_800.0]) is :nothing_ahead
+  expect forecast_after(place, [2000, 2600]) is :too_sparse
+  expect forecast_after(place, [2000, 2600, 3200], 4 * 3600) is :too_sparse
+  expect forecast_after(place, [2000, 2010, 1995]) is :resting
+  expect forecast_after(place, [2000, 4000, 2000]) is :erratic
+  expect forecast_after(place, [6000, 6600, 7200]) is :nothing_ahead
+  expect forecast_after(place, [99_000, 98_400, 97_800]) is :nothing_ahead
 }
 
 test "three fixes over half an hour give a forecast, even if two are 20 s apart" {
-  var trial = Trial(:wrangel)
-  trial.walk([2000.0, 2020.0], 20)
-  trial.walk([3800.0], 1780)
+  var trial = on_the_range(:wrangel)
+  trial.walk([2000, 2020], 20)
+  trial.walk([3800], 1780)
   expect trial.report?.forecast is some(forecast) and is_arrival(forecast, 0, 1200.0, 1200.0)
 }
 
@@ -266,34 +229,34 @@ test "the forecast looks a day ahead, and no further" {
   place = each(Place.all)
 
   // At a meter a second, these are seven minutes under and over a day from the range.
-  expect forecast_after(place, [92_180.0, 91_580.0, 90_980.0]) is :arrival(arrival)
+  expect forecast_after(place, [92_180, 91_580, 90_980]) is :arrival(arrival)
     and arrival.zone == 0
     and arrival.seconds.is_near(85_980.0, 30.0)
-  expect forecast_after(place, [93_020.0, 92_420.0, 91_820.0]) is :nothing_ahead
+  expect forecast_after(place, [93_020, 92_420, 91_820]) is :nothing_ahead
 }
 
 test "a jump gets no forecast, and doesn't spoil the next one" {
-  expect forecast_after(:wrangel, [2000.0, 2060.0, 2120.0, 50_000.0], 60) is :erratic
-  forecast = forecast_after(:wrangel, [2000.0, 2060.0, 2120.0, 50_000.0, 2240.0], 60)
+  expect forecast_after(:wrangel, [2000, 2060, 2120, 50_000], 60) is :erratic
+  forecast = forecast_after(:wrangel, [2000, 2060, 2120, 50_000, 2240], 60)
   expect is_arrival(forecast, 0, 2760.0, 2760.0)
 }
 
 test "a vague fix doesn't bend the forecast" {
-  var trial = Trial(:wrangel)
-  trial.walk([2000.0, 2600.0])
-  trial.walk([4000.0], error: 5000.0)
+  var trial = on_the_range(:wrangel)
+  trial.walk([2000, 2600])
+  trial.walk([4000], error: 5000.0)
   expect trial.report?.forecast is some(:arrival(arrival)) and arrival.seconds.is_near(1800.0, 1.0)
 }
 
 test "a vague fix beyond a boundary doesn't hide that the animal is walking toward it" {
-  var trial = Trial(:wrangel)
-  trial.walk([2000.0, 2600.0])
-  trial.walk([5300.0], error: 3000.0)
+  var trial = on_the_range(:wrangel)
+  trial.walk([2000, 2600])
+  trial.walk([5300], error: 3000.0)
   expect trial.report?.forecast is some(:arrival(arrival)) and arrival.seconds.is_near(1800.0, 5.0)
 }
 
 test "an animal that slows down just short of a boundary is still forecast to reach it" {
-  forecast = forecast_after(each(Place.all), [3775.0, 4475.0, 4975.0])
+  forecast = forecast_after(each(Place.all), [3775, 4475, 4975])
   expect forecast is :arrival(arrival) and arrival.meters.is_near(25.0, 0.1)
 }
 
@@ -303,13 +266,12 @@ test "a steady walk's arrival is right wherever a vague fix lands within its err
   east: i8,
   north: i8,
 ) {
-  var trial = Trial(place)
-  trial.walk([2000.0, 2600.0])
+  var trial = on_the_range(place)
+  trial.walk([2000, 2600])
 
   error = 500.0 + 20.0 * F64(vagueness)
-  spot = place.corner(3200.0 + error * F64(east) / 128.0, error * F64(north) / 128.0)
-  fix = Fix { time_ms: 1_800_000, latitude: spot.latitude, longitude: spot.longitude, error }
-  expect trial.watch.observe(fix).forecast is :arrival(arrival)
+  trial.give(3200.0 + error * F64(east) / 128.0, error * F64(north) / 128.0, 600, error)
+  expect trial.report?.forecast is some(:arrival(arrival))
     and arrival.zone == 0
     and arrival.seconds.is_near(1800.0, 18.0)
 }
@@ -317,27 +279,25 @@ test "a steady walk's arrival is right wherever a vague fix lands within its err
 test "the track starts over when the clock goes back" {
   var trial = settled(:kautokeino)
   if each(true, false) { trial.watch.forget_fixes() } else { trial.seconds -= 700 }
-  trial.walk([1200.0, 1300.0])
+  trial.walk([1200, 1300])
   expect trial.report?.forecast is some(:too_sparse)
 }
 
 test "the nearest boundary is given even without a forecast" {
-  (east, zone, meters) = each((1300.0, 1, 300.0), (4500.0, 0, 500.0), (-200.0, 1, 800.0))
-  var trial = Trial(:north_pole)
+  (east, zone, meters) = each((1300, 1, 300.0), (4500, 0, 500.0), (-200, 1, 800.0))
+  var trial = on_the_range(:north_pole)
   trial.walk([east])
   nearest = trial.report?.nearest else panic("there are zones")
   expect nearest.zone == zone and nearest.meters.is_near(meters, 0.01)
 }
 
 test "each of many zones is forecast, checked and reported under its own number" {
-  place = Place.wrangel
-  rings = List.filled_by(6, zone => {
+  pens = List.filled_by(6, zone => {
     west = 1000.0 * F64(zone)
-    place.ring([(west, -300.0), (west + 500.0, -300.0), (west + 500.0, 300.0), (west, 300.0)])
+    rectangle(west, west + 500.0, -300.0, 300.0)
   })
 
-  var trial = Trial { place, watch: Watch.new(rings.map(corners => Outline { corners })) }
-
+  var trial = Trial(:wrangel, pens)
   zone = each(0..6)
   for step, east in [-220.0, -160.0, -100.0, 50.0, 110.0, 170.0] {
     report = trial.watch.observe(trial.fix_at(60 * step, 1000.0 * F64(zone) + east))
