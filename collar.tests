@@ -1,5 +1,5 @@
 import ./core/places { Place }
-import ./tests/trials { Trial, rectangle }
+import ./tests/trials { Trial, lying_down, rectangle, wide_zone }
 
 const range = rectangle(-5000.0, 5000.0, -5000.0, 5000.0)
 const calving_ground = rectangle(-1000.0, 1000.0, -1000.0, 1000.0)
@@ -155,6 +155,32 @@ test "an animal that is driven off on a truck is still reported" {
   var trial = settled(:kautokeino)
   trial.walk([3100, 5100, 7100, 9100, 11_100, 13_100], 60)
   expect trial.log == ["zone 0 left at 360 s"]
+}
+
+// It looks just like the truck, which README.md gives as a limit.
+test "a receiver that's stuck on one wild position for 90 s makes a crossing" {
+  var trial = Trial(:kautokeino, [range]), jumps = List<Int>()
+  trial.fixes(0, [0, 600, 1200])
+  for seconds in 1800..=2010 by 30 {
+    trial.place = if seconds <= 1890 { :null_island } else { :kautokeino }
+    trial.fixes(0, [seconds])
+    if trial.report?.is_jump == true { jumps.push(seconds) }
+  }
+
+  expect trial.log == ["found_inside at 1200 s", "left at 1890 s", "entered at 2010 s"]
+  expect jumps == [1800, 1920]
+}
+
+// The evidence is dropped each time that the clock goes back, which README.md gives as a limit.
+test "a wild date on every second or third fix hides a crossing" {
+  (period, log) = each((2, ""), (3, ""), (4, "entered at 2400 s"))
+  var trial = lying_down(each(Place.all), wide_zone)
+  for fix in 0..96 {
+    ahead = if (fix + 1) % period == 0 { 100_000_000 } else { 0 }
+    trial.fixes(500, [1800 + 300 * fix + ahead])
+  }
+
+  expect trial.log.join(", ") == log
 }
 
 test "one fix that is dated years ahead doesn't deafen the watch" {

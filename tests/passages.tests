@@ -2,7 +2,7 @@
 
 import random
 import ../core/places { Place }
-import ./trials { Shape, Trial, corridor, steps, strip }
+import ./trials { Shape, Trial, corridor, lying_down, short_corridor, steps, strip }
 
 const wide_corridor = strip(400.0)
 
@@ -127,6 +127,25 @@ test "the last three clear fixes of a longer passage become the bank" {
   // This is opposite the first four, and not the last three.
   trial.walk([-220, -220, -220])
   expect trial.log == ["passed_through at 70 s"]
+}
+
+test "unclear fixes during a passage don't join the new bank" {
+  var trial = lying_down(each(Place.all), short_corridor)
+  trial.fixes(200, [1800, 1830])
+  trial.fixes(1400, [1840, 1850], error: 1000.0)
+  trial.fixes(200, [1860])
+  trial.fixes(-1000, [3600, 3630, 3660])
+  expect trial.log == ["passed_through at 1860 s", "passed_through at 3660 s"]
+}
+
+// The way round goes down the inlet and back, which README.md gives as a limit.
+test "a narrow inlet turns a walk round a zone's corner into a passage" {
+  inlet = [(200.0, 0.0), (200.0, -3000.0), (250.0, -3000.0), (250.0, 0.0)]
+  shape = [(0.0, 0.0)][..] + inlet + [(5000.0, 0.0), (5000.0, -5000.0), (0.0, -5000.0)]
+  var trial = Trial(each(Place.all), [shape])
+  for seconds in [0, 600, 1200] { trial.give_at(seconds, -100.0, -600.0) }
+  for seconds in [3300, 3330, 3360] { trial.give_at(seconds, 1100.0, 100.0) }
+  expect trial.log == ["found_outside at 1200 s", "passed_through at 3360 s"]
 }
 
 test "a jump doesn't count toward a passage" {

@@ -5,6 +5,7 @@ import ../core/boundary { Corner }
 import ../core/evidence { Change }
 import ../core/places { Place }
 import ../core/warning { Guard }
+import ./trials { Trial }
 
 fn watch_over(degrees: [(F64, F64)]) -> Watch {
   corners = degrees.map(((latitude, longitude)) => Corner { latitude, longitude })
@@ -29,6 +30,20 @@ test "a seam may join two pastures of one size, with the second drawn the other 
 test "a square of half a meter a side has no inside" {
   corners = each(Place.all).square(0.25)
   expect Watch.new([Outline { corners }]) fails BadZone { zone: 0, flaw: :no_inside }
+}
+
+// README.md gives this as a limit.
+test "a seam mustn't cross an edge" {
+  place = each(Place.all)
+  from_the_far_side = [(0.0, 0.0), (0.0, 1000.0), (1000.0, 1000.0), (1000.0, 0.0), (0.0, 0.0)]
+  from_the_near_side = [(1000.0, 0.0), (0.0, 0.0), (0.0, 1000.0), (1000.0, 1000.0), (1000.0, 0.0)]
+  second = [(2000.0, 500.0), (2000.0, 1500.0), (3000.0, 1500.0), (3000.0, 500.0), (2000.0, 500.0)]
+  expect Trial(place, [from_the_far_side[..] + second]) fails BadZone {
+    zone: 0,
+    flaw: :crosses_itself,
+  }
+
+  expect Trial(place, [from_the_near_side[..] + second]).status().presence == :unknown
 }
 
 const rim = [(80.0, 0.0), (80.0, 90.0), (80.0, 180.0), (80.0, 270.0), (80.0, 360.0)]

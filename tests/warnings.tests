@@ -150,6 +150,14 @@ test "a wild fix can be the third mark of an animal that has stopped, until the 
   expect trial.news().join(", ") == log
 }
 
+// The scatter of its fixes points its course at the zone, which README.md gives as a limit.
+test "an animal that walks beside a guarded zone can be warned of" {
+  var trial = guarded(each(Place.all))
+  easts = [-200.0, -195.0, -200.0, -205.0]
+  for fix in 0..=20 { trial.give_at(30 * fix, easts[fix % 4], 30.0 * F64(fix)) }
+  expect trial.log == ["found_outside at 60 s", "approaching at 390 s"]
+}
+
 test "an animal that's kept in is warned of, even beside another edge, until it has left" {
   south = each(-4000.0, -100.0)
   var trial = guarded(each(Place.all), rectangle(-5000.0, -1000.0, south, 4000.0), keep_in)
