@@ -5,12 +5,16 @@
 must not panic
 
 import ./core/boundary { Boundary, Corner, Flaw }
-import ./core/evidence { Change, Presence, Side, Sighting, Tally }
+import ./core/evidence { Change, Presence, Sighting, Tally }
 import ./core/gate { Gate, Position }
 import ./core/passage { Passage }
-import ./core/sphere { Point }
+import ./core/sphere
 import ./core/track { Course, Motion, Track }
-import ./core/warning { Guard, Lookout, Reading }
+import ./core/warning { Guard, Lookout }
+import ./core/zone {
+  Arrival, Zone, drop_runs, has_evidence, has_evidence_of_passage, has_looked_out, has_recorded,
+  without_runs,
+}
 
 // A zone's corners, in order, either way round. Its edges are great circles, and its inside is the
 // smaller part of the globe. Zones may nest and overlap.
@@ -51,9 +55,6 @@ pub data Status {
 // The boundary that is closest to the fix, in any direction.
 pub data Nearest { zone: Size, meters: F64 }
 
-// The first boundary on the animal's course, and how far off it is at the present speed.
-pub data Arrival { zone: Size, meters: F64, seconds: F64 }
-
 pub type Forecast =
   // There aren't three fixes from the last three hours that span a minute. Jumps don't count, and
   // nor do fixes from before the clock last went back.
@@ -78,71 +79,6 @@ pub data Report {
   nearest: Nearest?,
   forecast: Forecast,
 }
-
-type Zone {
-  boundary: Boundary,
-  tally: Tally = Tally {},
-  passage: Passage = Passage {},
-  change: Change = :nothing,
-  arrival: Arrival? = none,
-  lookout: Lookout? = none,
-}
-
-fn Zone.record(edit self, sighting: Sighting, position: Position) {
-  claim has_recorded(self, old self, sighting, position.point)
-  claim has_looked_out(self, old self, sighting, position)
-  claim identical(@arrival, old @arrival)
-
-  // A warning comes only while none stands, and is called off only while one does. Nothing else
-  // starts one, and only a crossing or a passage ends one otherwise.
-  claim (@change == :approaching) == (@is_warned() and not (old self).is_warned())
-  claim if @change == :called_off { (old self).is_warned() }
-  claim if @change != :approaching {
-    @is_warned() == ((old self).is_warned() and @change == :nothing)
-  }
-
-  // A passage is told only of an animal that was outside and still is, by a clear fix out there.
-  claim if @change == :passed_through {
-    old @tally.presence == :outside
-      and @tally.presence == :outside
-      and sighting.is_clear
-      and sighting.side == :outside
-  }
-
-  before = @tally.presence
-  point = position.point
-  is_across = before == :outside and sighting.side == :outside and @passage.faces(point, @boundary)
-  @tally = @tally.after(sighting)
-  @passage = @passage.after(sighting, point, is_across)
-  @change = if @passage.is_confirmed {
-    :passed_through
-  } else {
-    evidence.change(before, @tally.presence)
-  }
-
-  lookout = @lookout else return
-  if @change != :nothing {
-    @lookout = Lookout { guard: lookout.guard }
-    return
-  }
-
-  is_settled = before == sighting.side.presence() and not is_across
-  next = lookout.after(Reading {
-    position,
-    settled_on: if is_settled { sighting.side } else { none },
-    is_clear: sighting.is_clear,
-    arrival_seconds: @arrival?.seconds,
-  })
-
-  @lookout = next
-  @change = warning.change(lookout.is_warned(), next.is_warned())
-}
-
-fn Zone.is_in_doubt(self) -> Bool {
-  @tally.is_in_doubt() or @passage.tally().is_in_doubt() or @lookout?.is_checking == true
-}
-
-fn Zone.is_warned(self) -> Bool { @lookout is some(lookout) and lookout.is_warned() }
 
 // Follows one animal.
 pub type Watch {
@@ -480,16 +416,6 @@ spec fn wants_fix(zone: Zone, fix: Fix, is_still: Bool) -> Bool {
   has_evidence(zone) or (is_still and could_hide_crossing(zone, fix))
 }
 
-spec fn has_evidence(zone: Zone) -> Bool {
-  has_evidence_of_passage(zone)
-    or (zone.lookout is some(lookout) and lookout.is_checking)
-    or (zone.tally.run is some(run) and run.side.presence() != zone.tally.presence)
-}
-
-spec fn has_evidence_of_passage(zone: Zone) -> Bool {
-  zone.passage.run is some(run) and run.side == :inside
-}
-
 // The fix is clearly on a side that the zone hasn't confirmed.
 spec fn is_clearly_across(zone: Zone, fix: Fix) -> Bool {
   depth = depth_of(zone, fix)
@@ -517,46 +443,6 @@ spec fn has_counted(
   position = position_of(fix) else return false
   has_recorded(zone, start, sighting, position.point)
     and has_looked_out(zone, start, sighting, position)
-}
-
-// The guard has no part in this, and its changes come only of fixes that make no other.
-spec fn has_recorded(zone: Zone, before: Zone, sighting: Sighting, point: Point) -> Bool {
-  opaque
-
-  is_across = before.tally.presence == :outside
-    and sighting.side == :outside
-    and before.passage.faces(point, before.boundary)
-  crossing = evidence.change(before.tally.presence, zone.tally.presence)
-  identical(zone.boundary, before.boundary)
-    and zone.tally == before.tally.after(sighting)
-    and identical(zone.passage, before.passage.after(sighting, point, is_across))
-    and (zone.change == :passed_through) == zone.passage.is_confirmed
-    and (zone.change == crossing
-      or (zone.change is :passed_through | :approaching | :called_off and crossing == :nothing))
-}
-
-// A crossing or a passage starts the guard's lookout afresh, and it's given any other fix.
-spec fn has_looked_out(zone: Zone, before: Zone, sighting: Sighting, position: Position) -> Bool {
-  opaque
-
-  is_news = zone.change is :approaching | :called_off
-  earlier = before.lookout else return zone.lookout is none and not is_news
-  lookout = zone.lookout else return false
-  if zone.tally.presence != before.tally.presence or zone.passage.is_confirmed {
-    return identical(lookout, Lookout { guard: earlier.guard }) and not is_news
-  }
-
-  settled_on: Side? = match (before.tally.presence, sighting.side) {
-    (:inside, :inside) => :inside
-    (:outside, :outside) if not before.passage.faces(position.point, before.boundary) => :outside
-    else => none
-  }
-
-  arrival_seconds = zone.arrival?.seconds
-  reading = Reading { position, settled_on, is_clear: sighting.is_clear, arrival_seconds }
-  identical(lookout, earlier.after(reading))
-    and (zone.change == :approaching) == (lookout.is_warned() and not earlier.is_warned())
-    and (zone.change == :called_off) == (earlier.is_warned() and not lookout.is_warned())
 }
 
 // No reindeer holds a course for longer than a day.
@@ -644,23 +530,6 @@ export fn Watch.forget_fixes(edit self) {
   @gate = Gate()
   @track = Track()
   @last_fix = none
-}
-
-// Runs and marks are timed by their fixes, so they mean nothing once the clock has gone back.
-fn drop_runs(edit zones: [Zone]) {
-  claim every index, zone in zones { identical(zone, without_runs((old zones)[index])) }
-
-  for edit zone in zones {
-    zone.tally.run = none
-    zone.passage.run = none
-    zone.lookout = zone.lookout.map(lookout => lookout.without_dates())
-  }
-}
-
-spec fn without_runs(zone: Zone) -> Zone {
-  tally = Tally { presence: zone.tally.presence }
-  lookout = zone.lookout.map(lookout => lookout.without_dates())
-  Zone { ..zone, tally, passage: Passage { ..zone.passage, run: none }, lookout }
 }
 
 // Returns none if there is no such zone.
