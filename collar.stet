@@ -6,10 +6,11 @@ must not panic
 
 import ./core/boundary { Boundary, Corner, Flaw }
 import ./core/evidence { Change, Presence, Sighting, Tally }
+import ./core/forecast { Forecast, have_own_arrivals, own_arrival, predict }
 import ./core/gate { Gate, Position }
 import ./core/passage { Passage }
 import ./core/sphere
-import ./core/track { Course, Motion, Track }
+import ./core/track { Motion, Track }
 import ./core/warning { Guard, Lookout }
 import ./core/zone {
   Arrival, Zone, drop_runs, has_evidence, has_evidence_of_passage, has_looked_out, has_recorded,
@@ -54,15 +55,6 @@ pub data Status {
 
 // The boundary that is closest to the fix, in any direction.
 pub data Nearest { zone: Size, meters: F64 }
-
-pub type Forecast =
-  // There aren't three fixes from the last three hours that span a minute. Jumps don't count, and
-  // nor do fixes from before the clock last went back.
-  | too_sparse
-  | erratic        // The fix is a jump, or the last fixes don't lie along any one course.
-  | resting        // The fixes move no more than their errors explain.
-  | nothing_ahead  // The course meets no boundary within a day.
-  | arrival(Arrival)
 
 pub data Report {
   // How many zones this fix changed. The status of each zone says how.
@@ -443,79 +435,6 @@ spec fn has_counted(
   position = position_of(fix) else return false
   has_recorded(zone, start, sighting, position.point)
     and has_looked_out(zone, start, sighting, position)
-}
-
-// No reindeer holds a course for longer than a day.
-const horizon_seconds = 86_400.0
-
-fn own_arrival(index: Size, zone: Zone, motion: Motion) -> Arrival? {
-  spec meeting = seconds_to_meet(zone, motion)
-  claim (result is not none) == (meeting is some(seconds) and seconds < 24.0 * 3600.0)
-  claim if result is some(own) { own.zone == index and meeting == own.seconds }
-
-  :moving(Course { start, velocity }) = motion else return none
-  meters = try zone.boundary.distance_ahead(start, velocity.normalize_or_zero())
-  seconds = meters / velocity.length()
-  if seconds < horizon_seconds { Arrival { zone: index, meters, seconds } } else { none }
-}
-
-spec fn have_own_arrivals(zones: [Zone], motion: Motion) -> Bool {
-  every index, zone in zones { identical(zone.arrival, own_arrival(index, zone, motion)) }
-}
-
-// The forecast is the soonest of the zones' own arrivals.
-fn predict(zones: [Zone], motion: Motion) -> Forecast {
-  proved require have_own_arrivals(zones, motion)
-
-  claim (result is :too_sparse) == (motion is :too_sparse)
-  claim (result is :erratic) == (motion is :erratic)
-  claim (result is :resting) == (motion is :resting)
-
-  // An arrival is within a day, and is the time that the course takes to meet that zone.
-  claim if result is :arrival(first) {
-    first.seconds < 24.0 * 3600.0
-      and first.zone < zones.size
-      and seconds_to_meet(zones[first.zone], motion) == first.seconds
-  }
-
-  // No boundary is met before the arrival, or within a day if there is none.
-  claim every zone in zones {
-    if seconds_to_meet(zone, motion) is some(seconds) {
-      not seconds < if result is :arrival(first) { first.seconds } else { 24.0 * 3600.0 }
-    }
-  }
-
-  match motion {
-    :too_sparse => return :too_sparse
-    :erratic => return :erratic
-    :resting => return :resting
-    :moving(_) => {}
-  }
-
-  var forecast = Forecast.nothing_ahead, soonest = horizon_seconds
-  for index, zone in zones {
-    invariant soonest == if forecast is :arrival(first) { first.seconds } else { horizon_seconds }
-
-    // The arrival so far is a true one, for a zone that has been looked at.
-    invariant if forecast is :arrival(first) {
-      soonest < horizon_seconds
-        and first.zone < index
-        and seconds_to_meet(zones[first.zone], motion) == soonest
-    }
-
-    if zone.arrival is some(own) and own.seconds < soonest {
-      soonest = own.seconds
-      forecast = :arrival(own)
-    }
-  }
-
-  forecast
-}
-
-spec fn seconds_to_meet(zone: Zone, motion: Motion) -> F64? {
-  :moving(Course { start, velocity }) = motion else return none
-  meters = try zone.boundary.distance_ahead(start, velocity.normalize_or_zero())
-  meters / velocity.length()
 }
 
 // Call this after setting the collar's clock back, and whenever a few fresh fixes in a row are
