@@ -6,6 +6,7 @@ must not panic
 
 import ./core/boundary { Boundary, Corner, Flaw }
 import ./core/evidence { Change, Presence, Sighting, Tally }
+import ./core/fix { Fix, is_borne_out, needs_second_look }
 import ./core/forecast { Forecast, have_own_arrivals, own_arrival, predict }
 import ./core/gate { Gate, Position }
 import ./core/passage { Passage }
@@ -23,14 +24,6 @@ pub data Outline { corners: [Corner] }
 
 // `zone` is the position of the first outline that was refused.
 pub data BadZone { zone: Size, flaw: Flaw }
-
-// One reading from the receiver.
-pub data Fix {
-  time_ms: Int,    // Milliseconds from any starting point, as long as it's always the same one.
-  latitude: F64,   // Degrees north.
-  longitude: F64,  // Degrees east.
-  error: F64,      // The radius in meters that holds the true position about two times in three.
-}
 
 // Why a fix or a still was refused. A refused one changes nothing.
 pub type BadFix =
@@ -347,39 +340,23 @@ fn Watch.consider(edit self, fix: Fix, is_still: Bool) -> Report fails BadFix {
   // ones.
   error = if is_jump { F64.infinity() } else { fix.error }
 
-  is_doubted = is_jump or (is_still and not is_borne_out(fix, @fix_before))
-  var changes = 0, is_checking = is_doubted, nearest: Nearest? = none
+  var changes = 0, is_in_doubt = false, nearest: Nearest? = none
   for index, edit zone in @zones {
-    invariant is_checking
-      == (is_doubted or any done in 0..index { wants_fix(@zones[done], fix, is_still) })
+    invariant is_in_doubt == any done in 0..index { has_evidence(@zones[done]) }
 
     depth = zone.boundary.depth(point)
     zone.arrival = own_arrival(index, zone, motion)
     zone.record(Sighting(depth, error, time, is_still), position)
     if zone.change != :nothing { changes += 1 }
-    if zone.is_in_doubt() { is_checking = true }
-    if is_still and evidence.is_too_vague(depth, fix.error) { is_checking = true }
+    if zone.is_in_doubt() { is_in_doubt = true }
     if depth.abs() < (nearest?.meters else F64.infinity()) {
       nearest = Nearest { zone: index, meters: depth.abs() }
     }
   }
 
+  is_checking =
+    is_jump or is_in_doubt or (is_still and needs_second_look(fix, @fix_before, nearest?.meters))
   Report { changes, is_jump, is_checking, nearest, forecast: predict(@zones, motion) }
-}
-
-// A fix with none near it may be wild. Or it may end a walk, and leave the banks far behind.
-fn is_borne_out(fix: Fix, before: Fix?) -> Bool {
-  claim result
-    == (before is some(other)
-      and meters_between(other, fix) <= (2.0 * other.error + 15.0) + (2.0 * fix.error + 15.0))
-
-  earlier = before else return false
-  meters_between(earlier, fix) <= evidence.margin(earlier.error) + evidence.margin(fix.error)
-}
-
-fn meters_between(from: Fix, to: Fix) -> F64 {
-  start = sphere.point_at(from.latitude, from.longitude)
-  sphere.distance(start, sphere.point_at(to.latitude, to.longitude))
 }
 
 spec fn is_in_range(fix: Fix) -> Bool {

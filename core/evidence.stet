@@ -22,15 +22,6 @@ const least_margin = 15.0
 // Returns how many meters from a fix the animal might be, given the fix's estimated error.
 pub fn margin(error: F64) -> F64 { 2.0 * error + least_margin }
 
-// A fix whose error is more meters than this is *vague*.
-const largest_sharp_error = 15.0
-
-// A sharp fix that isn't clear shows an animal beside the boundary. With a vague one, it may be
-// well over.
-pub fn is_too_vague(depth: F64, error: F64) -> Bool {
-  error > largest_sharp_error and depth.abs() <= margin(error)
-}
-
 // Where the animal is known to be. It's unknown until fixes first confirm one side.
 pub type Presence = unknown | inside | outside
 

@@ -3,8 +3,9 @@
 // Spots are in meters east and north of a place. Times are in seconds.
 
 import random
-import ../collar { Fix, Outline, Report, Status, Watch }
+import ../collar { Outline, Report, Status, Watch }
 import ../core/boundary { Corner }
+import ../core/fix { Fix }
 import ../core/places { Place }
 import ../core/warning { Guard }
 
