@@ -14,8 +14,8 @@ import ./core/sphere
 import ./core/track { Motion, Track }
 import ./core/warning { Guard, Lookout }
 import ./core/zone {
-  Arrival, Zone, drop_runs, has_evidence, has_evidence_of_passage, has_looked_out, has_recorded,
-  without_runs,
+  Arrival, Zone, drop_dated_evidence, has_evidence, has_evidence_of_passage, has_looked_out,
+  has_recorded, without_dated_evidence,
 }
 
 // A zone's corners, in order, either way round. Its edges are great circles, and its inside is the
@@ -328,7 +328,7 @@ fn Watch.consider(edit self, fix: Fix, is_still: Bool) -> Report fails BadFix {
   position = Position { time, point, margin: evidence.margin(fix.error) }
   verdict = @gate.admit(position)
   if verdict == :rewound {
-    drop_runs(edit @zones)
+    drop_dated_evidence(edit @zones)
     @track = Track()
   }
 
@@ -406,7 +406,7 @@ spec fn has_counted(
 ) -> Bool {
   time = Moment.checked_from_ms(fix.time_ms) else return false
   is_rewound = old_gate.latest is some(latest) and time < latest
-  start = if is_rewound { without_runs(before) } else { before }
+  start = if is_rewound { without_dated_evidence(before) } else { before }
   error = if is_jump { F64.infinity() } else { fix.error }
   sighting = Sighting(depth_of(before, fix), error, time, is_still)
   position = position_of(fix) else return false
@@ -420,12 +420,14 @@ spec fn has_counted(
 // others it's on, the guards and any warning that stands.
 export fn Watch.forget_fixes(edit self) {
   claim @zones.size == old @zones.size and @gate.latest is none and @track.fixes().is_empty()
-  claim every index, zone in @zones { identical(zone, without_runs((old @zones)[index])) }
+  claim @last_fix is none and @fix_before is none
+  claim every index, zone in @zones { identical(zone, without_dated_evidence((old @zones)[index])) }
 
-  drop_runs(edit @zones)
+  drop_dated_evidence(edit @zones)
   @gate = Gate()
   @track = Track()
   @last_fix = none
+  @fix_before = none
 }
 
 // Returns none if there is no such zone.

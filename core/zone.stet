@@ -75,9 +75,10 @@ pub fn Zone.is_in_doubt(self) -> Bool {
 
 pub fn Zone.is_warned(self) -> Bool { @lookout is some(lookout) and lookout.is_warned() }
 
-// Runs and marks are timed by their fixes, so they mean nothing once the clock has gone back.
-pub fn drop_runs(edit zones: [Zone]) {
-  claim every index, zone in zones { identical(zone, without_runs((old zones)[index])) }
+// Runs, marks and a warning's wait for calm are all timed by their fixes, so they mean nothing once
+// the clock has gone back.
+pub fn drop_dated_evidence(edit zones: [Zone]) {
+  claim every index, zone in zones { identical(zone, without_dated_evidence((old zones)[index])) }
 
   for edit zone in zones {
     zone.tally.run = none
@@ -86,7 +87,7 @@ pub fn drop_runs(edit zones: [Zone]) {
   }
 }
 
-pub spec fn without_runs(zone: Zone) -> Zone {
+pub spec fn without_dated_evidence(zone: Zone) -> Zone {
   tally = Tally { presence: zone.tally.presence }
   lookout = zone.lookout.map(lookout => lookout.without_dates())
   Zone { ..zone, tally, passage: Passage { ..zone.passage, run: none }, lookout }
