@@ -18,8 +18,8 @@ import ./core/sphere
 import ./core/track { Motion, Track }
 import ./core/warning { Guard, Lookout }
 import ./core/zone {
-  Arrival, Zone, drop_dated_evidence, has_evidence, has_evidence_of_passage, has_looked_out,
-  has_recorded, without_dated_evidence,
+  Arrival, Zone, drop_dated_evidence, has_evidence, has_looked_out, has_recorded,
+  without_dated_evidence,
 }
 
 // A zone's corners, in order, either way round. Its edges are great circles, and its inside is the
@@ -91,7 +91,7 @@ pub type Watch {
 
   // No evidence for a passage outlasts a stay inside, to tell of the same crossing again.
   claim every zone in @zones {
-    if has_evidence_of_passage(zone) { zone.tally.presence == :outside }
+    if zone.passage.run is not none { zone.tally.presence == :outside }
   }
 
   claim every time in @track.given { @gate.latest is some(latest) and time <= latest }

@@ -20,9 +20,7 @@ spec fn clear_fixes(sightings: [Sighting], side: Side) -> Int {
   sightings.count(sighting => is_clear_fix(sighting) and sighting.side == side)
 }
 
-spec fn counted(tally: Tally, side: Side) -> Int {
-  if tally.run is some(run) and run.side == side { run.fixes } else { 0 }
-}
+spec fn counted(tally: Tally, side: Side) -> Int { tally.run_for(side)?.fixes else 0 }
 
 // Rule 1. However long the animal dozes where no fix is clear, nothing changes.
 pub proof fn dozing_changes_nothing(start: Tally, sightings: [Sighting]) {
@@ -54,7 +52,7 @@ pub proof fn one_fix_clears_the_count(start: Tally, sighting: Sighting, side: Si
   require sighting.side != side
 
   claim counted(start.after(sighting), side) == 0
-  claim start.after(sighting).run?.side != side
+  claim start.after(sighting).run_for(side) is none
 }
 
 // Rule 2 again. A wild fix can't finish off evidence that unclear fixes have followed. The fix
@@ -65,7 +63,7 @@ pub proof fn deciding_fix_is_backed(start: Tally, before: Sighting, deciding: Si
 
   claim before.side == deciding.side
   claim before.is_clear
-    or (start.run is some(run) and run.side == deciding.side and deciding.time - run.latest <= 2m)
+    or (start.run_for(deciding.side) is some(run) and deciding.time - run.latest <= 2m)
 }
 
 // Rule 2 once more. Say that the clear fixes on a side, which with their stills came between `from`
@@ -78,7 +76,7 @@ pub proof fn wild_fix_after_silence_moves_nobody(
   until: Moment,
   wild: Sighting,
 ) {
-  require start.presence != side.presence() and start.run?.side != side
+  require start.presence != side.presence() and start.run_for(side) is none
   require are_between(sightings, side, from, until)
   require clear_fixes(sightings, side) <= 2 or until - from < 1m
   require wild.time - until > (until - from) + 2m
@@ -103,10 +101,10 @@ pub proof fn brief_burst_moves_nobody(
   from: Moment,
   until: Moment,
 ) {
-  require start.presence != side.presence() and start.run?.side != side
+  require start.presence != side.presence() and start.run_for(side) is none
   require are_between(sightings, side, from, until)
 
-  claim if replay(start, sightings).run is some(run) and run.side == side {
+  claim if replay(start, sightings).run_for(side) is some(run) {
     from <= run.since and run.latest <= until
   }
 
@@ -158,16 +156,14 @@ proof fn run_goes_on(
   since: Moment,
   until: Moment,
 ) {
-  require start.run is some(run)
-    and run.side == side
+  require start.run_for(side) is some(run)
     and run.since <= since <= run.latest
     and run.fixes >= 1
     and not run.is_paused
   require every sighting in sightings { sighting.side == side and since <= sighting.time <= until }
   require sightings.all(sighting => sighting.is_clear) or until - since <= 2m
 
-  claim replay(start, sightings).run is some(run)
-    and run.side == side
+  claim replay(start, sightings).run_for(side) is some(run)
     and run.since <= since <= run.latest
     and (not run.is_paused or until - since <= 2m)
   claim if sightings.last() is some(last) and last.is_clear {
@@ -228,9 +224,8 @@ pub proof fn changes_are_named_truly(before: Presence, side: Side) {
 // `leader` is at least as far along toward `side` as `follower` is.
 spec fn leads(leader: Tally, follower: Tally, side: Side, now: Moment) -> Bool {
   (follower.presence != side.presence() or leader.presence == side.presence())
-    and if follower.run is some(behind) and behind.side == side {
-      leader.run is some(ahead)
-        and ahead.side == side
+    and if follower.run_for(side) is some(behind) {
+      leader.run_for(side) is some(ahead)
         and ahead.fixes >= behind.fixes
         and ahead.since <= behind.since
         and behind.latest <= ahead.latest
@@ -294,6 +289,8 @@ spec fn walk(start: Passage, steps: [Step]) -> Passage {
 
 spec fn is_clearly_across(next: Step) -> Bool { next.is_across and is_clear_fix(next.sighting) }
 
+spec fn fixes_across(passage: Passage) -> Int { passage.run?.fixes else 0 }
+
 // Rule 1, for passages. However long the animal dozes where no fix is clear, there's none, and the
 // bank still says which side it came from.
 pub proof fn dozing_makes_no_passage(start: Passage, steps: [Step]) {
@@ -308,11 +305,11 @@ pub proof fn dozing_makes_no_passage(start: Passage, steps: [Step]) {
 // Rules 2 and 13, for passages. One wild fix that's across, or even two, can't make one, whatever
 // stills repeat them.
 pub proof fn wild_fixes_make_no_passage(start: Passage, steps: [Step]) {
-  require counted(start.tally(), :inside) == 0
+  require fixes_across(start) == 0
   require steps.count(next => is_clearly_across(next)) <= 2
 
   claim steps.is_empty() or not walk(start, steps).is_confirmed
-  claim counted(walk(start, steps).tally(), :inside) <= steps.count(next => is_clearly_across(next))
+  claim fixes_across(walk(start, steps)) <= steps.count(next => is_clearly_across(next))
 
   if steps.size > 0 { wild_fixes_make_no_passage(start, steps[..steps.size - 1]) }
 }
@@ -322,7 +319,7 @@ pub proof fn wild_fixes_make_no_passage(start: Passage, steps: [Step]) {
 pub proof fn passage_count_starts_over(start: Passage, next: Step) {
   require not next.is_across or step(start, next).is_confirmed
 
-  claim counted(step(start, next).tally(), :inside) == 0
+  claim fixes_across(step(start, next)) == 0
 }
 
 // Rules 2 and 3. If the bank's fixes agree about a spot, one wild fix among them changes nothing.

@@ -1,20 +1,7 @@
 // Decides, for one zone, when the fixes have shown that the animal is really on the other side.
-//
-// A crossing takes three clear fixes beyond the boundary, spread over a minute or more, with no fix
-// back on the old side between them, and no long spell of unclear ones. If the fix that
-// completes them comes after a silence, the crossing waits for one more.
-//
-// A still repeats a fix that may have been wild. So it shows how long the animal has stayed, but
-// isn't one of the three, and can't complete them.
+// Each fix votes for the side that it's on.
 
-export const fixes_to_confirm = 3
-
-// Fixes that are seconds apart tend to share one error, such as an echo from a cliff.
-export const seconds_to_confirm = 60
-
-// Clear fixes with unclear ones between them count together only if they are this close in time.
-// Otherwise an animal that lingers at the line would collect them, for a wild fix to complete.
-const longest_pause = 2m
+import ./confirmation { Outcome, Run, Vote }
 
 // Even with a perfect fix, an animal that shifts this many meters hasn't gone anywhere.
 const least_margin = 15.0
@@ -56,53 +43,36 @@ pub fn Sighting.new(depth: F64, error: F64, time: Moment, is_still: Bool = false
   Sighting { side, is_clear: depth.abs() > margin(error), time, is_still }
 }
 
-// The clear fixes that back one side. Counting stops when there are enough. A run that a still
-// began has none yet.
-pub data Run {
-  side: Side,
-  fixes: Int,
-  since: Moment,
-  latest: Moment,
-  is_paused: Bool = false,  // An unclear fix has come since the latest clear one.
-} where 0 <= fixes <= fixes_to_confirm
-
-fn Run.is_broken_by(self, sighting: Sighting) -> Bool {
-  sighting.side != @side or (@is_paused and sighting.time - @latest > longest_pause)
+pub fn Sighting.vote(self, is_for: Bool) -> Vote {
+  Vote { is_for, is_clear: @is_clear, time: @time, is_still: @is_still }
 }
 
-fn Run.is_enough(self) -> Bool {
-  @fixes == fixes_to_confirm and @latest - @since >= seconds_to_confirm * 1s
-}
+// A vote for one side is against the other, so there's only ever a run for the last fix's `side`.
+pub data Tally { presence: Presence = :unknown, side: Side = :outside, run: Run? = none }
 
-// The animal may have gone back during a silence, and the fix that ends it may be wild. A silence
-// is measured against the run's own length, so that a collar with a slow, steady pace has none.
-fn Run.was_silent_until(self, time: Moment) -> Bool {
-  time - @latest > (@latest - @since) + longest_pause
+pub fn Tally.run_for(self, side: Side) -> Run? {
+  if side == @side { @run } else { none }
 }
-
-pub data Tally { presence: Presence = :unknown, run: Run? = none }
 
 // There is evidence for a side that isn't confirmed yet.
-pub fn Tally.is_in_doubt(self) -> Bool { @run is some(run) and run.side.presence() != @presence }
+pub fn Tally.is_in_doubt(self) -> Bool { @run is not none and @side.presence() != @presence }
 
 // Returns the tally with one more fix taken into account.
 pub fn Tally.after(self, sighting: Sighting) -> Tally {
   claim result.presence == @presence
     or (sighting.is_clear and not sighting.is_still and result.presence == sighting.side.presence())
 
-  Sighting { side, is_clear, time, is_still } = sighting
-  unbroken = if @run is some(run) and not run.is_broken_by(sighting) { @run } else { none }
-  if not is_clear {
-    return Tally { presence: @presence, run: unbroken.map(run => Run { ..run, is_paused: true }) }
+  // Both sides are counted by the rule that passages and warnings share.
+  claim every side: Side {
+    outcome = confirmation.count(@run_for(side), sighting.vote(is_for: sighting.side == side))
+    result.run_for(side) == outcome.run
+      and (@presence == side.presence()
+        or (result.presence == side.presence()) == outcome.is_confirmed)
   }
 
-  fixes = min((unbroken?.fixes else 0) + Int(not is_still), fixes_to_confirm)
-  run = Run { side, fixes, since: unbroken?.since else time, latest: time }
-  if is_still { return Tally { presence: @presence, run } }
-
-  is_backed =
-    unbroken is some(earlier) and (earlier.is_enough() or not earlier.was_silent_until(time))
-  Tally { presence: if run.is_enough() and is_backed { side.presence() } else { @presence }, run }
+  side = sighting.side
+  Outcome { run, is_confirmed } = confirmation.count(@run_for(side), sighting.vote(is_for: true))
+  Tally { presence: if is_confirmed { side.presence() } else { @presence }, side, run }
 }
 
 pub table change(before: Presence, after: Presence) -> Change {

@@ -2,10 +2,11 @@
 // without being confirmed inside.
 //
 // The *bank* marks the side that the animal was on, and a fix is *across* if it's opposite the
-// bank. A passage is then confirmed just as a crossing is.
+// bank. A fix votes for a passage just if it's across.
 
 import ./boundary { Boundary }
-import ./evidence { Run, Side, Sighting, Tally }
+import ./confirmation { Outcome, Run, Vote }
+import ./evidence { Sighting }
 import ./sphere { Point }
 
 // Where the last three fixes of some kind were, newest first.
@@ -16,8 +17,8 @@ fn with_newest(spots: Spots, point: Point) -> Spots { [point, spots[0], spots[1]
 pub data Passage {
   bank: Spots = [none; 3],      // The last clear fixes outside the zone that weren't across.
   far_bank: Spots = [none; 3],  // The last clear fixes that were across.
-  run: Run? = none,
-  is_confirmed: Bool = false,  // The last fix completed a passage.
+  run: Run? = none,             // The evidence for a passage that isn't confirmed yet.
+  is_confirmed: Bool = false,   // The last fix completed a passage.
 }
 
 // It takes two of the bank's fixes, since any one of them may be wild.
@@ -34,17 +35,19 @@ pub spec fn is_opposite(fix: Point?, point: Point, boundary: Boundary) -> Bool {
   fix is some(spot) and boundary.are_opposite(spot, point)
 }
 
-// The evidence is counted as that for entering a zone, which is all the ground that's across.
-pub fn Passage.tally(self) -> Tally { Tally { presence: :outside, run: @run } }
-
 // Returns the passage with one more fix taken into account. `sighting` is that of the real zone.
 pub fn Passage.after(self, sighting: Sighting, point: Point, is_across: Bool) -> Passage {
-  // It's confirmed just when a crossing would be, with across as the new side. The count then
-  // starts from nothing.
-  spec side = if is_across { Side.inside } else { Side.outside }
-  spec crossing = Tally { presence: :outside, run: @run }.after(Sighting { ..sighting, side })
-  claim result.is_confirmed == (crossing.presence == :inside)
-  claim result.run == if result.is_confirmed { none } else { crossing.run }
+  // It's confirmed by the same rule as a crossing. The count then starts from nothing.
+  spec vote = Vote {
+    is_for: is_across,
+    is_clear: sighting.is_clear,
+    time: sighting.time,
+    is_still: sighting.is_still,
+  }
+
+  spec outcome = confirmation.count(@run, vote)
+  claim result.is_confirmed == outcome.is_confirmed
+  claim result.run == if result.is_confirmed { none } else { outcome.run }
 
   // Only a passage, or a clear fix outside the zone that isn't across, changes the bank. A still
   // never does, or one wild fix could fill it.
@@ -58,8 +61,8 @@ pub fn Passage.after(self, sighting: Sighting, point: Point, is_across: Bool) ->
     identical(result.bank, @bank)
   }
 
-  tally = @tally().after(Sighting { ..sighting, side: if is_across { :inside } else { :outside } })
-  var next = Passage { bank: @bank, far_bank: @far_bank, run: tally.run }
+  Outcome { run, is_confirmed } = confirmation.count(@run, sighting.vote(is_for: is_across))
+  var next = Passage { bank: @bank, far_bank: @far_bank, run }
   if sighting.is_still { return next }
 
   if sighting.is_clear and is_across {
@@ -68,5 +71,5 @@ pub fn Passage.after(self, sighting: Sighting, point: Point, is_across: Bool) ->
     next.bank = with_newest(@bank, point)
   }
 
-  if tally.presence == :inside { Passage { bank: next.far_bank, is_confirmed: true } } else { next }
+  if is_confirmed { Passage { bank: next.far_bank, is_confirmed } } else { next }
 }

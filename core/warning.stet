@@ -1,10 +1,11 @@
 // Decides, for one guarded zone, when to warn that the animal is approaching its boundary.
 //
 // One wild fix can make a dozing animal seem to walk, for several fixes after it. So a warning
-// takes three *marks*: closing fixes that are too far apart to be of one spot. It's called off
-// just as a crossing is confirmed, by *calm* fixes.
+// takes three *marks*: closing fixes that are too far apart to be of one spot. A fix votes to call
+// it off just if it's *calm*.
 
-import ./evidence { Change, Run, Side, Sighting, Tally }
+import ./confirmation { Outcome, Run, Vote }
+import ./evidence { Change, Side }
 import ./gate { Position }
 import ./sphere
 
@@ -50,7 +51,7 @@ pub type Marks = [Position?; 2]
 // The wait for calm, while a warning stands.
 pub data Wait {
   since: Moment? = none,  // The last closing fix. If it's none, the wait runs from the next fix.
-  run: Run? = none,
+  run: Run? = none,       // The calm fixes.
 }
 
 pub type Stage = watching(Marks) | warned(Wait)
@@ -95,22 +96,21 @@ pub fn Lookout.after(self, reading: Reading) -> Lookout {
     result.is_checking == (is_closing and not result.is_warned())
   }
 
-  // A warning is called off just when a crossing would be confirmed, with calm as the new side.
+  // A warning is called off by the same rule that confirms a crossing.
   claim if @stage is :warned(wait) {
     last_closing = wait.since else fix.time
     is_calm = is_on_safe_side(reading, @guard)
       and not is_closing
       and fix.time - last_closing > Duration.from_seconds(@guard.notice_seconds)
-    side = if is_calm { Side.inside } else { Side.outside }
-    sighting = Sighting { side, is_clear: reading.is_clear, time: fix.time }
-    crossing = Tally { presence: :outside, run: wait.run }.after(sighting)
-    if crossing.presence == :inside {
+    vote = Vote { is_for: is_calm, is_clear: reading.is_clear, time: fix.time }
+    outcome = confirmation.count(wait.run, vote)
+    if outcome.is_confirmed {
       identical(result, Lookout { guard: @guard })
     } else {
       result.stage is :warned(next)
-        and next.run == crossing.run
+        and next.run == outcome.run
         and next.since == (if is_closing { fix.time } else { last_closing })
-        and result.is_checking == (crossing.run?.side == :inside)
+        and result.is_checking == (outcome.run is not none)
     }
   }
 
@@ -158,21 +158,16 @@ fn if_fresh(slot: Position?, now: Moment, guard: Guard) -> Position? {
   if slot is some(mark) and now - mark.time <= guard.notice() { mark } else { none }
 }
 
-// The evidence is counted as that for entering a zone, which is all that's calm.
+// A still votes as a fix does here, since it can call a warning off.
 fn await_calm(guard: Guard, wait: Wait, reading: Reading) -> Lookout {
   time = reading.position.time
   is_closing = guard.is_closing(reading)
   since = if is_closing { time } else { wait.since else time }
   is_calm = guard.is_safe(reading) and not is_closing and time - since > guard.notice()
-  side: Side = if is_calm { :inside } else { :outside }
-  before = Tally { presence: :outside, run: wait.run }
-  tally = before.after(Sighting { side, is_clear: reading.is_clear, time })
-  if tally.presence == :inside { return Lookout { guard } }
-  Lookout {
-    guard,
-    stage: :warned(Wait { since, run: tally.run }),
-    is_checking: tally.is_in_doubt(),
-  }
+  vote = Vote { is_for: is_calm, is_clear: reading.is_clear, time }
+  Outcome { run, is_confirmed } = confirmation.count(wait.run, vote)
+  if is_confirmed { return Lookout { guard } }
+  Lookout { guard, stage: :warned(Wait { since, run }), is_checking: run is not none }
 }
 
 // Returns the lookout without what it has dated, for when the clock goes back.

@@ -70,7 +70,7 @@ pub fn Zone.record(edit self, sighting: Sighting, position: Position) {
 }
 
 pub fn Zone.is_in_doubt(self) -> Bool {
-  @tally.is_in_doubt() or @passage.tally().is_in_doubt() or @lookout?.is_checking == true
+  @tally.is_in_doubt() or @passage.run is not none or @lookout?.is_checking == true
 }
 
 pub fn Zone.is_warned(self) -> Bool { @lookout is some(lookout) and lookout.is_warned() }
@@ -81,7 +81,7 @@ pub fn drop_dated_evidence(edit zones: [Zone]) {
   claim every index, zone in zones { identical(zone, without_dated_evidence((old zones)[index])) }
 
   for edit zone in zones {
-    zone.tally.run = none
+    zone.tally = Tally { presence: zone.tally.presence }
     zone.passage.run = none
     zone.lookout = zone.lookout.map(lookout => lookout.without_dates())
   }
@@ -94,13 +94,9 @@ pub spec fn without_dated_evidence(zone: Zone) -> Zone {
 }
 
 pub spec fn has_evidence(zone: Zone) -> Bool {
-  has_evidence_of_passage(zone)
+  zone.passage.run is not none
     or (zone.lookout is some(lookout) and lookout.is_checking)
-    or (zone.tally.run is some(run) and run.side.presence() != zone.tally.presence)
-}
-
-pub spec fn has_evidence_of_passage(zone: Zone) -> Bool {
-  zone.passage.run is some(run) and run.side == :inside
+    or (zone.tally.run is not none and zone.tally.side.presence() != zone.tally.presence)
 }
 
 // The guard has no part in this, and its changes come only of fixes that make no other.
