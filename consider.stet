@@ -33,8 +33,9 @@ fn Watch.consider(edit self, fix: Fix, is_still: Bool) -> Report fails BadFix {
   claim if succeeds {
     result.is_checking
       == (result.is_jump
+        or any zone in @zones { has_evidence(zone) }
         or (is_still and not is_borne_out(fix, @fix_before))
-        or any zone in @zones { wants_fix(zone, fix, is_still) })
+        or (is_still and any zone in @zones { could_hide_crossing(zone, fix) }))
   }
 
   // One clear fix is enough to start that.
@@ -131,9 +132,25 @@ fn Watch.consider(edit self, fix: Fix, is_still: Bool) -> Report fails BadFix {
     }
   }
 
+  proof nearest_boundary_decides(@zones, fix, @fix_before, nearest)
   is_checking =
     is_jump or is_in_doubt or (is_still and needs_second_look(fix, @fix_before, nearest?.meters))
   Report { changes, is_jump, is_checking, nearest, forecast: predict(@zones, motion) }
+}
+
+// A vague fix has some boundary within its margin just if it has the nearest one.
+proof fn nearest_boundary_decides(zones: [Zone], fix: Fix, before: Fix?, nearest: Nearest?) {
+  require is_in_range(fix)
+  require if nearest is some(closest) {
+    closest.zone < zones.size and closest.meters == depth_of(zones[closest.zone], fix).abs()
+  }
+
+  require every zone in zones {
+    not depth_of(zone, fix).abs() < (nearest?.meters else F64.infinity())
+  }
+
+  claim needs_second_look(fix, before, nearest?.meters)
+    == (not is_borne_out(fix, before) or any zone in zones { could_hide_crossing(zone, fix) })
 }
 
 spec fn is_in_range(fix: Fix) -> Bool {
@@ -156,10 +173,6 @@ spec fn position_of(fix: Fix) -> Position? {
 
 spec fn depth_of(zone: Zone, fix: Fix) -> F64 {
   zone.boundary.depth(sphere.point_at(fix.latitude, fix.longitude))
-}
-
-spec fn wants_fix(zone: Zone, fix: Fix, is_still: Bool) -> Bool {
-  has_evidence(zone) or (is_still and could_hide_crossing(zone, fix))
 }
 
 // The fix is clearly on a side that the zone hasn't confirmed.
