@@ -8,14 +8,16 @@ must not panic
 
 part consider
 
-import ./core/boundary { Boundary, Corner, Flaw }
+import ./core/boundary { Boundary }
 import ./core/evidence { Change, Presence, Sighting, Tally }
+import ./core/fitting { Motion }
 import ./core/fix { Fix, is_borne_out, needs_second_look }
 import ./core/forecast { Forecast, have_own_arrivals, own_arrival, predict }
 import ./core/gate { Gate, Position }
+import ./core/outline { Corner, Flaw }
 import ./core/passage { Passage }
 import ./core/sphere
-import ./core/track { Motion, Track }
+import ./core/track { Track }
 import ./core/warning { Guard, Lookout }
 import ./core/zone {
   Arrival, Zone, drop_dated_evidence, has_evidence, has_looked_out, has_recorded,

@@ -1,3 +1,4 @@
+import math { tau }
 import ./places { Place }
 
 const meters_per_degree = 111_195.08

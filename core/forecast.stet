@@ -1,6 +1,6 @@
 // Works out how soon the animal's course meets each zone's boundary, and which it meets first.
 
-import ./track { Course, Motion }
+import ./fitting { Course, Motion }
 import ./zone { Arrival, Zone }
 
 pub type Forecast =

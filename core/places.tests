@@ -1,6 +1,6 @@
 // Lets a test draw in meters on a flat map, and lay that map anywhere on the globe.
 
-import ./boundary { Corner }
+import ./outline { Corner }
 import ./sphere { Point, earth_radius }
 
 pub table Place | latitude: F64 | longitude: F64 {

@@ -1,5 +1,7 @@
 import random
+import ./fitting { Course }
 import ./places { Place }
+import ./sphere
 
 // Makes a track from seconds, meters east and meters north. Each fix has a margin of 35 meters.
 fn tracked(place: Place, fixes: [(Int, F64, F64)]) -> Track {
@@ -166,8 +168,8 @@ test "a track is too sparse just if all of its fixes would be, without thinning"
       now += seconds
       times.push(now)
       track.add(Position { time: Moment.from_seconds(now), point: Vec3.zero(), margin: 35.0 })
-      recent = times.filter(time => now - time <= 3 * 3600)
-      expect (track.motion() is :too_sparse) == (recent.size < 3 or now - recent[0] < 60)
+      fresh = times.filter(time => now - time <= 3 * 3600)
+      expect (track.motion() is :too_sparse) == (fresh.size < 3 or now - fresh[0] < 60)
     }
   }
 }

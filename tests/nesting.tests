@@ -1,8 +1,8 @@
 // Rule 5, through the whole watch, for zones that share edges and corners.
 
 import ../collar { Outline, Watch }
-import ../core/boundary { Corner }
 import ../core/fix { Fix }
+import ../core/outline { Corner }
 import ../core/places { Place }
 
 // Gives the fix to a watch whose zones each surround the next, and checks the rule.

@@ -1,9 +1,9 @@
 // Outlines with seams, through the whole watch.
 
 import ../collar { BadZone, Outline, Watch }
-import ../core/boundary { Corner }
 import ../core/evidence { Change }
 import ../core/fix { Fix }
+import ../core/outline { Corner }
 import ../core/places { Place }
 import ../core/warning { Guard }
 import ./trials { Trial }

@@ -4,8 +4,8 @@
 
 import random
 import ../collar { Outline, Report, Status, Watch }
-import ../core/boundary { Corner }
 import ../core/fix { Fix }
+import ../core/outline { Corner }
 import ../core/places { Place }
 import ../core/warning { Guard }
 
