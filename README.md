@@ -1,16 +1,18 @@
 # Reindeer Collar Boundary Watch
 
-A library for a tracking collar's C firmware. Give it the grazing zones once, and then every position fix. It says which zones the animal is in, what it has entered, left or passed through, and roughly how soon it will reach a boundary. It can also warn before the animal gets to one. Zones may nest, overlap, span the date line or surround a pole.
+This is a library for the C firmware of a reindeer's tracking collar. The firmware gives it the herder's *zones* once, such as a range, a calving ground and a railway corridor. It then gives it each *fix*, which is a position from the receiver, with its time and its estimated error.
 
-## Build it, and run the demo
+The library says which zones the animal is in, what it has entered, left or passed through, and roughly how soon it will reach a boundary. It can also warn before the animal gets there. It waits for evidence, so that nobody is sent out for an animal that dozes beside a boundary, or for one *wild* fix, which is much farther off than its error admits.
+
+## Build it and run it
+
+These commands build the library, and run a demo that tells the day of five invented reindeer. `dist/herd 500` follows 500 random ones.
 
     stet release collar.stet --lib c -o dist/c
     cc -O2 -iquote dist/c hosts/c/herd.c hosts/c/firmware.c dist/c/libcollar.a -pthread -lm -o dist/herd
     dist/herd
 
-That tells the day of five invented reindeer, as their collars radio it. They're kept out of two corridors and in their range, with 30 minutes' notice. `dist/herd 500` follows 500 random ones. hosts/c/firmware.c is the small caller to start from, and dist/c/collar.h describes every type and call.
-
-## Call it
+A *watch* follows one animal. This program makes one, and walks an animal north off its range.
 
 ```c
 #include "collar.h"
@@ -43,41 +45,73 @@ int main(void) {
 }
 ```
 
-It prints `on the range`, `a boundary in 14 minutes`, `a boundary in 4 minutes` and `left the range`.
+Save it as example.c, and run it:
 
-- **Crossings.** A fix is *clear* if it's farther from the boundary than twice its error plus 15 m. A crossing takes three clear fixes on the new side, over a minute or more. While the report says `is_checking`, take another fix in 30 s.
-- **After a silence,** it takes one more clear fix. A *silence* is a wait that's over two minutes longer than the clear fixes before it spanned, so fixes at a steady pace have none, however slow.
-- **The first side** to be confirmed is reported as found, and not as a crossing. Until then the animal's presence is `unknown`.
-- **Passages.** An animal that goes right through a zone, and is never confirmed inside, gets `passed_through`. The next section has the rule and its limits.
-- **Warnings.** A zone with a guard gives `approaching` and `called_off`. The section on warnings has the rule and its limits.
-- **Stills.** A collar that knows the animal hasn't moved can say so, and leave its receiver off until it's asked for a fix. The section on stills has the call and its limits.
-- **Forecasts** take three fixes from the last three hours that span a minute. Otherwise the forecast is `too_sparse`. It may also be `resting`, `erratic` or `nothing_ahead`. The distance to the nearest boundary comes with every report.
-- **Slow walks.** A straight, steady walk that has covered four margins within the last half hour isn't `resting`, however often its fixes come. A margin is twice the error plus 15 m, so that's 140 m with errors of 10 m. A slower walk may read as `resting` and get no warning, and with a fix every 30 s, one of under three margins does. A wild fix's own forecast may be `resting` too. After a slow walk, a halt can take up to half an hour to read as `resting`.
-- **Own arrivals.** The forecast names only the first boundary. Each zone's status has the `arrival` that it would have given if that were the only zone, or none.
-- **Holes and poles.** An outline may run in to a hole or a pole and back the same way, as map tools draw them. That seam is no boundary. A hole has to run the other way round from its zone. A seam may also lead to another pasture, of any size and either way round.
-- **Edges are great circles,** so a long one bows toward the pole, by about 300 m over two degrees of longitude in Sápmi. Add corners to follow a parallel. Where an inner zone shares a stretch of the outer one's edge, give both the same corners along it, or the inner one may stick out.
-- **If fresh fixes keep being refused as `stale`,** call `collar_Watch_forget_fixes`, or the watch may never take another. That happens when the clock is set back, or was ahead for two fixes or more. The watch can't tell honest fixes from old ones given again, so recovery is up to the firmware. The demo firmware calls it after three in a row.
-- **Nothing is kept across a restart.** The collar finds the animal anew, and reports where it was found, not a crossing.
-- **Cost.** Only `collar_Watch_new` allocates, and it keeps 88 bytes for each corner. On a desktop processor, a zone of 20,000 corners loads in about two seconds. A fix then takes about half a millisecond, or three if it's across. Loading grows with the square of a zone's corners. A boundary that touches itself at n corners, other than along a seam, keeps 8n² bytes more, which is 80 KB for a hundred and 200 MB for 5,000.
+    cc -iquote dist/c example.c dist/c/libcollar.a -pthread -lm -o dist/example
+    dist/example
+
+```text
+on the range
+a boundary in 14 minutes
+a boundary in 4 minutes
+left the range
+```
+
+## What your firmware has to do
+
+Start from hosts/c/firmware.c, which is the demo's firmware. dist/c/collar.h describes every type and call.
+
+1. **Make a watch with `collar_Watch_new`.** Nothing is kept across a restart, so the animal is then found anew.
+2. **Give each fix to `collar_Watch_observe`.** Its *report* has the distance to the nearest boundary, and counts the zones that the fix changed.
+3. **Read each zone's `collar_Watch_status` before the next fix.** Its `change` is the news to radio. Its *presence* is `inside` or `outside`, or `unknown` until the animal is first found.
+4. **While the report says `is_checking`, take another fix in 30 s.** The watch has seen something that it can't confirm yet. Otherwise, how long to sleep is up to you.
+5. **If fresh fixes keep being refused as `stale`, call `collar_Watch_forget_fixes`,** or the watch may never take another. A fix is stale if its time has been covered already, as when the clock is set back, or was ahead for two fixes or more. The demo makes the call after three in a row.
+
+Only `collar_Watch_new` allocates, and it keeps 88 bytes for each corner. Its time grows with the square of a zone's corners. On a desktop processor, 20,000 corners load in about two seconds, and a fix then takes from half a millisecond to three. A boundary that touches itself at n corners keeps 8n² bytes more, which is 80 KB for a hundred.
+
+## Drawing zones
+
+Give each zone's corners in order, either way round. Zones may nest, overlap, span the date line or surround a pole.
+
+Edges are great circles, so a long one bows toward the pole, by about 300 m over two degrees of longitude in Sápmi. Add corners to follow a parallel. Where an inner zone shares a stretch of the outer one's edge, give both the same corners along it, or the inner one may stick out.
+
+An outline may run out to a pole, a hole or another pasture, and back the same way, as map tools draw them. That stretch is a *seam*, and is no boundary. A hole has to run the other way round from its zone, but a pasture may run either way. A seam mustn't cross an edge, or the zone is refused as `crosses_itself`.
+
+## Crossings
+
+A fix's *margin* is twice its error plus 15 m. A fix is a *jump* if it would take more than 25 m/s to get there from the last one, after allowing both margins. Any other fix is *clear* of a boundary that's beyond its margin.
+
+A crossing is *confirmed* by three clear fixes on the new side, over a minute or more, and is reported as `entered` or `left`. Any fix on the old side starts the count over. It takes a fourth if the third came after a *silence*, which is a wait that's over two minutes longer than the clear fixes before it spanned. The first side to be confirmed is reported as `found_inside` or `found_outside`.
+
+Crossings have these limits:
+
+- The fix after a jump is never one, so that an animal on a truck is still reported. A receiver that's stuck on one wild position for 90 s therefore makes a crossing, however far off that is.
+- A wild date on every second or third fix hides a crossing, since the count starts over each time that the clock goes back. None of those fixes is refused.
+
+## Forecasts
+
+Each report has a forecast. It's an `arrival` at the first boundary on the animal's course, or `nothing_ahead` if there's none within a day. An animal with no course is `resting` or `erratic`. Without three fixes from the last three hours that span a minute, the forecast is `too_sparse`. Each zone's status also has its *own arrival*, which is what the forecast would have given if that were the only zone.
+
+A straight, steady walk that has covered four margins within half an hour isn't `resting`, however often its fixes come. That's 140 m with errors of 10 m. A slower walk may read as `resting`, and so may a wild fix. After a slow walk, a halt can take half an hour to show.
 
 ## Passages
 
-`passed_through` counts in the report's `changes`, and the presence stays `outside`. Nobody knows the path between two fixes, so each zone keeps to this rule:
+An animal can go right through a narrow zone without being confirmed inside. That's a *passage*, which is reported as `passed_through` while the presence stays `outside`. Nobody knows the path between two fixes, so the watch asks whether the animal could easily have gone round.
 
-- Two spots outside the zone are *opposite* if the great-circle line between them runs through it, and the way round is longer than twice that line plus 1 km. The way round follows the line to where it first meets the boundary, then the boundary, the shorter way, to where the line last leaves it, and then the line again. If the boundary doesn't join those points, as from a hole, the spots are opposite.
-- A fix is *across* if the presence was already `outside`, and the fix is outside the zone and opposite at least two of the bank's three fixes.
-- The *bank* is the last three clear fixes outside the zone that weren't across. When a passage is reported, its last three clear fixes become the bank. The bank never grows old, and is kept when the clock goes back or fixes are forgotten.
-- A passage is confirmed just as a crossing is, with across as the new side and everything else as the old.
+The *way round* from one spot to another follows the line between them, but goes along the boundary from where the line first meets it to where it last leaves it. Two spots outside the zone are *opposite* if that line runs through it, and the way round is longer than twice the line plus 1 km, or there is none.
 
-It has these limits:
+The zone's *bank* is three clear fixes that mark the side that the animal was on. While the presence is `outside`, a fix outside the zone is *across* if it's opposite at least two of them. Any other clear fix out there replaces the oldest. A passage is confirmed as a crossing is, by fixes that are across, and the last three become the bank.
 
-- A passage near a corridor's end, or through a compact zone, goes untold. The farther apart the fixes are, the farther from the end that reaches.
-- An animal that went round may be told as through.
-- One that rests within a narrow zone, where no fix is clear, isn't told until it's over.
-- A bank counts even if its own fixes are on both sides. So two wild fixes in it can make a false passage, or hide a real one. An animal that backs out of a corridor and then crosses it may get `entered`, `left` and a passage on one trip.
-- The way round may go through a corner where a boundary touches itself. So a hole that touches the outer edge is joined to it there, and a passage goes untold near a corner where two strips of a corridor meet, as it does near an end.
+Passages have these limits:
+
+- A passage goes untold through a compact zone, near a corridor's end, or near a corner where the boundary touches itself. The farther apart the fixes are, the farther that reaches.
+- An animal that went round may be told as through. A narrow inlet, such as a river that the zone leaves out, lengthens the way round, and can turn a walk round the zone into a passage.
+- An animal that rests within a narrow zone, where no fix is clear, isn't told of until it's over.
+- Two wild fixes in the bank can make a false passage, or hide a real one. An animal that backs out of a corridor and then crosses it may get `entered`, `left` and a passage on one trip.
 
 ## Warnings
+
+A *guard* asks for a warning before the animal leaves a zone's *safe side*, which is outside for `keep_out` and inside for `keep_in`. Its *notice* says how long before, from 60 to 86,400 s. Zones start with no guard, and `(collar_GuardOrNone){.is_some = false}` removes one.
 
 ```c
 collar_GuardOrNone guard = {true, {collar_GuardKind_keep_out, .notice_seconds = 1800}};
@@ -85,27 +119,23 @@ collar_NothingOrBadGuard outcome = collar_Watch_set_guard(watch, zone, guard);
 if (outcome.kind != collar_NothingOrBadGuard_ok) return 1;  // outcome.failed says why.
 ```
 
-A guard is `keep_out`, whose *safe side* is outside, or `keep_in`, whose safe side is inside. Its *notice* is from 60 to 86,400 s. Zones start with none, and `(collar_GuardOrNone){.is_some = false}` removes one. A refused guard changes nothing, and nor does setting the same one again. Any other change silently drops the zone's marks and warning. The zone's status gives its `guard`, and says `is_warned` while a warning stands.
+Wake by the time that the zone's own arrival would come within the notice, as the demo does.
 
-`approaching` and `called_off` count in the report's `changes`. Each guarded zone keeps to this rule:
+A fix is *safe* if it's on the safe side, where the presence already was, and isn't across. A safe fix is *closing* if it's clear, and the zone's own arrival is within the notice. Two fixes are *apart* if the distance between them is more than their margins together. While no warning stands, a closing fix becomes a *mark* if it's apart from the marks made within the notice, and the third mark gives `approaching`.
 
-- A fix is *safe* if the presence was already the safe side, and the fix is on that side and isn't across. It's *closing* if it's also clear, and the zone's own arrival is no longer than the notice.
-- While no warning stands, a closing fix becomes a *mark* if it's farther from every mark that's held than their two margins together. A margin is twice the error plus 15 m. A mark is dropped once it's older than the notice.
-- The third mark gives `approaching`. The marks are then dropped, and the warning stands. A closing fix that leaves no warning standing turns `is_checking` on.
-- While a warning stands, a safe fix is *calm* if it isn't closing, and comes more than the notice after the last that was. `called_off` is confirmed just as a crossing is, with calm as the new side and everything else as the old.
-- A crossing or a passage drops the marks and ends the warning, with no `called_off`.
-- When the clock goes back or fixes are forgotten, marks and calm fixes are dropped. A warning still stands, and its wait for calm runs from the fix that went back, or the first after forgetting.
+The warning then stands, and the status says `is_warned`, until a crossing, a passage or `called_off`. Calling off is confirmed as a crossing is, by safe fixes that come more than the notice after the last closing one.
 
-The demo firmware wakes by the time that a guarded zone's own arrival would come within the notice, but sleeps at least a minute unless it's checking.
+Warnings have these limits:
 
-It has these limits:
-
-- A warning takes three fixes within the notice, so slow fixes or a start near the boundary can mean none. So can a walk that's too slow to put three clear marks apart in that time, which takes over five margins. One that does come gives less than the full notice.
-- A warned animal may turn away.
-- `called_off` doesn't mean that it's far off. It may be resting just short of the boundary. If it rests so close that no fix is clear, the warning stands until it moves.
-- An animal that has made two marks and stopped can be warned of by one wild fix, until the first mark is older than the notice. A warning doesn't wait for a fourth mark, so only an animal that stays put for the whole notice is safe from that. Two wild fixes within the notice can give a warning about one that stayed put.
+- A warning doesn't come just at the notice. It's often later, since it waits for three marks, but scattered fixes can bring it early. With 1,800 s of notice, 100 walks at 0.3 m/s, with a fix every 30 s and random errors of 25 m, were warned of a median 2,070 s ahead.
+- Slow fixes, or a start near the boundary, can mean no warning. A walk that's too slow for three clear marks within the notice, which takes over five margins, gets an arrival and no warning.
+- A warned animal may turn away. One that only walks beside the zone can be warned of too, since scatter in its fixes can point its course at the boundary.
+- One wild fix can be the third mark of an animal that has stopped within the notice. Two can give a warning about one that stayed put.
+- `called_off` doesn't mean that the animal is far off. If it rests so close that no fix is clear, the warning stands until it moves.
 
 ## Stills
+
+A collar with a motion sensor can leave its receiver off, and give a *still* in place of a fix. That says that the animal hasn't moved since the last fix that wasn't refused. Any number may come in a row. The demo gives none.
 
 ```c
 collar_ReportOrBadFix report = collar_Watch_observe_still(watch, time_ms);
@@ -113,95 +143,68 @@ if (report.kind != collar_ReportOrBadFix_ok) return 1;  // report.failed says wh
 bool needs_receiver = report.ok.is_checking;
 ```
 
-A *still* says that the animal hasn't moved since the last fix that wasn't refused. The watch takes it as that fix, with its position and error, at the new time, and brings every zone's status up to date. So the forecast doesn't go `too_sparse` while they come often enough, and a warning can be called off. Any number may come in a row, for any length of time.
+The watch takes a still as that fix at the new time, so the forecast stays fresh and a warning can be called off. It's refused if its time is bad or stale, or as `no_fix` if there's no fix to repeat.
 
-Its time is judged as a fix's is, so it may be refused as `bad_time` or `stale`, and whatever comes next is judged against that time. If its time is good, but no fix has been taken since the watch began or its fixes were forgotten, it's refused as `no_fix`. A refused still changes nothing. The demo collar has no motion sensor, and gives none.
+**While a report says `is_checking`, take real fixes, even if the animal hasn't moved.** The fix that a still repeats may have been wild, so only real fixes confirm a side or a passage, or join a bank. A still also says `is_checking` for two reasons of its own:
 
-**While a report says `is_checking`, take real fixes, even if the animal hasn't moved.** The fix that a still repeats may have been wild. So a still isn't one of the three clear fixes for a first side, a crossing or a passage, never completes them, and doesn't join the bank. A clear still keeps their count going, and its time counts toward the minute and against a silence. Everywhere else, a still counts as a fix.
+- Its fix is *vague*, with an error over 15 m, and has a boundary within its margin.
+- Its fix isn't *borne out*, because it's apart from the real fix before it, or there was none.
 
-A still also says `is_checking` in either of these cases, which change nothing else in its report:
+Stills have these limits:
 
-- The fix is *vague*, with an error over 15 m, and is no farther than its margin from some zone's boundary, on either side.
-- The fix isn't *borne out*: the last two real fixes are farther apart than their margins together, or there's been just one since the watch began or its fixes were forgotten. Refused fixes don't count here. Jumps do, and so do fixes from before the clock went back.
-
-It has these limits:
-
-- An animal that crosses and lies down before it's confirmed isn't reported while the collar gives only stills. `is_checking` stays on, if the last fix was clear, or for either reason above.
-- A sharp fix close to a boundary is taken as dozing. Its stills ask for nothing, though the animal may be just over.
-- A receiver that's always vague is spared little near a boundary, since every still there asks for a fix.
-- A fix that isn't clear can bear out the next, though it doesn't join the bank. If a walk ends on those two, a passage near a corridor's end may still go untold after the rest.
-- Stills of a wild fix, even a jump, give its nearest boundary and a forecast from there, until the next real fix. They can also call a warning off.
+- An animal that crosses and lies down before that's confirmed isn't reported while the collar gives only stills.
+- A fix that isn't vague is taken as dozing if it's close to a boundary. Its stills ask for nothing, though the animal may be just over. A receiver that's always vague is spared little there.
+- A fix that isn't clear may bear out the next, though it doesn't join the bank. If a walk ends on those two, a passage near a corridor's end may go untold after the rest.
+- Stills of a wild fix give the nearest boundary and the forecast from there, and can call a warning off.
 - The watch believes the motion sensor. If that misses a walk, the next fix may be a jump.
 
 ## What's proved
 
-The proofs are about what the watch does with what it has measured. The measuring is only tested: how deep a fix lies in a zone, how far apart two fixes are, which spots are opposite, and the animal's course and speed. So it isn't proved that a dozing animal's fixes are unclear, or that an approaching animal's are closing.
+The proofs are about what the watch does with what it has measured, and the measuring is only tested. So it isn't proved that a dozing animal's fixes are unclear, or that an approaching animal's are closing. The rules about several fixes assume that the clock doesn't go back among them, and that they aren't forgotten.
 
-A jump is never clear. The rules about several fixes assume that the clock doesn't go back among them, and that they aren't forgotten. Those rules are in proved.stet, for one zone at a time. The claims on `Watch.consider` tie them to the whole watch.
+**Crossings and passages**
 
-**Crossings**
-
-- Fixes that aren't clear never report a change, however many there are.
-- After a fix on one side, one or two clear fixes on the other never make a crossing. Nor do more, if they and any clear stills there span less than a minute.
-- A fix after a silence can't complete such a count. Any other wild fix can, if two clear fixes came before it.
+- Fixes that aren't clear never make a crossing or a passage, or change a bank. Nor do stills.
+- After a fix on the old side, one or two clear fixes never make a crossing. Nor do more, if they and their stills span less than a minute. A fix after a silence can't complete such a count, but any other wild fix can be the third.
 - The fix that confirms a crossing comes right after a clear fix or still on that side, or within two minutes of one.
-- Three clear fixes in a row on one side, spanning a minute, always put the animal there. If a silence came before the third, a fourth does.
-- Each change of side is reported by the fix that confirms it, and more fixes on that side don't report it again.
+- After a passage, or a fix that isn't across, one or two fixes that are across never make a passage.
+- Three clear fixes in a row on the new side, spanning a minute, always make a crossing, and three that are across make a passage. If a silence came before the third, a fourth does.
+- A crossing is reported by the fix that confirms it, and more fixes on that side don't report it again.
+- A passage is told only by a clear fix outside the zone, while the presence stays `outside`. Fixes from before a confirmed stay inside don't count toward it.
+- If a bank's three fixes agree about a spot, one wild fix that joins them doesn't change whether that spot is across.
 - If every fix is at least as deep in an outer zone as in an inner one, the animal is never in the inner one alone.
-
-**Passages**
-
-- Fixes that aren't clear never make a passage, or change the bank.
-- After a passage, or a fix that isn't across, one or two clear fixes that are across never make one.
-- Three clear fixes in a row that are across, spanning a minute, always make a passage. If a silence came before the third, a fourth does.
-- A passage is told only by a clear fix outside the zone, of an animal whose presence was `outside` and still is.
-- Fixes from before a confirmed stay inside aren't among the three for a later passage. That a whole trip is told just once is only tested.
-- If the bank's three fixes agree about a spot, one wild fix that joins them doesn't change whether that spot is across.
 
 **Warnings**
 
-- Marks, `approaching` and `called_off` follow the rule in the section on warnings, fix by fix.
-- Three closing fixes in a row within the notice always leave a warning standing, if they're apart from each other and from any marks that were held. Two fixes are *apart* if the distance between them is more than their margins together.
-- If no two fixes are apart, leaving out one wild fix and its stills, no warning comes. That holds from when the guard is set, or from when any earlier marks have grown too old.
+- Marks, `approaching` and `called_off` follow the rule above, fix by fix.
+- Three closing fixes in a row within the notice always leave a warning standing, if they're apart from each other and from any earlier marks.
+- Starting with no marks, no warning comes if no two fixes are apart, leaving out one wild fix and its stills.
 - `approaching` never comes while the zone's warning stands, and `called_off` comes only while it does. No fix ends a warning without reporting a change.
-- A guard never changes the presences, crossings, passages or forecasts that the same fixes give.
-- A guard is refused just if its zone is unknown or its notice is out of range. Setting one changes only that zone's guard, marks and warning, and nothing if it's refused or the same.
+- A guard never changes the presences, crossings, passages or forecasts that the same fixes give. It's refused just if its zone is unknown or its notice is out of range.
 
-**Fixes and stills**
+**Calls and reports**
 
-- A fix whose numbers are in range is refused only if it's stale, and the same fix can't count twice in a row.
-- A still is refused just for the three reasons in the section on stills. Otherwise every zone is given the last fix at the new time.
-- A refused fix or still changes nothing.
-- After one fix with a wild date, the honest ones are still taken, unless one has that very date.
-- A fix is a jump just as NOTES.md says. Two fixes in a row are never both jumps.
-- A still never changes a presence or a bank, and is never one of the three fixes for a crossing or a passage. The only changes that it can give are `approaching` and `called_off`.
-
-**Reports**
-
-- A fix's report says `is_checking` in just three cases. The fix is a jump, or it's closing and leaves no warning standing, or a zone has begun to count toward a side, a passage or `called_off`. One clear fix or still begins that count.
-- A still's report says it in those cases, and otherwise just if its fix is vague and has a boundary within its margin, or isn't borne out by the real fix before it.
+- A refused fix, still or guard changes nothing. A fix whose numbers are in range is refused only if it's stale, and a still only for the reasons above.
+- The same fix can't count twice in a row, and two fixes in a row are never both jumps. After one wild date, the honest fixes are still taken, unless one has that very date.
+- A report says `is_checking` just for a jump, a closing fix that leaves no warning standing, a still's two reasons, or a count that has begun toward a side, a passage or `called_off`.
 - No boundary is closer than the one that's called nearest.
-- A jump's forecast is `erratic`. Any other is `too_sparse` just if there aren't three fixes from the last three hours that span a minute. Stills count toward those, and jumps don't.
-- Once the animal has a course, the forecast is the soonest arrival within a day, or `nothing_ahead` if there's none. A zone has an own arrival just if that course meets it within a day, and its seconds are that time. Whether the animal has a course, or is `resting` or `erratic`, is only tested.
+- A jump's forecast is `erratic`. Any other is `too_sparse` just as described above, counting stills and not jumps. Once the animal has a course, the forecast is the soonest of the zones' own arrivals within a day.
+- A zone is accepted only after each of its edges has been tried against all the others.
+- Taking a fix or a still, or setting a guard, never allocates. No call panics if its arguments are as collar.h describes.
 
-**Loading and running**
-
-- A zone is accepted only after each of its edges has been tried against all the others. Telling whether two edges cross is only tested.
-- Taking a fix or a still, or setting a guard, never allocates. Running out of memory while loading zones aborts the program.
-- No call panics, if its arguments are as collar.h describes. A guard whose `kind` is neither `keep_out` nor `keep_in` isn't refused, and aborts the program, so check one that comes from outside.
-- It isn't proved that loading zones, or taking a fix or a still, always finishes.
+It isn't proved that every call finishes. The program aborts if memory runs out while zones load, or if a guard's `kind` is neither of the two, so check one that comes from outside.
 
 ## What's only tested
 
-- The geometry, and so that a zone works the same anywhere. It's compared with a flat map laid on the date line, both poles and elsewhere.
-- Which spots are opposite. That's compared with a flat grid that has holes, seams and corners that touch, laid in the same places.
-- That a whole walk through a corridor is told promptly and once, as a passage or as entered and left, and that dozing at one makes no passage. The walks are drawn at random, with up to one wild fix.
-- That a steady walk from afar is warned of in good time, and that the fixes of an animal that stays put are never too far apart. The walks and the rests are drawn at random. The walks are at 0.5 m/s or more, with errors of 10 m. A slower walk, or one with vaguer fixes, may get no warning.
-- That a slow walk shows at any pace of fixes, and that a halt after it does too. Those are drawn at random, with errors of up to 100 m. Their warnings are tried on four speeds, with a fix every 1, 10 and 30 s.
-- That once a stay is confirmed, a still gets the very answers that its fix would if it were given again, but for checking a vague fix. The walks and the rests are drawn at random.
-- That a collar which takes a real fix only when it's asked tells of a crossing that came with vague fixes, and of a passage after a walk and a rest with sharp ones. Those are drawn at random.
-- That bad zones are refused, good ones accepted, and seams left out of their boundaries. A walk straight at a seam's end still meets the boundary there.
-- That a fix is at least as deep in a zone as in one that it surrounds, with zones that share edges and corners. Depths are rounded to the millimeter so that such zones agree. They could still disagree about a fix that's within nanometers of halfway between two millimeters.
-- The forecast's starting point, course, speed and distances, and whether the animal is `resting` or `erratic`.
-- The C interface, the firmware's sleeps, and that it still tells of a crossing when the receiver's clock goes wrong or most of its fixes are vague.
-- The firmware on a simulated herd with one wild fix in fifty. The herd meets corridors of 400 m and 60 m, and its score fails on an untold passage or a false one. It also fails on a warning about an animal that didn't move during the notice, on a warning or `called_off` that isn't radioed just once, and on a run with no warnings. In 30,000 simulated days it reported 210,005 crossings, 22,134 passages and 189,210 warnings, and the longest wait was 29 minutes. A warning stood for 89% of the crossings and passages that left a safe side. Five reports were wrong, so a run that long fails the score. They were three passages, a warning and a first side, each after two or more wild fixes. No real receiver's data has been tried, and real errors are less independent than the simulated ones.
+- The geometry is compared with flat maps that are laid on the date line, both poles and elsewhere. That covers how deep a fix lies in a zone, which spots are opposite, seams, and which outlines are refused. It also covers zones that share edges, which could still disagree about a fix that's within nanometers of halfway between two millimeters.
+- The animal's course and speed, and whether it's `resting` or `erratic`, are tried on random walks and halts, at any pace of fixes and with errors of up to 100 m.
+- Random walks through a corridor, with up to one wild fix, are told promptly and once. Dozing at one makes no passage.
+- Random steady walks from afar, at 0.5 m/s or more and with errors of 10 m, are warned of in good time. An animal that stays put gets no warning.
+- Once a stay is confirmed, a still gets the answers that its fix would, apart from checking a vague one. A collar that gives stills, and takes a real fix only when it's asked, tells of a crossing that came with vague fixes, and of a passage after a rest.
+- The C interface and the demo's firmware are tested from C, with bad clocks and vague fixes too.
+
+The firmware is also scored on a simulated herd, with one wild fix in fifty. In 30,000 simulated days it reported 210,005 crossings, 22,134 passages and 189,210 warnings, and the longest wait was 29 minutes. A warning stood for 89% of the crossings and passages that left a safe side. Five reports were wrong, each after two or more wild fixes, so a run that long fails the score. No real receiver's data has been tried, and real errors are less independent than the simulated ones.
+
+## Changing the library
+
+NOTES.md has the rules that must always hold, and the finer ones that this page leaves out. collar.stet has the calls, consider.stet handles one fix, and each file in core/ begins by saying what it does. proved.stet has the proofs about several fixes. Tests of the whole watch share the `Trial` in tests/trials.tests. To check a change, run `stet prove --thorough`, and then `stet test --thorough --scripts`.

@@ -8,6 +8,16 @@ compile() {
   cc -O2 -Wall -Wextra -Werror -iquote dist/c "$@" dist/c/libcollar.a -pthread -lm
 }
 
+# Prints README.md's first block in this language.
+readme_block() {
+  awk -v fence="\`\`\`$1" 'is_in && /^```/ { exit } is_in { print } $0 == fence { is_in = 1 }' README.md
+}
+
+readme_block c > dist/example.c
+compile dist/example.c -o dist/example
+dist/example > dist/example.txt
+readme_block text | diff - dist/example.txt
+
 compile hosts/c/checks.c -o dist/checks
 dist/checks
 
