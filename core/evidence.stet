@@ -51,6 +51,9 @@ pub fn Sighting.vote(self, is_for: Bool) -> Vote {
 pub data Tally { presence: Presence = :unknown, side: Side = :outside, run: Run? = none }
 
 pub fn Tally.run_for(self, side: Side) -> Run? {
+  // The rules in proved.stet read a tally through this.
+  claim if side == @side { result == @run } else { result is none }
+
   if side == @side { @run } else { none }
 }
 
